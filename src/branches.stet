@@ -1,0 +1,24 @@
+// The routes for branches and their limits.
+import json { Json }
+import server/http { Request, Response }
+import server/verbs { Verbs }
+import ./access { Librarian }
+import ./paper { Limits }
+import ./state { database }
+
+pub fn add_routes(edit router: http.Router<Text>) { router.write("PUT /branches/:name", save) }
+
+const name_characters = ascii_set("abcdefghijklmnopqrstuvwxyz0123456789-")
+
+pub type BranchName = Text where 1 <= it.size <= 60 and it.bytes.all(b => name_characters.has(b))
+
+data BranchReply is Json { name: Text, limits: Limits }
+
+// allow(mass-assignment): a librarian sets all of the limits.
+fn save(by: Librarian, request: Request, name: BranchName, limits: Limits) -> Response {
+  database.write(request, by.caller, (state, _) => {
+    status: u16 = if state.branches.has(name) { 200 } else { 201 }
+    state.branches.put(name, limits)
+    http.json_of(status, BranchReply { name, limits })
+  })
+}

@@ -1,0 +1,31 @@
+// Helpers for the tests that run the whole server on a simulated network, disk and clock.
+import json
+import server/scenarios { Reply, TestClient, anonymous, as_user }
+import ./main
+
+pub fn with_server(scene: fn()) {
+  scenarios.run(
+    main.main,
+    settings: ["LIBRARIAN_NAME=huda", "LIBRARIAN_PASSWORD=huda password"],
+    scene,
+  )
+}
+
+pub fn try_log_in(name: Str, password: Str) -> Reply {
+  anonymous().post("/login", json.object().put("name", name).put("password", password).finish())
+}
+
+pub fn log_in(name: Str) -> TestClient {
+  as_user(name).with_login(try_log_in(name, "{name} password"))
+}
+
+pub fn librarian() -> TestClient { log_in("huda") }
+
+pub fn limits_json(sides: Str, max_sheets: Int, cells: Int = 40, lines: Int = 25) -> Text {
+  json.object()
+    .put("cells_per_line", cells)
+    .put("lines_per_page", lines)
+    .put("sides", sides)
+    .put("max_sheets", max_sheets)
+    .finish()
+}
