@@ -1,6 +1,22 @@
 // Who may do what. A role includes those below it, and all staff may read everything.
+import json { Json }
 import server/verbs
 
+// The ranks are saved with the accounts, so they can't be renumbered.
+pub const operator = 0
+pub const transcriber = 1
 pub const librarian = 2
 
+pub table Role | rank: Int {
+  operator     | operator
+  transcriber  | transcriber
+  librarian    | librarian
+}
+
+pub Role is Json
+
 pub type Librarian = verbs.HasRole<Text, librarian>
+
+pub fn role_of(rank: Int) -> Role {
+  Role.all.first_where(role => role.rank == rank) else panic("only a Role's rank is ever saved")
+}

@@ -6,7 +6,10 @@ import ./access { Librarian }
 import ./paper { Limits }
 import ./state { database }
 
-pub fn add_routes(edit router: http.Router<Text>) { router.write("PUT /branches/:name", save) }
+pub fn add_routes(edit router: http.Router<Text>) {
+  // allow(mass-assignment): a librarian sets all of the limits.
+  router.write("PUT /branches/:name", save)
+}
 
 const name_characters = ascii_set("abcdefghijklmnopqrstuvwxyz0123456789-")
 
@@ -14,7 +17,6 @@ pub type BranchName = Text where 1 <= it.size <= 60 and it.bytes.all(b => name_c
 
 data BranchReply is Json { name: Text, limits: Limits }
 
-// allow(mass-assignment): a librarian sets all of the limits.
 fn save(by: Librarian, request: Request, name: BranchName, limits: Limits) -> Response {
   database.write(request, by.caller, (state, _) => {
     status: u16 = if state.branches.has(name) { 200 } else { 201 }

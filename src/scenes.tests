@@ -15,11 +15,11 @@ pub fn try_log_in(name: Str, password: Str) -> Reply {
   anonymous().post("/login", json.object().put("name", name).put("password", password).finish())
 }
 
-pub fn log_in(name: Str) -> TestClient {
+pub fn logged_in(name: Str) -> TestClient {
   as_user(name).with_login(try_log_in(name, "{name} password"))
 }
 
-pub fn librarian() -> TestClient { log_in("huda") }
+pub fn librarian() -> TestClient { logged_in("huda") }
 
 pub fn limits_json(sides: Str, max_sheets: Int, cells: Int = 40, lines: Int = 25) -> Text {
   json.object()
@@ -28,4 +28,14 @@ pub fn limits_json(sides: Str, max_sheets: Int, cells: Int = 40, lines: Int = 25
     .put("sides", sides)
     .put("max_sheets", max_sheets)
     .finish()
+}
+
+pub fn person_json(name: Str, role: Str) -> Text {
+  json.object().put("name", name).put("password", "{name} password").put("role", role).finish()
+}
+
+// Has a librarian add someone to the staff, and logs them in.
+pub fn hire(by: TestClient, name: Str, role: Str) -> TestClient {
+  expect by.post("/staff", person_json(name, role)).status() == 201
+  logged_in(name)
 }

@@ -1,0 +1,61 @@
+import tasks
+import server/scenarios { as_user }
+import ./scenes { hire, librarian, limits_json, logged_in, person_json, try_log_in, with_server }
+
+with scenarios
+
+test "only a librarian manages staff and branches" {
+  with_server(() => {
+    huda = librarian()
+    for role in ["operator", "transcriber"] {
+      person = hire(huda, role, role)
+      expect person.post("/staff", person_json("friend", "librarian")).status() == 403
+      expect person.get("/staff").status() == 403
+      expect person.delete("/staff/{huda.get("/staff").text_at("staff.0.id")}").status() == 403
+      expect person.put("/branches/giza", limits_json("double", 50)).status() == 403
+    }
+
+    expect huda.get("/staff").int_at("staff.size") == 3
+    expect huda.post("/staff", person_json("operator", "operator")).status() == 409
+  })
+}
+
+test "someone who is removed is signed out, and can't log in" {
+  with_server(() => {
+    huda = librarian()
+    id = huda.post("/staff", person_json("omar", "librarian")).text_at("id")
+    omar = logged_in("omar")
+    expect omar.get("/staff").status() == 200
+
+    expect huda.delete("/staff/{id}").status() == 204
+    expect omar.get("/staff").status() == 401
+    expect try_log_in("omar", "omar password").status() == 401
+    expect huda.delete("/staff/{id}").status() == 404
+  })
+}
+
+test "a librarian is left when two remove each other at once" {
+  with_server(() => {
+    huda = librarian()
+    people = [huda, hire(huda, "omar", "librarian")]
+    ids = ["huda", "omar"].map(name => try_log_in(name, "{name} password").text_at("id"))
+    expect huda.delete("/staff/{ids[0]}").status() == 409
+
+    statuses = simulate(only: [], () => {
+      tasks.map_index(2, i => people[i].delete("/staff/{ids[1 - i]}").status())
+    })
+
+    expect statuses.count(status => status == 204) == 1
+  })
+}
+
+test "a new password replaces the old one" {
+  with_server(() => {
+    huda = librarian()
+    changed = huda.post("/password", `{"password":"huda password","new_password":"a better one"}`)
+    expect as_user("huda").with_login(changed).get("/staff").status() == 200
+    expect huda.get("/staff").status() == 401
+    expect try_log_in("huda", "huda password").status() == 401
+    expect try_log_in("huda", "a better one").status() == 200
+  })
+}
