@@ -17,3 +17,12 @@ pub data Limits {
 }
 
 pub Limits is Json
+
+// The size of page that a book was laid out for.
+pub data Format { cells_per_line: Cells, lines_per_page: Lines }
+pub Format is Json
+
+pub const max_pages = 10_000
+
+// A braille page's place in its book.
+pub type PageNumber = Int where 1 <= it <= max_pages

@@ -1,0 +1,124 @@
+// BRF files, which hold one ASCII character for each braille cell and a form feed after each page.
+import ./paper { Format, max_pages }
+
+const form_feed: u8 = 0x0c
+const end_of_file: u8 = 0x1a  // DOS programs write this last.
+
+// A page's bytes as they were uploaded, without the form feed.
+pub type Page = List<u8>
+
+pub type Fault = not_braille | too_wide | too_long
+pub type Invalid = no_pages | too_many_pages | at(page: Int, line: Int, fault: Fault)
+
+// Returns a file's pages, or fails unless they're all braille and all fit the format.
+pub fn read_pages(file: [u8], format: Format) -> List<Page> {
+  claim if succeeds { 1 <= result.size <= max_pages and are_pages_of(result, file) }
+  claim if succeeds {
+    every page in result { fits(page, format) }
+  }
+
+  // Count first, since a file of form feeds would take far more memory once it's split.
+  if file.count(byte => byte == form_feed) > max_pages { fail Invalid.too_many_pages }
+
+  pages = split(if file.last() == end_of_file { file[..file.size - 1] } else { file })
+  if pages.is_empty() { fail Invalid.no_pages }
+  if pages.size > max_pages { fail Invalid.too_many_pages }
+  for index, page in pages {
+    if first_fault(page, format) is some((line, fault)) { fail Invalid.at(index + 1, line, fault) }
+  }
+
+  pages
+}
+
+// Returns the file that embosses these pages.
+pub fn write_pages(pages: [Page]) -> List<u8> {
+  claim result == joined(pages)
+
+  var file = List<u8>()
+  for page in pages {
+    file.extend(page)
+    file.push(form_feed)
+  }
+
+  file
+}
+
+fn split(text: [u8]) -> List<Page> {
+  claim joins_to(result, text)
+
+  var pages = List<Page>(), start = 0
+  for at, byte in text {
+    invariant 0 <= start <= at and joined(pages) == text[..start]
+
+    if byte == form_feed {
+      pages.push(copy text[start..at])
+      start = at + 1
+    }
+  }
+
+  // The last page may lack its form feed, but stray line ends after one aren't a page.
+  rest = text[start..]
+  if rest.any(byte => byte is not '\r' | '\n') { pages.push(copy rest) }
+  pages
+}
+
+// Returns the first line that an embosser would get wrong, and why. Spaces at the end of a line
+// count as cells, since an embosser wraps them too.
+fn first_fault(page: [u8], format: Format) -> (Int, Fault)? {
+  claim if result is none { fits(page, format) }
+
+  var line = 1, cells = 0
+  for at, byte in page {
+    invariant 0 <= cells <= at and (cells == at or page[at - cells - 1] is '\r' | '\n')
+    invariant every end in format.cells_per_line..at {
+      has_line_end(page, end - format.cells_per_line, end)
+    }
+
+    if line > format.lines_per_page { return (line, :too_long) }
+
+    match byte {
+      ' '..='~' => cells += 1
+      '\n' => {
+        line += 1
+        cells = 0
+      }
+      // In the middle of a line, a carriage return would emboss cells on top of others.
+      '\r' if at + 1 == page.size or page[at + 1] == '\n' => cells = 0
+      else => return (line, :not_braille)
+    }
+
+    if cells > format.cells_per_line { return (line, :too_wide) }
+  }
+
+  none
+}
+
+pub spec fn joined(pages: [Page]) -> [u8] { pages.flat_map(page => page + [0x0c]) }
+
+// The pages are the text, give or take the last form feed and any line ends after it.
+spec fn joins_to(pages: [Page], text: [u8]) -> Bool {
+  whole = joined(pages)
+  whole == text + [0x0c]
+    or (whole.size <= text.size
+      and whole == text[..whole.size]
+      and every byte in text[whole.size..] { byte is '\r' | '\n' })
+}
+
+spec fn are_pages_of(pages: [Page], file: [u8]) -> Bool {
+  joins_to(pages, if file.last() == 0x1a { file[..file.size - 1] } else { file })
+}
+
+// A page fits if it has only cells and line ends, no more cells in a row than a line holds, and
+// nothing after its last line.
+spec fn fits(page: [u8], format: Format) -> Bool {
+  (every byte in page { byte is ' '..='~' | '\r' | '\n' })
+    and (every end in format.cells_per_line..page.size {
+      has_line_end(page, end - format.cells_per_line, end)
+    })
+    and (page.is_empty()
+      or page[..page.size - 1].count(byte => byte == '\n') < format.lines_per_page)
+}
+
+spec fn has_line_end(page: [u8], first: Int, last: Int) -> Bool {
+  any at in 0..page.size { first <= at <= last and page[at] is '\r' | '\n' }
+}

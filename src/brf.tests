@@ -1,0 +1,42 @@
+const small = Format { cells_per_line: 4, lines_per_page: 2 }
+
+fn texts(file: Str) -> List<Text> { read_pages(file, small).map(page => page.utf8_lossy()) }
+
+test "pages keep their bytes, however the file ends" {
+  ending = each("", "\u{c}", "\u{c}\r\n", "\u{1a}", "\u{c}\u{1a}", "\u{c}\r\n\u{1a}")
+  expect texts("AB \r\n,C\r\n\u{c}#A\n{ending}") == ["AB \r\n,C\r\n", "#A\n"]
+}
+
+test "blank pages are pages" {
+  expect texts("\u{c}A\u{c}\r\n\u{c}\u{c}") == ["", "A", "\r\n", ""]
+}
+
+test "a full page fits, and one more cell or line doesn't" {
+  expect texts("ABCD\r\nEFGH\r\n").size == 1 and texts("ABCD\nEFGH\r").size == 1
+  expect texts("A\u{c}B\r\nABCDE") fails Invalid.at(2, 2, :too_wide)
+  expect texts("ABCD \r\n") fails Invalid.at(1, 1, :too_wide)
+  expect texts("A\nB\nC") fails Invalid.at(1, 3, :too_long)
+  expect texts("A\nB\n\n") fails Invalid.at(1, 3, :too_long)
+}
+
+test "embosser commands and other text aren't braille" {
+  odd = each("\u{1b}", "\t", "\u{0}", "\u{7f}", "\u{1a}", "\r", "ب", "⠁")
+  expect texts("A\nB{odd}C") fails Invalid.at(1, 2, :not_braille)
+}
+
+test "a book has from 1 to 10,000 pages" {
+  expect texts(each("", "\r\n", "\u{1a}")) fails Invalid.no_pages
+  expect texts("A\u{c}".repeat(10_000)).size == 10_000
+  expect texts("A\u{c}".repeat(10_000) + each("A", "A\u{c}")) fails Invalid.too_many_pages
+}
+
+type Line = List<u8> where it.size <= 4
+type Lines = List<Line> where it.size <= 2
+
+test "any pages that fit are read back as they were written" (first: Lines, rest: List<Lines>) {
+  pages = ([first] + rest).map(lines => {
+    lines.flat_map(line => concat([line.map(cell => ' ' + cell % 95), "\r\n"]))
+  })
+
+  expect read_pages(write_pages(pages), small) == pages
+}
