@@ -15,6 +15,7 @@ pub table Role | rank: Int {
 
 pub Role is Json
 
+pub type Transcriber = verbs.HasRole<Text, transcriber>
 pub type Librarian = verbs.HasRole<Text, librarian>
 
 pub fn role_of(rank: Int) -> Role {

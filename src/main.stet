@@ -8,13 +8,16 @@ import server/config
 import server/http
 import server/members
 import server/saved_state
+import server/saved_state_disk
 import ./access
 import ./accounts
+import ./books
 import ./branches
 import ./state { database }
 
 fn add_routes(edit router: http.Router<Text>) {
   accounts.add_routes(edit router)
+  books.add_routes(edit router)
   branches.add_routes(edit router)
   router.health("/healthz", () => true)
 }
@@ -31,7 +34,7 @@ fn main() {
 
   // Check the settings first, since opening the data may upgrade it, and that can't be undone.
   http_config.validate(host)
-  with saved_state.Store = database.open() {
+  with saved_state.Store = saved_state_disk.open(database) {
     members.add_admin_from_env("LIBRARIAN_NAME", "LIBRARIAN_PASSWORD", database, access.librarian)
     cores.each(config.core_count(port), _ => {
       http.serve(

@@ -39,3 +39,11 @@ pub fn hire(by: TestClient, name: Str, role: Str) -> TestClient {
   expect by.post("/staff", person_json(name, role)).status() == 201
   logged_in(name)
 }
+
+// A book whose pages say "P1", "P2" and so on. `more` is any other fields, each after a comma.
+pub fn book_json(title: Str, page_count: Int, chapter_starts: [Int] = [], more: Str = "") -> Text {
+  braille = json.quote(List.filled_by(page_count, i => "P{i + 1}\r\n\u{c}").join(""))
+  chapters = chapter_starts.map(page => "\{\"title\":\"Chapter\",\"page\":{page}}").join(",")
+  format = `{"cells_per_line":40,"lines_per_page":25}`
+  "\{\"title\":{json.quote(title)},\"format\":{format},\"braille\":{braille},\"chapters\":[{chapters}]{more}}"
+}

@@ -2,20 +2,58 @@
 import server/saved_state { Tx }
 import server/store
 import ./access
+import ./book { Book, Contents }
+import ./brf { Page }
 import ./paper { Limits }
 
-pub type State { pub branches: store.Table<Text, Limits> = store.Table() }
+// The catalog is in memory. A book's contents and pages are on disk, under its id.
+pub type State {
+  pub branches: store.Table<Text, Limits> = store.Table(),
+  pub books: store.Table<Text, Book> = store.Table(),
+  pub contents: store.Table<Text, Contents, store.OnDisk> = store.Table(),
+  pub pages: store.Table<(Text, Int), Page, store.OnDisk> = store.Table(),
+}
+
 pub State is store.Tables
 
 pub const database = saved_state.Database<State>.new()
+
+pub fn State.add_book(edit self, id: Str, book: Book, contents: Contents, pages: [Page]) {
+  @books.insert(id, book)
+  @contents.insert(id, contents)
+  for index, page in pages { @pages.insert((id, index + 1), page) }
+}
+
+pub fn State.contents_of(self, book_id: Str) -> Contents {
+  @contents.get(book_id) else panic("a book is saved with its contents")
+}
 
 pub State is saved_state.Stored {
   keeps_members = true
 
   fn rules(before: State, after: State, edit tx: Tx) {
-    State { branches } = after  // A new table won't compile until it's listed here.
+    State { branches, books, contents, pages } = after  // A new table has to be listed here.
 
     by_librarian = branches.all_changes(before.branches, (_, _, _) => tx.role >= access.librarian)
     tx.guard_rule("only a librarian changes a branch", by_librarian)
+
+    by_transcriber = books.all_changes(before.books, (_, _, _) => tx.role >= access.transcriber)
+    tx.guard_rule("an operator can't add or remove a book", by_transcriber)
+
+    // Sheets that are already embossed have to match the ones that are still to come.
+    is_unchanged = books.all_changes(before.books, (id, _, _) => comes_or_goes(before, after, id))
+      and contents.all_changes(before.contents, (id, _, _) => comes_or_goes(before, after, id))
+      and pages.all_changes(before.pages, ((id, _), _, _) => comes_or_goes(before, after, id))
+    tx.guard_rule("a stored book never changes", is_unchanged)
+
+    is_whole = books.all_changes(before.books, (id, _, book) => {
+      contents.has(id) == (book is not none) and pages.count_under(id) == (book?.page_count else 0)
+    })
+
+    tx.guard_rule("a book is added and removed whole", is_whole)
   }
+}
+
+fn comes_or_goes(before: State, after: State, book_id: Str) -> Bool {
+  before.books.has(book_id) != after.books.has(book_id)
 }

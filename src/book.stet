@@ -1,0 +1,20 @@
+// What the library keeps about a book, apart from its pages.
+import json { Json }
+import ./paper { Format, PageNumber }
+
+pub type Title = Text
+  where not it.is_blank() and it.char_count() <= 300, "must have 1 to 300 characters"
+
+pub data Book {
+  title: Title,
+  format: Format,
+  page_count: PageNumber,
+  uploaded_by: Text,
+  uploaded_at: Moment,
+}
+
+// `page` is the braille page on which the chapter starts.
+pub data Chapter { title: Title, page: PageNumber }
+pub Chapter is Json
+
+pub data Contents { chapters: List<Chapter> }

@@ -1,0 +1,77 @@
+import tasks
+import server/scenarios { Reply, TestClient, anonymous, power_loss, start }
+import ./scenes { book_json, hire, librarian, with_server }
+
+with scenarios
+
+test "a transcriber's book outlasts a power failure, and all staff can look it up" {
+  with_server(() => {
+    huda = librarian()
+    (tarek, omar) = (hire(huda, "tarek", "transcriber"), hire(huda, "omar", "operator"))
+    id = tarek.post("/books", book_json("الأيام", 7, [1, 4])).text_at("id")
+
+    power_loss()
+    start([])
+    found = omar.get("/books/{id}")
+    expect found.text_at("title") == "الأيام" and found.int_at("pages") == 7
+    expect found.int_at("chapters.1.page") == 4
+    expect omar.post("/books", book_json("Mine", 1)).status() == 403
+    expect anonymous().get("/books/{id}").status() == 401
+    expect omar.get("/books/nothing").status() == 404
+  })
+}
+
+test "the catalog is searched by title, and comes in parts" {
+  with_server(() => {
+    huda = librarian()
+    for title in ["Palace Walk", "Sugar Street", "Palace of Desire"] {
+      _ = huda.post("/books", book_json(title, 1))
+    }
+
+    first = huda.get("/books?title=palace&limit=1")
+    expect first.int_at("books.size") == 1 and first.text_at("books.0.title") == "Palace Walk"
+    second = huda.get("/books?title=palace&from={first.text_at("next")}")
+    expect second.int_at("books.size") == 1
+      and second.text_at("books.0.title") == "Palace of Desire"
+  })
+}
+
+test "a faulty upload is refused, with the place of the fault" {
+  with_server(() => {
+    huda = librarian()
+    good = book_json("Miramar", 3)
+    for (body, field, why) in [
+      (good.replace("P2", "A".repeat(41)), "braille", "page 2, line 1 has more than 40 cells"),
+      (good.replace("P3", `A\n`.repeat(26)), "braille", "page 3 has more than 25 lines"),
+      (good.replace("P1", `\u001b`), "braille", "page 1, line 1 has something"),
+      (book_json("Miramar", 0), "braille", "has no pages"),
+      (book_json(" ", 3), "title", "must have 1 to 300 characters"),
+      (book_json("Miramar", 3, [1, 4]), "chapters[1].page", "is past the last page"),
+      (book_json("Miramar", 3, [2, 1]), "chapters[1].page", "is out of order"),
+    ] {
+      reply = huda.post("/books", body)
+      expect reply.status() == 400 and reply.text_at("field") == field and reply.contains(why)
+    }
+
+    expect huda.get("/books").int_at("books.size") == 0
+  })
+}
+
+fn upload_once(client: TestClient, i: Int) -> Reply {
+  client.with_header("idempotency-key", "key-{i}").post("/books", book_json("Book {i}", 3, [2]))
+}
+
+test "whatever fails, an acknowledged book is kept, and a retry doesn't save it twice" {
+  with_server(() => {
+    huda = librarian()
+    replies = simulate(() => tasks.map_index(2, i => upload_once(huda, i)))
+    for reply in replies {
+      if reply.end is :status(201) {
+        expect huda.get("/books/{reply.text_at("id")}").int_at("chapters.0.page") == 2
+      }
+    }
+
+    expect tasks.map_index(2, i => upload_once(huda, i)).all(reply => reply.status() == 201)
+    expect huda.get("/books").int_at("books.size") == 2
+  })
+}

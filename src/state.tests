@@ -1,0 +1,65 @@
+// The routes never break these rules, so only these tests would notice if one were weakened.
+import ./paper { Format }
+
+const format = Format { cells_per_line: 40, lines_per_page: 25 }
+const limits = Limits { cells_per_line: 40, lines_per_page: 25, sides: :double, max_sheets: 2 }
+
+fn add_sample(edit state: State, id: Str) {
+  book = Book {
+    title: "Miramar",
+    format,
+    page_count: 2,
+    uploaded_by: "",
+    uploaded_at: Moment.epoch(),
+  }
+
+  state.add_book(id, book, Contents { chapters: [] }, [['A'], ['B']])
+}
+
+// Returns the rule that this edit would break, in a library that has book "a".
+fn broken_rule(role: Int, make_edit: fn(edit State)) -> Text? {
+  var before = State {}
+  add_sample(edit before, "a")
+  var after = copy before, tx = saved_state.fake_tx("ann", Moment.epoch(), role: role)
+  make_edit(edit after)
+  saved_state.run_rules(before, after, edit tx)
+  tx.broken_rule.map(rule => "{rule}")
+}
+
+test "only a librarian changes a branch" {
+  expect broken_rule(access.librarian, state => state.branches.put("giza", limits)) is none
+  expect broken_rule(access.transcriber, state => state.branches.put("giza", limits))
+    == "only a librarian changes a branch"
+}
+
+test "an operator can't add or remove a book" {
+  expect broken_rule(access.transcriber, state => add_sample(edit state, "b")) is none
+  expect broken_rule(access.operator, state => add_sample(edit state, "b"))
+    == "an operator can't add or remove a book"
+}
+
+test "a stored book never changes" {
+  part = each(0..4)
+  broken = broken_rule(access.librarian, state => match part {
+    0 => state.pages.put(("a", 1), ['C'])
+    1 => state.pages.remove(("a", 2))
+    2 => state.contents.remove("a")
+    else => {
+      _ = state.books.update("a", book => { book.format.cells_per_line = 1 })
+    }
+  })
+
+  expect broken == "a stored book never changes"
+}
+
+test "a book is added and removed whole" {
+  rule = "a book is added and removed whole"
+  expect broken_rule(access.librarian, state => state.books.remove("a")) == rule
+
+  incomplete = broken_rule(access.librarian, state => {
+    add_sample(edit state, "b")
+    state.pages.remove(("b", 2))
+  })
+
+  expect incomplete == rule
+}
