@@ -6,7 +6,10 @@ pub type Lines = Int where 1 <= it <= 200
 pub type SheetLimit = Int where 1 <= it <= 1_000
 
 // How many sides of a sheet are embossed.
-pub type Sides = single | double
+pub table Sides | per_sheet: Int {
+  single        | 1
+  double        | 2
+}
 
 // A branch's embosser, paper and binder. `max_sheets` is the most that one volume may have.
 pub data Limits {
