@@ -1,0 +1,143 @@
+// Divides a book into volumes.
+import ./paper { PageNumber, SheetLimit, Sides }
+import ./sheets { Span, sheets_in }
+
+// Returns the fewest volumes that can be bound, each within a quarter of the average thickness. Of
+// those divisions, it takes one that cuts the fewest chapters, and then the most even.
+pub fn divide(
+  page_count: PageNumber,
+  chapter_starts: [PageNumber],
+  sides: Sides,
+  max_sheets: SheetLimit,
+) -> List<Span> {
+  require every start in chapter_starts { start <= page_count }
+  claim covers(result, page_count)
+  claim every volume in result { sheets_in(volume.first, volume.last, sides) <= max_sheets }
+  claim every volume in result {
+    is_balanced(
+      sheets_in(volume.first, volume.last, sides),
+      sheets_in(1, page_count, sides),
+      max_sheets,
+    )
+  }
+
+  thickness = allowed_thickness(Span { first: 1, last: page_count }.sheet_count(sides), max_sheets)
+  plans = best_plans(page_count, chapter_starts, sides, thickness)
+
+  var volumes = List<Span>(), first = 1
+  while first <= page_count {
+    invariant 1 <= first <= page_count + 1
+    invariant if volumes.is_empty() { first == 1 } else { covers(volumes, first - 1) }
+    invariant every volume in volumes { thickness.allows(volume.first, volume.last, sides) }
+
+    plan = plans[first] else panic("an even division is always allowed")
+    volumes.push(Span { first, last: plan.last })
+    first = plan.last + 1
+  }
+
+  volumes
+}
+
+// The range of sheets that a volume may have.
+data Thickness { least: Int, most: Int }
+
+// The range is rounded outward, so that it has the sizes of an even division.
+fn allowed_thickness(total: PageNumber, max_sheets: SheetLimit) -> Thickness {
+  claim result.most <= max_sheets
+  claim every sheets in result.least..=result.most { is_balanced(sheets, total, max_sheets) }
+
+  volumes = total.ceil_div(max_sheets)
+  Thickness {
+    least: 3 * total / (4 * volumes),
+    most: min((5 * total).ceil_div(4 * volumes), max_sheets),
+  }
+}
+
+// Costs are compared a field at a time. The sum of the squares of the volumes' sheets is least when
+// they're most even.
+data Cost { volumes: Int = 0, cut_chapters: Int = 0, squares: Int = 0 }
+Cost is Ordered
+
+// The best way to bind the rest of a book. `last` is where the next volume ends.
+data Plan { last: PageNumber, cost: Cost }
+
+// Returns a plan for each page at which a volume may start, under its number. It works backward, so
+// that each plan is one volume and a plan that's already known.
+fn best_plans(
+  page_count: PageNumber,
+  chapter_starts: [PageNumber],
+  sides: Sides,
+  thickness: Thickness,
+) -> List<Plan?> {
+  require every start in chapter_starts { start <= page_count }
+  claim result.size == page_count + 1
+  claim every first, plan in result { is_allowed(plan, first, page_count, sides, thickness) }
+
+  var starts_chapter = List.filled(page_count + 1, false)
+  for start in chapter_starts { starts_chapter[start] = true }
+
+  var plans = List<Plan?>.filled(page_count + 1, none)
+  for first in reverse 1..page_count + 1 {
+    invariant plans.size == page_count + 1
+    invariant every at, plan in plans { is_allowed(plan, at, page_count, sides, thickness) }
+
+    // Starting on a back takes an extra sheet, which only a chapter is worth.
+    if sides is :double and first % 2 == 0 and not starts_chapter[first] { continue }
+
+    var best: Plan? = none
+    for last in first..page_count + 1 {
+      invariant is_allowed(best, first, page_count, sides, thickness)
+
+      sheets = Span { first, last }.sheet_count(sides)
+      if sheets > thickness.most { break }
+      if sheets < thickness.least { continue }
+
+      is_final = last == page_count
+      rest = if is_final { Cost {} } else { plans[last + 1]?.cost else continue }
+      cost = Cost {
+        volumes: rest.volumes + 1,
+        cut_chapters: rest.cut_chapters + if is_final or starts_chapter[last + 1] { 0 } else { 1 },
+        squares: rest.squares + sheets * sheets,
+      }
+
+      // A tie goes to the later end, so that the thicker volumes come first.
+      if best is some(known) and known.cost < cost { continue }
+      best = Plan { last, cost }
+    }
+
+    plans[first] = best
+  }
+
+  plans
+}
+
+// The volumes have each page from 1 through `page_count` once, in order.
+pub spec fn covers(volumes: [Span], page_count: Int) -> Bool {
+  volumes.size >= 1
+    and volumes[0].first == 1
+    and volumes[volumes.size - 1].last == page_count
+    and every at in 1..volumes.size { volumes[at].first == volumes[at - 1].last + 1 }
+}
+
+// The sheets are within a quarter of the average for the fewest volumes, to the nearest sheet
+// outward.
+spec fn is_balanced(sheets: Int, total: Int, max_sheets: SheetLimit) -> Bool {
+  volumes = total.ceil_div(max_sheets)
+  4 * volumes * (sheets + 1) > 3 * total and 4 * volumes * (sheets - 1) < 5 * total
+}
+
+spec fn Thickness.allows(self, first: Int, last: Int, sides: Sides) -> Bool {
+  @least <= sheets_in(first, last, sides) <= @most
+}
+
+spec fn is_allowed(
+  plan: Plan?,
+  first: Int,
+  page_count: Int,
+  sides: Sides,
+  thickness: Thickness,
+) -> Bool {
+  if plan is some(found) {
+    first <= found.last <= page_count and thickness.allows(first, found.last, sides)
+  }
+}
