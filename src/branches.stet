@@ -1,12 +1,15 @@
 // The routes for branches and their limits.
 import json { Json }
-import server/http { Request, Response }
+import server/http { Request, Response, SignedIn }
 import server/verbs { Verbs }
 import ./access { Librarian }
+import ./paging { Paging }
 import ./paper { Limits }
 import ./state { database }
 
 pub fn add_routes(edit router: http.Router<Text>) {
+  router.read("GET /branches", list)
+
   // allow(mass-assignment): a librarian sets all of the limits.
   router.write("PUT /branches/:name", save)
 }
@@ -22,5 +25,15 @@ fn save(by: Librarian, request: Request, name: BranchName, limits: Limits) -> Re
     status: u16 = if state.branches.has(name) { 200 } else { 201 }
     state.branches.put(name, limits)
     http.json_of(status, BranchReply { name, limits })
+  })
+}
+
+data Branches is Json { branches: List<BranchReply>, next: Text? }
+
+fn list(_: SignedIn<Text>, request: Request, paging: Paging) -> Branches {
+  database.read(request, state => {
+    page = state.branches.all()
+      .page(paging.from, paging.limit, (name, limits) => BranchReply { name, limits })
+    Branches { branches: page.items, next: page.next }
   })
 }

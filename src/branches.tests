@@ -10,6 +10,8 @@ test "a branch is saved, and outlasts a crash" {
 
     kill()
     start([])
+    expect huda.get("/branches").json_at("branches.0.limits") == limits_json("double", 50)
+
     changed = huda.put("/branches/giza", limits_json("single", 60))
     expect changed.status() == 200 and changed.json_at("limits") == limits_json("single", 60)
   })

@@ -13,12 +13,14 @@ import ./access
 import ./accounts
 import ./books
 import ./branches
+import ./jobs
 import ./state { database }
 
 fn add_routes(edit router: http.Router<Text>) {
   accounts.add_routes(edit router)
   books.add_routes(edit router)
   branches.add_routes(edit router)
+  jobs.add_routes(edit router)
   router.health("/healthz", () => true)
 }
 

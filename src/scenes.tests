@@ -47,3 +47,15 @@ pub fn book_json(title: Str, page_count: Int, chapter_starts: [Int] = [], more: 
   format = `{"cells_per_line":40,"lines_per_page":25}`
   "\{\"title\":{json.quote(title)},\"format\":{format},\"braille\":{braille},\"chapters\":[{chapters}]{more}}"
 }
+
+pub fn job_json(book_id: Str, branch: Str) -> Text {
+  json.object().put("book", book_id).put("branch", branch).finish()
+}
+
+// Adds the branch "giza" and a book of 19 pages, and returns the path of a job for them. Its
+// volumes are pages 1 to 7, 8 to 12 and 13 to 19, on 4, 3 and 4 double-sided sheets.
+pub fn sample_job(by: TestClient) -> Text {
+  _ = by.put("/branches/giza", limits_json("double", 4))
+  book_id = by.post("/books", book_json("Miramar", 19, [1, 8, 13])).text_at("id")
+  "/jobs/{by.post("/jobs", job_json(book_id, "giza")).text_at("id")}"
+}

@@ -4,7 +4,14 @@ import server/store
 import ./access
 import ./book { Book, Contents }
 import ./brf { Page }
+import ./job { Job }
 import ./paper { Limits }
+
+pub data JobIndexes { book: store.Index<Text> }
+
+pub JobIndexes is store.Indexes<Text, Job> {
+  fn add_keys(edit self, _id: Text, job: Job) { @book.add(job.book_id) }
+}
 
 // The catalog is in memory. A book's contents and pages are on disk, under its id.
 pub type State {
@@ -12,6 +19,7 @@ pub type State {
   pub books: store.Table<Text, Book> = store.Table(),
   pub contents: store.Table<Text, Contents, store.OnDisk> = store.Table(),
   pub pages: store.Table<(Text, Int), Page, store.OnDisk> = store.Table(),
+  pub jobs: store.Table<Text, Job, store.InMemory, JobIndexes> = store.Table(),
 }
 
 pub State is store.Tables
@@ -28,11 +36,13 @@ pub fn State.contents_of(self, book_id: Str) -> Contents {
   @contents.get(book_id) else panic("a book is saved with its contents")
 }
 
+pub fn State.has_jobs(self, book_id: Str) -> Bool { @jobs.count_by(it => it.book, book_id) > 0 }
+
 pub State is saved_state.Stored {
   keeps_members = true
 
   fn rules(before: State, after: State, edit tx: Tx) {
-    State { branches, books, contents, pages } = after  // A new table has to be listed here.
+    State { branches, books, contents, pages, jobs } = after  // A new table has to be listed here.
 
     by_librarian = branches.all_changes(before.branches, (_, _, _) => tx.role >= access.librarian)
     tx.guard_rule("only a librarian changes a branch", by_librarian)
@@ -51,6 +61,16 @@ pub State is saved_state.Stored {
     })
 
     tx.guard_rule("a book is added and removed whole", is_whole)
+
+    keeps_volumes =
+      jobs.all_changes(before.jobs, (_, old_job, new_job) => old_job is none or new_job is none)
+    tx.guard_rule("a job keeps its volumes", keeps_volumes)
+
+    has_sources = jobs.all_new_values(before.jobs, job => job.book_id, id => books.has(id))
+      and jobs.all_new_values(before.jobs, job => job.branch, name => branches.has(name))
+      and books.all_changes(before.books, (id, _, _) => books.has(id) or not after.has_jobs(id))
+      and branches.all_changes(before.branches, (name, _, _) => branches.has(name))
+    tx.guard_rule("a job's book and branch are kept", has_sources)
   }
 }
 

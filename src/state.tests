@@ -1,5 +1,5 @@
 // The routes never break these rules, so only these tests would notice if one were weakened.
-import ./paper { Format }
+import ./paper { Format, Sides }
 
 const format = Format { cells_per_line: 40, lines_per_page: 25 }
 const limits = Limits { cells_per_line: 40, lines_per_page: 25, sides: :double, max_sheets: 2 }
@@ -16,10 +16,17 @@ fn add_sample(edit state: State, id: Str) {
   state.add_book(id, book, Contents { chapters: [] }, [['A'], ['B']])
 }
 
-// Returns the rule that this edit would break, in a library that has book "a".
+fn sample_job(state: State, book_id: Str, branch: Str, sides: Sides = :double) -> Job {
+  book = state.books.get("a") else panic("every test has this book")
+  Job(book_id, book, [], branch, Limits { ..limits, sides }, Moment.epoch())
+}
+
+// Returns the rule that this edit would break, in a library that has book "a" and job "j".
 fn broken_rule(role: Int, make_edit: fn(edit State)) -> Text? {
   var before = State {}
   add_sample(edit before, "a")
+  before.branches.put("maadi", limits)
+  before.jobs.put("j", sample_job(before, "a", "maadi"))
   var after = copy before, tx = saved_state.fake_tx("ann", Moment.epoch(), role: role)
   make_edit(edit after)
   saved_state.run_rules(before, after, edit tx)
@@ -62,4 +69,28 @@ test "a book is added and removed whole" {
   })
 
   expect incomplete == rule
+}
+
+test "a job keeps its volumes" {
+  expect broken_rule(access.operator, state => state.jobs.remove("j")) is none
+  expect broken_rule(
+    access.operator,
+    state => state.jobs.put("j", sample_job(state, "a", "maadi", :single)),
+  ) == "a job keeps its volumes"
+}
+
+test "a job's book and branch are kept" {
+  part = each(0..4)
+  broken = broken_rule(access.librarian, state => match part {
+    0 => state.jobs.put("k", sample_job(state, "b", "maadi"))
+    1 => state.jobs.put("k", sample_job(state, "a", "giza"))
+    2 => state.branches.remove("maadi")
+    else => {
+      state.books.remove("a")
+      state.contents.remove("a")
+      _ = state.pages.remove_range(:under("a"))
+    }
+  })
+
+  expect broken == "a job's book and branch are kept"
 }
