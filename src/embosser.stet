@@ -1,6 +1,6 @@
 // What a branch's embosser may be sent.
 import error
-import ./paper { Format, Limits }
+import ./paper { Format, Limits, Sides }
 
 // A line or a page that overflows is wrapped by the embosser, which shifts all that follows it.
 pub fn check_fit(format: Format, limits: Limits) {
@@ -19,6 +19,30 @@ pub fn check_fit(format: Format, limits: Limits) {
     fail error.conflict(
       "the book has {format.lines_per_page} lines on a page, and the branch takes {limits.lines_per_page}",
       code: "too_long",
+    )
+  }
+}
+
+// A job that was laid out for the other kind of embosser would have its pages paired wrongly.
+pub fn check_sides(sides: Sides, limits: Limits) {
+  claim succeeds == (sides == limits.sides)
+
+  if sides != limits.sides {
+    fail error.conflict(
+      "the job is {sides}-sided, and the branch is now {limits.sides}-sided",
+      code: "sides_changed",
+    )
+  }
+}
+
+// The branch's limit may have been lowered since the volume was planned.
+pub fn check_binding(sheet_count: Int, limits: Limits) {
+  claim succeeds == (sheet_count <= limits.max_sheets)
+
+  if sheet_count > limits.max_sheets {
+    fail error.conflict(
+      "the volume has {sheet_count} sheets, and the branch now binds {limits.max_sheets}",
+      code: "too_thick",
     )
   }
 }

@@ -34,3 +34,8 @@ pub fn Job.new(
   volumes = division.divide(book.page_count, starts, limits.sides, limits.max_sheets)
   Job { book_id, branch, sides: limits.sides, volumes, created_at: now }
 }
+
+// Volumes count from 1.
+pub fn Job.volume(self, number: Int) -> Span? {
+  if number >= 1 { @volumes.get(number - 1) } else { none }
+}

@@ -13,13 +13,19 @@ import ./access
 import ./accounts
 import ./books
 import ./branches
+import ./downloads
 import ./jobs
+import ./sheets
 import ./state { database }
+
+// Every file for an embosser is made by the one function that checks that the book fits it.
+claim never uses sheets.file_for except [downloads.file_for_branch]
 
 fn add_routes(edit router: http.Router<Text>) {
   accounts.add_routes(edit router)
   books.add_routes(edit router)
   branches.add_routes(edit router)
+  downloads.add_routes(edit router)
   jobs.add_routes(edit router)
   router.health("/healthz", () => true)
 }

@@ -59,3 +59,13 @@ pub fn sample_job(by: TestClient) -> Text {
   book_id = by.post("/books", book_json("Miramar", 19, [1, 8, 13])).text_at("id")
   "/jobs/{by.post("/jobs", job_json(book_id, "giza")).text_at("id")}"
 }
+
+// Shows a download of such a book with a space between its sides, and a dash for a blank one.
+pub fn sides_in(file: Reply) -> Text {
+  expect file.status() == 200 and file.body.ends_with("\u{c}")
+
+  file.body.trim_suffix("\u{c}")
+    .split('\u{c}')
+    .map(side => if side == "\r\n" { "-" } else { side.trim() })
+    .join(" ")
+}

@@ -1,6 +1,19 @@
 // Lists of sheets as an operator writes them, such as "3,7-9,20-". An open range runs to the end.
+import error
 
 pub type Invalid = malformed | out_of_range
+
+// Like `parse`, but fails with a 400 that names the request's field.
+pub fn from_request(field: Str, text: Str, sheet_count: Size) -> List<Int> {
+  parse(text, sheet_count) catch invalid {
+    why: error.Sentence = match invalid {
+      :malformed => "must be a list of sheets, such as 3,7-9"
+      :out_of_range => "must be sheets from 1 to {sheet_count}"
+    }
+
+    fail error.with_field(error.bad_request(why), field)
+  }
+}
 
 // Returns the sheets in order and each once, however they were written. "" has none.
 pub fn parse(text: Str, sheet_count: Size) -> List<Int> {

@@ -6,6 +6,7 @@ import ./book { Book, Contents }
 import ./brf { Page }
 import ./job { Job }
 import ./paper { Limits }
+import ./sheets { Span }
 
 pub data JobIndexes { book: store.Index<Text> }
 
@@ -34,6 +35,18 @@ pub fn State.add_book(edit self, id: Str, book: Book, contents: Contents, pages:
 
 pub fn State.contents_of(self, book_id: Str) -> Contents {
   @contents.get(book_id) else panic("a book is saved with its contents")
+}
+
+pub fn State.pages_of(self, book_id: Str, span: Span) -> List<Page> {
+  claim result.size == span.last - span.first + 1
+  claim every index, page in result { @pages.row((book_id, span.first + index)) == page }
+
+  var pages = List<Page>()
+  for number in span.first..span.last + 1 {
+    pages.push(@pages.get((book_id, number)) else panic("a book is saved with all of its pages"))
+  }
+
+  pages
 }
 
 pub fn State.has_jobs(self, book_id: Str) -> Bool { @jobs.count_by(it => it.book, book_id) > 0 }

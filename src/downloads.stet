@@ -1,0 +1,81 @@
+// The routes that send a file for an embosser.
+import error
+import server/http { Request, Response, SignedIn }
+import server/verbs { Verbs }
+import ./book { Book }
+import ./embosser
+import ./paper { Limits }
+import ./sheet_list
+import ./sheets { Span }
+import ./state { database, State }
+
+pub fn add_routes(edit router: http.Router<Text>) {
+  router.read("GET /jobs/:id/volumes/:number", whole_volume)
+  router.read("GET /jobs/:id/volumes/:number/sheets/:list", replacements)
+}
+
+fn whole_volume(_: SignedIn<Text>, request: Request, id: Str, number: Int) -> Response {
+  database.read(request, state => {
+    source = volume_source(state, id, number)
+    embosser.check_binding(source.sheet_count(), source.limits)
+    download(state, source, source.span.all_sheets(source.limits.sides), "volume {number}")
+  })
+}
+
+// These may be for a volume that's already bound, so today's binding limit doesn't matter.
+fn replacements(_: SignedIn<Text>, request: Request, id: Str, number: Int, list: Str) -> Response {
+  database.read(request, state => {
+    source = volume_source(state, id, number)
+    chosen = sheet_list.from_request("sheets", list, source.sheet_count())
+    download(state, source, chosen, "volume {number} replacements")
+  })
+}
+
+// The pages that a download is taken from, and the limits that its branch has now.
+data Source { book_id: Text, book: Book, span: Span, limits: Limits }
+
+fn Source.sheet_count(self) -> Int { @span.sheet_count(@limits.sides) }
+
+fn volume_source(state: State, job_id: Str, number: Int) -> Source {
+  // Whatever has happened to the branch, the sheets are those that the job began with.
+  claim if succeeds {
+    state.jobs.row(job_id) is some(job)
+      and result.book_id == job.book_id
+      and result.span == job.volumes[number - 1]
+      and result.limits.sides == job.sides
+      and state.branches.row(job.branch) == result.limits
+      and state.books.row(job.book_id) == result.book
+  }
+
+  job = error.found(state.jobs.get(job_id))
+  span = error.found(job.volume(number))
+  book = state.books.get(job.book_id) else panic("a job's book is kept")
+  limits = state.branches.get(job.branch) else panic("a job's branch is kept")
+  embosser.check_sides(job.sides, limits)
+  Source { book_id: job.book_id, book, span, limits }
+}
+
+// An empty file might still feed a sheet, so no sheets are no content.
+fn download(state: State, source: Source, chosen: [Int], part: Str) -> Response {
+  if chosen.is_empty() { return http.empty(204) }
+
+  name = "{source.book.title.first_bytes(160)} - {part}.brf"
+  http.user_file_download("application/octet-stream", name, file_for_branch(state, source, chosen))
+    .header("x-sheets", sheet_list.text(chosen))
+    .header("x-sides", source.limits.sides.name)
+}
+
+pub fn file_for_branch(state: State, source: Source, chosen: [Int]) -> List<u8> {
+  claim if succeeds {
+    source.book.format.cells_per_line <= source.limits.cells_per_line
+      and source.book.format.lines_per_page <= source.limits.lines_per_page
+  }
+
+  embosser.check_fit(source.book.format, source.limits)
+  sheets.file_for(
+    source.span,
+    state.pages_of(source.book_id, source.span),
+    source.limits.sides,
+    chosen,
+  )
+}

@@ -1,0 +1,89 @@
+import json
+import server/scenarios { anonymous, kill, start }
+import ./scenes { job_json, librarian, limits_json, sample_job, sides_in, with_server }
+
+with scenarios
+
+test "the volumes have every page once, with odd pages on the fronts" {
+  with_server(() => {
+    huda = librarian()
+    job = sample_job(huda)
+
+    kill()
+    start([])
+    expect sides_in(huda.get("{job}/volumes/1")) == "P1 P2 P3 P4 P5 P6 P7 -"
+    expect sides_in(huda.get("{job}/volumes/2")) == "- P8 P9 P10 P11 P12"
+    expect sides_in(huda.get("{job}/volumes/3")) == "P13 P14 P15 P16 P17 P18 P19 -"
+    for number in ["0", "4", "-1", "-9223372036854775808", "one"] {
+      expect huda.get("{job}/volumes/{number}").status() == 404
+    }
+
+    expect anonymous().get("{job}/volumes/1").status() == 401
+  })
+}
+
+test "single-sided volumes put together are the uploaded file, byte for byte" {
+  with_server(() => {
+    huda = librarian()
+    every_cell =
+      List.filled_by(95, i => u8(32 + i)).chunks(40).map(line => line.utf8_lossy()).join("\r\n")
+    braille = "{every_cell}\u{c}\u{c}  A  \n\nB \u{c}\r\n\u{c}C\r\n\u{c}"
+    upload = json.object()
+      .put("title", "الأيام \"1\"\r\n")
+      .object("format", json.object().put("cells_per_line", 40).put("lines_per_page", 3))
+      .put("braille", braille)
+      .finish()
+
+    _ = huda.put("/branches/giza", limits_json("single", 3))
+    book_id = huda.post("/books", upload).text_at("id")
+    job_id = huda.post("/jobs", job_json(book_id, "giza")).text_at("id")
+    files = [1, 2].map(number => huda.get("/jobs/{job_id}/volumes/{number}"))
+    expect files[0].body + files[1].body == braille
+    expect files[1].header("x-sheets") == "1-2" and files[1].header("x-sides") == "single"
+    expect files[1].header("content-disposition").contains("%D8%A7%D9%84")
+  })
+}
+
+test "replacements have the original fronts and backs" {
+  with_server(() => {
+    huda = librarian()
+    job = sample_job(huda)
+    expect sides_in(huda.get("{job}/volumes/1/sheets/2")) == "P3 P4"
+    expect sides_in(huda.get("{job}/volumes/3/sheets/3-")) == "P17 P18 P19 -"
+
+    unsorted = huda.get("{job}/volumes/2/sheets/3,1,3")
+    expect sides_in(unsorted) == "- P8 P11 P12" and unsorted.header("x-sheets") == "1,3"
+    for list in ["0", "4", "2-1", "all"] {
+      expect huda.get("{job}/volumes/2/sheets/{list}").status() == 400
+    }
+  })
+}
+
+test "a lower binding limit stops a volume that's too thick, but not its replacements" {
+  with_server(() => {
+    huda = librarian()
+    job = sample_job(huda)
+    _ = huda.put("/branches/giza", limits_json("double", 3))
+    expect huda.get("{job}/volumes/1").text_at("error") == "too_thick"
+    expect sides_in(huda.get("{job}/volumes/1/sheets/4")) == "P7 -"
+    expect sides_in(huda.get("{job}/volumes/2")) == "- P8 P9 P10 P11 P12"
+  })
+}
+
+test "a job's files are refused once the branch can't emboss them" {
+  with_server(() => {
+    huda = librarian()
+    job = sample_job(huda)
+    for (limits, code) in [
+      (limits_json("double", 4, cells: 39), "too_wide"),
+      (limits_json("double", 4, lines: 24), "too_long"),
+      (limits_json("single", 100), "sides_changed"),
+    ] {
+      _ = huda.put("/branches/giza", limits)
+      for part in ["", "/sheets/1"] {
+        refusal = huda.get("{job}/volumes/1{part}")
+        expect refusal.status() == 409 and refusal.text_at("error") == code
+      }
+    }
+  })
+}
