@@ -8,24 +8,35 @@ import ./paper { Limits }
 import ./sheet_list
 import ./sheets { Span }
 import ./state { database, State }
+import ./volume { Volume }
 
 pub fn add_routes(edit router: http.Router<Text>) {
   router.read("GET /jobs/:id/volumes/:number", whole_volume)
+  router.read("GET /jobs/:id/volumes/:number/remaining", remaining)
   router.read("GET /jobs/:id/volumes/:number/sheets/:list", replacements)
 }
 
 fn whole_volume(_: SignedIn<Text>, request: Request, id: Str, number: Int) -> Response {
   database.read(request, state => {
-    source = volume_source(state, id, number)
+    (source, _) = find_volume(state, id, number)
     embosser.check_binding(source.sheet_count(), source.limits)
     download(state, source, source.span.all_sheets(source.limits.sides), "volume {number}")
+  })
+}
+
+fn remaining(_: SignedIn<Text>, request: Request, id: Str, number: Int) -> Response {
+  database.read(request, state => {
+    (source, volume) = find_volume(state, id, number)
+    needed = volume.needed()
+    if not needed.is_empty() { embosser.check_binding(source.sheet_count(), source.limits) }
+    download(state, source, needed, "volume {number} remaining")
   })
 }
 
 // These may be for a volume that's already bound, so today's binding limit doesn't matter.
 fn replacements(_: SignedIn<Text>, request: Request, id: Str, number: Int, list: Str) -> Response {
   database.read(request, state => {
-    source = volume_source(state, id, number)
+    (source, _) = find_volume(state, id, number)
     chosen = sheet_list.from_request("sheets", list, source.sheet_count())
     download(state, source, chosen, "volume {number} replacements")
   })
@@ -36,23 +47,25 @@ data Source { book_id: Text, book: Book, span: Span, limits: Limits }
 
 fn Source.sheet_count(self) -> Int { @span.sheet_count(@limits.sides) }
 
-fn volume_source(state: State, job_id: Str, number: Int) -> Source {
+fn find_volume(state: State, job_id: Str, number: Int) -> (Source, Volume) {
   // Whatever has happened to the branch, the sheets are those that the job began with.
   claim if succeeds {
+    (source, volume) = result
     state.jobs.row(job_id) is some(job)
-      and result.book_id == job.book_id
-      and result.span == job.volumes[number - 1]
-      and result.limits.sides == job.sides
-      and state.branches.row(job.branch) == result.limits
-      and state.books.row(job.book_id) == result.book
+      and volume == job.volumes[number - 1]
+      and source.span == volume.span
+      and source.limits.sides == job.sides
+      and source.book_id == job.book_id
+      and state.books.row(job.book_id) == source.book
+      and state.branches.row(job.branch) == source.limits
   }
 
   job = error.found(state.jobs.get(job_id))
-  span = error.found(job.volume(number))
+  volume = error.found(job.volume(number))
   book = state.books.get(job.book_id) else panic("a job's book is kept")
   limits = state.branches.get(job.branch) else panic("a job's branch is kept")
   embosser.check_sides(job.sides, limits)
-  Source { book_id: job.book_id, book, span, limits }
+  (Source { book_id: job.book_id, book, span: volume.span, limits }, volume)
 }
 
 // An empty file might still feed a sheet, so no sheets are no content.

@@ -65,6 +65,7 @@ test "a lower binding limit stops a volume that's too thick, but not its replace
     job = sample_job(huda)
     _ = huda.put("/branches/giza", limits_json("double", 3))
     expect huda.get("{job}/volumes/1").text_at("error") == "too_thick"
+    expect huda.get("{job}/volumes/1/remaining").text_at("error") == "too_thick"
     expect sides_in(huda.get("{job}/volumes/1/sheets/4")) == "P7 -"
     expect sides_in(huda.get("{job}/volumes/2")) == "- P8 P9 P10 P11 P12"
   })
@@ -80,7 +81,7 @@ test "a job's files are refused once the branch can't emboss them" {
       (limits_json("single", 100), "sides_changed"),
     ] {
       _ = huda.put("/branches/giza", limits)
-      for part in ["", "/sheets/1"] {
+      for part in ["", "/remaining", "/sheets/1"] {
         refusal = huda.get("{job}/volumes/1{part}")
         expect refusal.status() == 409 and refusal.text_at("error") == code
       }

@@ -5,12 +5,13 @@ import ./book { Book, Chapter }
 import ./division { covers }
 import ./paper { Limits, Sides }
 import ./sheets { Span, sheets_in }
+import ./volume { Volume }
 
 pub type Job {
   pub readonly book_id: Text,
   pub readonly branch: Text,
   pub readonly sides: Sides,
-  pub readonly volumes: List<Span>,
+  pub readonly volumes: List<Volume>,
   pub readonly created_at: Moment,
 }
 
@@ -25,17 +26,32 @@ pub fn Job.new(
   now: Moment,
 ) -> Job {
   require every chapter in chapters { chapter.page <= book.page_count }
-  claim covers(result.volumes, book.page_count)
+  claim covers(result.spans(), book.page_count)
   claim every volume in result.volumes {
-    sheets_in(volume.first, volume.last, result.sides) <= limits.max_sheets
+    volume.is_good.size == sheets_in(volume.span.first, volume.span.last, result.sides)
+      and volume.is_good.size <= limits.max_sheets
+      and not volume.is_good.has(true)
   }
 
   starts = chapters.map(chapter => chapter.page)
-  volumes = division.divide(book.page_count, starts, limits.sides, limits.max_sheets)
+  spans = division.divide(book.page_count, starts, limits.sides, limits.max_sheets)
+  volumes = spans.map(span => Volume(span, limits.sides))
   Job { book_id, branch, sides: limits.sides, volumes, created_at: now }
 }
 
+fn Job.spans(self) -> List<Span> { @volumes.map(volume => volume.span) }
+
 // Volumes count from 1.
-pub fn Job.volume(self, number: Int) -> Span? {
+pub fn Job.volume(self, number: Int) -> Volume? {
   if number >= 1 { @volumes.get(number - 1) } else { none }
+}
+
+pub fn Job.report(edit self, number: Int, embossed: [Int], spoiled: [Int]) {
+  require 1 <= number <= @volumes.size
+
+  @volumes[number - 1].report(embossed, spoiled)
+}
+
+pub fn Job.has_same_sheets(self, other: Job) -> Bool {
+  @book_id == other.book_id and @sides == other.sides and @spans() == other.spans()
 }

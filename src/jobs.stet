@@ -8,16 +8,27 @@ import ./embosser
 import ./job { Job }
 import ./paging { Paging }
 import ./paper { Sides }
+import ./sheet_list
 import ./state { database }
+import ./volume { Volume }
 
 pub fn add_routes(edit router: http.Router<Text>) {
   router.read("GET /jobs", list)
   router.read("GET /jobs/:id", show)
   router.write("POST /jobs", create)
+  router.write("POST /jobs/:id/volumes/:number/reports", report)
 }
 
-data Summary is Json { id: Text, book: Text, branch: Text, sides: Sides, created_at: Moment }
-data VolumeReply is Json { number: Int, first_page: Int, last_page: Int, sheets: Int }
+data Summary is Json {
+  id: Text,
+  book: Text,
+  branch: Text,
+  sides: Sides,
+  sheets_needed: Int,
+  created_at: Moment,
+}
+
+data VolumeReply is Json { number: Int, first_page: Int, last_page: Int, sheets: Int, needed: Text }
 data Details is Json { job: format.Flat<Summary>, volumes: List<VolumeReply> }
 
 fn summary(id: Str, job: Job) -> Summary {
@@ -26,21 +37,23 @@ fn summary(id: Str, job: Job) -> Summary {
     book: job.book_id,
     branch: job.branch,
     sides: job.sides,
+    sheets_needed: job.volumes.sum(volume => volume.needed().size),
     created_at: job.created_at,
   }
 }
 
-fn details(id: Str, job: Job) -> Details {
-  volumes = List.filled_by(job.volumes.size, index => {
-    span = job.volumes[index]
-    VolumeReply {
-      number: index + 1,
-      first_page: span.first,
-      last_page: span.last,
-      sheets: span.sheet_count(job.sides),
-    }
-  })
+fn volume_reply(number: Int, volume: Volume) -> VolumeReply {
+  VolumeReply {
+    number,
+    first_page: volume.span.first,
+    last_page: volume.span.last,
+    sheets: volume.sheet_count(),
+    needed: sheet_list.text(volume.needed()),
+  }
+}
 
+fn details(id: Str, job: Job) -> Details {
+  volumes = List.filled_by(job.volumes.size, index => volume_reply(index + 1, job.volumes[index]))
   Details { job: format.Flat(summary(id, job)), volumes }
 }
 
@@ -56,6 +69,28 @@ fn create(caller: SignedIn<Text>, request: Request, new: NewJob) -> Response {
     job = Job(new.book, book, state.contents_of(new.book).chapters, new.branch, limits, tx.now)
     state.jobs.insert(id, job)
     http.json_of(201, details(id, job))
+  })
+}
+
+data Report is Json { embossed: Text = "", spoiled: Text = "" }
+
+// Only the operator knows what came out of the embosser, so a download never counts as progress.
+fn report(
+  caller: SignedIn<Text>,
+  request: Request,
+  id: Str,
+  number: Int,
+  sent: Report,
+) -> Response {
+  database.write(request, caller, (state, _) => {
+    var job = error.found(state.jobs.get(id))
+    sheet_count = error.found(job.volume(number)).sheet_count()
+    embossed = sheet_list.from_request("embossed", sent.embossed, sheet_count)
+    spoiled = sheet_list.from_request("spoiled", sent.spoiled, sheet_count)
+
+    job.report(number, embossed, spoiled)
+    state.jobs.put(id, job)
+    http.json_of(200, volume_reply(number, job.volumes[number - 1]))
   })
 }
 

@@ -1,5 +1,8 @@
-import server/scenarios { Reply, power_loss, start }
-import ./scenes { book_json, hire, job_json, librarian, limits_json, sample_job, with_server }
+import tasks
+import server/scenarios { Reply, TestClient, power_loss, start }
+import ./scenes {
+  book_json, hire, job_json, librarian, limits_json, sample_job, sides_in, with_server,
+}
 
 with scenarios
 
@@ -48,5 +51,74 @@ test "a book that's too wide or too long for the branch is refused" {
     expect huda.post("/jobs", job_json(book_id, "luxor")).status() == 404
     expect huda.post("/jobs", job_json("nothing", "giza")).status() == 404
     expect huda.get("/jobs").int_at("jobs.size") == 0
+  })
+}
+
+test "an interrupted embosser gets exactly the sheets that it still needs" {
+  with_server(() => {
+    huda = librarian()
+    (job, omar) = (sample_job(huda), hire(huda, "omar", "operator"))
+    volume = "{job}/volumes/3"
+    expect omar.get("{volume}/remaining").body == omar.get(volume).body
+
+    // The power fails after three sheets, and the second is torn.
+    reported = omar.post("{volume}/reports", `{"embossed":"1-3","spoiled":"2"}`)
+    expect reported.text_at("needed") == "2,4"
+    power_loss()
+    start([])
+
+    rest = huda.get("{volume}/remaining")
+    expect sides_in(rest) == "P15 P16 P19 -" and rest.header("x-sheets") == "2,4"
+    expect huda.get(job).int_at("sheets_needed") == 9
+    expect huda.get(job).text_at("volumes.0.needed") == "1-4"
+
+    _ = huda.post("{volume}/reports", `{"embossed":"2,4"}`)
+    expect omar.get("{volume}/remaining").status() == 204
+
+    _ = omar.post("{volume}/reports", `{"spoiled":"1"}`)
+    expect sides_in(omar.get("{volume}/remaining")) == "P13 P14"
+  })
+}
+
+test "a report with a mistake changes nothing" {
+  with_server(() => {
+    huda = librarian()
+    job = sample_job(huda)
+    for body in [`{"embossed":"1-5"}`, `{"embossed":"1","spoiled":"0"}`, `{"embosed":"1"}`] {
+      expect huda.post("{job}/volumes/1/reports", body).status() == 400
+    }
+
+    expect huda.post("{job}/volumes/4/reports", `{"embossed":"1"}`).status() == 404
+    expect huda.get(job).int_at("sheets_needed") == 11
+  })
+}
+
+test "a late repeat of a report doesn't hide a sheet that has been spoiled since" {
+  with_server(() => {
+    huda = librarian()
+    volume = "{sample_job(huda)}/volumes/1"
+    keyed = huda.with_header("idempotency-key", "first")
+    _ = keyed.post("{volume}/reports", `{"embossed":"1-4"}`)
+    _ = huda.post("{volume}/reports", `{"spoiled":"2"}`)
+    expect keyed.post("{volume}/reports", `{"embossed":"1-4"}`).status() == 200
+    expect sides_in(huda.get("{volume}/remaining")) == "P3 P4"
+  })
+}
+
+fn report_sheet(client: TestClient, job: Str, sheet: Int) -> Reply {
+  client.post("{job}/volumes/1/reports", json.object().put("embossed", "{sheet}").finish())
+}
+
+test "whatever fails, reports that are made at once are all kept if they're acknowledged" {
+  with_server(() => {
+    huda = librarian()
+    job = sample_job(huda)
+    replies = simulate(() => tasks.map_index(3, i => report_sheet(huda, job, i + 1)))
+
+    needed = sheet_list.parse(huda.get(job).text_at("volumes.0.needed"), 4)
+    expect needed.has(4)
+    for i, reply in replies {
+      if reply.end is :status(200) { expect not needed.has(i + 1) }
+    }
   })
 }

@@ -75,8 +75,13 @@ pub State is saved_state.Stored {
 
     tx.guard_rule("a book is added and removed whole", is_whole)
 
-    keeps_volumes =
-      jobs.all_changes(before.jobs, (_, old_job, new_job) => old_job is none or new_job is none)
+    keeps_volumes = jobs.all_changes(
+      before.jobs,
+      (_, old_job, new_job) => match (old_job, new_job) {
+        (some(earlier), some(later)) => earlier.has_same_sheets(later)
+        else => true
+      },
+    )
     tx.guard_rule("a job keeps its volumes", keeps_volumes)
 
     has_sources = jobs.all_new_values(before.jobs, job => job.book_id, id => books.has(id))

@@ -73,6 +73,10 @@ test "a book is added and removed whole" {
 
 test "a job keeps its volumes" {
   expect broken_rule(access.operator, state => state.jobs.remove("j")) is none
+  expect broken_rule(access.operator, state => {
+    _ = state.jobs.update("j", job => job.report(1, [1], []))
+  }) is none
+
   expect broken_rule(
     access.operator,
     state => state.jobs.put("j", sample_job(state, "a", "maadi", :single)),
