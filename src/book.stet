@@ -1,6 +1,7 @@
 // What the library keeps about a book, apart from its pages.
 import json { Json }
 import ./paper { Format, PageNumber }
+import ./print_pages { PrintPage }
 
 pub type Title = Text
   where not it.is_blank() and it.char_count() <= 300, "must have 1 to 300 characters"
@@ -17,4 +18,5 @@ pub data Book {
 pub data Chapter { title: Title, page: PageNumber }
 pub Chapter is Json
 
-pub data Contents { chapters: List<Chapter> }
+pub data Contents { chapters: List<Chapter>, print_pages: List<PrintPage> }
+pub Contents is Json

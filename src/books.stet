@@ -10,6 +10,7 @@ import ./book { Book, Chapter, Contents, Title }
 import ./brf { Page }
 import ./paging { Paging }
 import ./paper { Format, max_pages }
+import ./print_pages { PrintPage }
 import ./state { database }
 
 // This has room for 10,000 full pages of 40 by 25, written as JSON.
@@ -35,11 +36,21 @@ fn summary(id: Str, book: Book) -> Summary {
   }
 }
 
-data Upload is Json { title: Title, format: Format, braille: Text, chapters: List<Chapter> = [] }
+type Chapters = List<Chapter> where it.size <= max_pages
+type PrintPages = List<PrintPage> where it.size <= 2 * max_pages
+
+data Upload is Json {
+  title: Title,
+  format: Format,
+  braille: Text,
+  chapters: Chapters = [],
+  print_pages: PrintPages = [],
+}
 
 fn upload(by: Transcriber, request: Request, new: Upload) -> Response {
   pages = request.compute(() => Frozen.of(read_braille(new.braille, new.format)))
   check_chapters(new.chapters, pages.size)
+  check_print_pages(new.print_pages, pages.size)
 
   database.write(request, by.caller, (state, tx) => {
     id = tx.new_id()
@@ -51,7 +62,12 @@ fn upload(by: Transcriber, request: Request, new: Upload) -> Response {
       uploaded_at: tx.now,
     }
 
-    state.add_book(id, book, Contents { chapters: new.chapters }, pages)
+    state.add_book(
+      id,
+      book,
+      Contents { chapters: new.chapters, print_pages: new.print_pages },
+      pages,
+    )
     http.json_of(201, summary(id, book))
   })
 }
@@ -84,6 +100,16 @@ fn check_chapters(chapters: [Chapter], page_count: Int) {
   }
 }
 
+fn check_print_pages(listed: [PrintPage], page_count: Int) {
+  (index, fault) = print_pages.first_fault(listed, page_count) else return
+  fail match fault {
+    :past_the_end =>
+      bad_field("print_pages[{index}].page", "is past the last page, which is {page_count}")
+    :out_of_order => bad_field("print_pages[{index}].page", "is out of order")
+    :repeated => bad_field("print_pages[{index}].number", "is listed twice")
+  }
+}
+
 fn bad_field(field: Str, take why: error.Sentence) -> error.Error {
   error.with_field(error.bad_request(why), field)
 }
@@ -102,11 +128,11 @@ fn list(_: SignedIn<Text>, request: Request, search: Search, paging: Paging) -> 
   })
 }
 
-data Details is Json { book: format.Flat<Summary>, chapters: List<Chapter> }
+data Details is Json { book: format.Flat<Summary>, contents: format.Flat<Contents> }
 
 fn show(_: SignedIn<Text>, request: Request, id: Str) -> Details {
   database.read(request, state => {
     book = error.found(state.books.get(id))
-    Details { book: format.Flat(summary(id, book)), chapters: state.contents_of(id).chapters }
+    Details { book: format.Flat(summary(id, book)), contents: format.Flat(state.contents_of(id)) }
   })
 }

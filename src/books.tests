@@ -36,6 +36,12 @@ test "the catalog is searched by title, and comes in parts" {
   })
 }
 
+// A book of three pages, whose print page 1 starts on the second and is followed by this one.
+fn with_print_page(number: Str, page: Int) -> Text {
+  second = json.object().put("number", number).put("page", page).finish()
+  book_json("Miramar", 3, more: `,"print_pages":[{"number":"1","page":2},` + second + "]")
+}
+
 test "a faulty upload is refused, with the place of the fault" {
   with_server(() => {
     huda = librarian()
@@ -48,6 +54,9 @@ test "a faulty upload is refused, with the place of the fault" {
       (book_json(" ", 3), "title", "must have 1 to 300 characters"),
       (book_json("Miramar", 3, [1, 4]), "chapters[1].page", "is past the last page"),
       (book_json("Miramar", 3, [2, 1]), "chapters[1].page", "is out of order"),
+      (with_print_page("2", 4), "print_pages[1].page", "is past the last page"),
+      (with_print_page("2", 1), "print_pages[1].page", "is out of order"),
+      (with_print_page("١", 3), "print_pages[1].number", "is listed twice"),
     ] {
       reply = huda.post("/books", body)
       expect reply.status() == 400 and reply.text_at("field") == field and reply.contains(why)

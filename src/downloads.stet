@@ -5,6 +5,7 @@ import server/verbs { Verbs }
 import ./book { Book }
 import ./embosser
 import ./paper { Limits }
+import ./print_pages { PrintNumber }
 import ./sheet_list
 import ./sheets { Span }
 import ./state { database, State }
@@ -14,6 +15,7 @@ pub fn add_routes(edit router: http.Router<Text>) {
   router.read("GET /jobs/:id/volumes/:number", whole_volume)
   router.read("GET /jobs/:id/volumes/:number/remaining", remaining)
   router.read("GET /jobs/:id/volumes/:number/sheets/:list", replacements)
+  router.read("GET /books/:id/passage", passage)
 }
 
 fn whole_volume(_: SignedIn<Text>, request: Request, id: Str, number: Int) -> Response {
@@ -40,6 +42,38 @@ fn replacements(_: SignedIn<Text>, request: Request, id: Str, number: Int, list:
     chosen = sheet_list.from_request("sheets", list, source.sheet_count())
     download(state, source, chosen, "volume {number} replacements")
   })
+}
+
+// `sheets` picks some of the passage's sheets, as after an interruption.
+data PassageQuery { branch: Text, from: PrintNumber, to: PrintNumber?, sheets: Text? }
+PassageQuery is http.Query { null_is_none = false }
+
+// A passage isn't bound, so it may have any number of sheets.
+fn passage(_: SignedIn<Text>, request: Request, id: Str, query: PassageQuery) -> Response {
+  database.read(request, state => {
+    book = error.found(state.books.get(id))
+    limits = state.branches.get(query.branch) else fail error.not_found("there's no such branch")
+
+    listed = state.contents_of(id).print_pages
+    from = print_pages.find(listed, query.from) else fail no_print_page("from")
+    to = print_pages.find(listed, query.to else query.from) else fail no_print_page("to")
+    if to < from {
+      fail error.with_field(error.bad_request("comes before the first page"), "to")
+    }
+
+    span = print_pages.passage(listed, book.page_count, from, to)
+    chosen = match query.sheets {
+      some(list) => sheet_list.from_request("sheets", list, span.sheet_count(limits.sides))
+      none => span.all_sheets(limits.sides)
+    }
+
+    source = Source { book_id: id, book, span, limits }
+    download(state, source, chosen, "print pages {listed[from].number} to {listed[to].number}")
+  })
+}
+
+fn no_print_page(field: Str) -> error.Error {
+  error.with_field(error.not_found("isn't one of the book's print pages"), field)
 }
 
 // The pages that a download is taken from, and the limits that its branch has now.

@@ -1,6 +1,6 @@
 import json
 import server/scenarios { anonymous, kill, start }
-import ./scenes { job_json, librarian, limits_json, sample_job, sides_in, with_server }
+import ./scenes { book_json, job_json, librarian, limits_json, sample_job, sides_in, with_server }
 
 with scenarios
 
@@ -85,6 +85,54 @@ test "a job's files are refused once the branch can't emboss them" {
         refusal = huda.get("{job}/volumes/1{part}")
         expect refusal.status() == 409 and refusal.text_at("error") == code
       }
+    }
+  })
+}
+
+const sample_print_pages = """
+  ,"print_pages":[
+    \{"number":"v","page":1}, \{"number":"1","page":4,"at_top":true},
+    \{"number":"2","page":7}, \{"number":"3","page":10}
+  ]
+  """
+
+test "a passage has the braille for its print pages, on the sides that it has in the book" {
+  with_server(() => {
+    huda = librarian()
+    _ = huda.put("/branches/giza", limits_json("double", 1))
+    _ = huda.put("/branches/shubra", limits_json("single", 1))
+    book = "/books/{huda.post("/books", book_json("Miramar", 11, more: sample_print_pages)).text_at("id")}"
+    expect huda.get(book).text_at("print_pages.0.number") == "v"
+
+    for (query, expected) in [
+      ("branch=giza&from=v", "P1 P2 P3 -"),
+      ("branch=giza&from=1", "- P4 P5 P6 P7 -"),
+      ("branch=giza&from=%D9%A2&to=3", "P7 P8 P9 P10 P11 -"),
+      ("branch=giza&from=1&to=2&sheets=3-", "P7 P8 P9 P10"),
+      ("branch=shubra&from=1", "P4 P5 P6 P7"),
+    ] {
+      expect sides_in(huda.get("{book}/passage?{query}")) == expected
+    }
+  })
+}
+
+test "a passage is refused if it isn't in the book, or is too wide for the branch" {
+  with_server(() => {
+    huda = librarian()
+    _ = huda.put("/branches/giza", limits_json("double", 50))
+    _ = huda.put("/branches/narrow", limits_json("double", 50, cells: 32))
+    id = huda.post("/books", book_json("Miramar", 11, more: sample_print_pages)).text_at("id")
+    for (query, status) in [
+      ("branch=narrow&from=1", 409),
+      ("branch=luxor&from=1", 404),
+      ("branch=giza&from=4", 404),
+      ("branch=giza&from=1&to=4", 404),
+      ("branch=giza&from=2&to=1", 400),
+      ("branch=giza&from=1&to=", 400),
+      ("branch=giza&from=1&sheets=4", 400),
+      ("branch=giza", 400),
+    ] {
+      expect huda.get("/books/{id}/passage?{query}").status() == status
     }
   })
 }

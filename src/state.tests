@@ -13,7 +13,7 @@ fn add_sample(edit state: State, id: Str) {
     uploaded_at: Moment.epoch(),
   }
 
-  state.add_book(id, book, Contents { chapters: [] }, [['A'], ['B']])
+  state.add_book(id, book, Contents { chapters: [], print_pages: [] }, [['A'], ['B']])
 }
 
 fn sample_job(state: State, book_id: Str, branch: Str, sides: Sides = :double) -> Job {

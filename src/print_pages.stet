@@ -1,0 +1,94 @@
+// Matches the pages of the print edition to the braille pages.
+import json { Json }
+import unicode
+import ./paper { PageNumber }
+import ./sheets { Span }
+
+// A page's number as it's printed, such as "12", "xii" or "١٢".
+pub type PrintNumber = Text
+  where not it.is_blank() and it.char_count() <= 20, "must have 1 to 20 characters"
+
+// `page` is the braille page on which the print page starts. That's usually partway down, so the
+// one before it ends there too, unless it's `at_top`.
+pub data PrintPage { number: PrintNumber, page: PageNumber, at_top: Bool = false }
+pub PrintPage is Json
+
+pub type Fault = past_the_end | out_of_order | repeated
+
+// Returns the position of the first print page that's wrong, and why.
+pub fn first_fault(print_pages: [PrintPage], page_count: Int) -> (Int, Fault)? {
+  claim if result is none { is_in_order(print_pages, page_count) }
+
+  var seen = Set<Text>()
+  for index, print_page in print_pages {
+    if print_page.page > page_count { return (index, :past_the_end) }
+    if index > 0 and end_before(print_page) < print_pages[index - 1].page {
+      return (index, :out_of_order)
+    }
+
+    number = key(print_page.number)
+    if seen.has(number) { return (index, :repeated) }
+    seen.add(number)
+  }
+
+  none
+}
+
+pub fn find(print_pages: [PrintPage], number: Str) -> Int? {
+  wanted = key(number)
+  print_pages.find_where(print_page => key(print_page.number) == wanted)
+}
+
+// Returns the braille pages for the print pages at the positions `from` through `to`.
+pub fn passage(print_pages: [PrintPage], page_count: PageNumber, from: Int, to: Int) -> Span {
+  require 0 <= from <= to < print_pages.size
+
+  // None of those print pages is cut short, and neither end has a braille page too many.
+  claim if is_in_order(print_pages, page_count) {
+    (every index in from..=to {
+      every page in 1..=page_count {
+        if has_text_on(print_pages, index, page) { result.first <= page <= result.last }
+      }
+    })
+      and has_text_on(print_pages, from, result.first)
+      and has_text_on(print_pages, to, result.last)
+  }
+
+  last = if print_pages.get(to + 1) is some(next) { end_before(next) } else { page_count }
+  Span { first: print_pages[from].page, last }
+}
+
+// Returns the braille page on which the print page before this one ends.
+fn end_before(next: PrintPage) -> Int {
+  if next.at_top { next.page - 1 } else { next.page }
+}
+
+// Numbers match whatever their case, and in Arabic, Persian or Western digits.
+fn key(number: Str) -> Text {
+  var found = ""
+  for char in unicode.lower(unicode.trim(number)).chars {
+    match char {
+      '\u{660}'..='\u{669}' => found.add_int(Int(char) - Int('\u{660}'))
+      '\u{6f0}'..='\u{6f9}' => found.add_int(Int(char) - Int('\u{6f0}'))
+      else => found.push_char(char)
+    }
+  }
+
+  found
+}
+
+spec fn is_in_order(print_pages: [PrintPage], page_count: Int) -> Bool {
+  every later, print_page in print_pages {
+    print_page.page <= page_count and every earlier in 0..later {
+      print_pages[earlier].page < print_page.page
+        or (print_pages[earlier].page == print_page.page and not print_page.at_top)
+    }
+  }
+}
+
+// A print page runs from where it starts to where the next one does, or to the end of the book.
+spec fn has_text_on(print_pages: [PrintPage], index: Int, page: Int) -> Bool {
+  start = print_pages.get(index) else return false
+  next = print_pages.get(index + 1) else return start.page <= page
+  start.page <= page and (page < next.page or (page == next.page and not next.at_top))
+}

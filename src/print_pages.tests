@@ -1,0 +1,37 @@
+const sample = [
+  PrintPage { number: "iv", page: 2 },
+  PrintPage { number: "1", page: 4, at_top: true },
+  PrintPage { number: "2", page: 6 },
+  PrintPage { number: "3", page: 6 },
+  PrintPage { number: "١٠", page: 8 },
+]
+
+fn pages_for(from: Str, to: Str) -> (Int, Int)? {
+  span = passage(sample, 11, try find(sample, from), try find(sample, to))
+  (span.first, span.last)
+}
+
+test "a passage includes the braille page that it shares with the next print page" {
+  expect pages_for("1", "1") == (4, 6) and pages_for("2", "2") == (6, 6)
+  expect pages_for("iv", "iv") == (2, 3)
+  expect pages_for("iv", "3") == (2, 8)
+}
+
+test "the last print page runs to the end of the book" { expect pages_for("١٠", "١٠") == (8, 11) }
+
+test "a number is found in any case and in any digits" {
+  expect find(sample, " IV") == 0 and find(sample, "٢") == 2 and find(sample, "۳") == 3
+  expect find(sample, "10") == 4 and find(sample, "4") is none
+}
+
+test "print pages have to be in the book, in order and different" {
+  expect first_fault(sample, 8) is none and first_fault([], 1) is none
+  expect first_fault(sample, 7) == (4, :past_the_end)
+  for (last, fault) in [
+    (PrintPage { number: "11", page: 7 }, Fault.out_of_order),
+    (PrintPage { number: "11", page: 8, at_top: true }, Fault.out_of_order),
+    (PrintPage { number: "10", page: 9 }, Fault.repeated),
+  ] {
+    expect first_fault(sample[..] + [last], 11) == (5, fault)
+  }
+}
