@@ -1,6 +1,7 @@
 // Who may do what. A role includes those below it, and all staff may read everything.
 import json { Json }
 import server/verbs
+import ./book { Book }
 
 // The ranks are saved with the accounts, so they can't be renumbered.
 pub const operator = 0
@@ -20,4 +21,8 @@ pub type Librarian = verbs.HasRole<Text, librarian>
 
 pub fn role_of(rank: Int) -> Role {
   Role.all.first_where(role => role.rank == rank) else panic("only a Role's rank is ever saved")
+}
+
+pub fn may_remove_book(user_id: Str, rank: Int, book: Book) -> Bool {
+  rank >= librarian or (rank >= transcriber and book.uploaded_by == user_id)
 }

@@ -19,6 +19,7 @@ const max_upload_bytes = 16 << 20
 pub fn add_routes(edit router: http.Router<Text>) {
   router.read("GET /books", list)
   router.read("GET /books/:id", show)
+  router.write("DELETE /books/:id", remove)
   router.with(http.Options { max_body: max_upload_bytes, cpu: 2s }, group => {
     group.write("POST /books", upload)
   })
@@ -134,5 +135,22 @@ fn show(_: SignedIn<Text>, request: Request, id: Str) -> Details {
   database.read(request, state => {
     book = error.found(state.books.get(id))
     Details { book: format.Flat(summary(id, book)), contents: format.Flat(state.contents_of(id)) }
+  })
+}
+
+// A job needs its book for as long as it may need a replacement sheet.
+fn remove(by: Transcriber, request: Request, id: Str) -> Response {
+  database.write(request, by.caller, (state, tx) => {
+    book = error.found(state.books.get(id))
+    if not access.may_remove_book(tx.user_id, tx.role, book) {
+      fail error.forbidden("someone else uploaded this book")
+    }
+
+    if state.has_jobs(id) {
+      fail error.conflict("remove the book's jobs first", code: "has_jobs")
+    }
+
+    state.remove_book(id)
+    http.empty(204)
   })
 }

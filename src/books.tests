@@ -1,6 +1,8 @@
 import tasks
 import server/scenarios { Reply, TestClient, anonymous, power_loss, start }
-import ./scenes { book_json, hire, librarian, with_server }
+import ./scenes {
+  book_json, hire, job_json, librarian, limits_json, sample_job, sides_in, with_server,
+}
 
 with scenarios
 
@@ -82,5 +84,40 @@ test "whatever fails, an acknowledged book is kept, and a retry doesn't save it 
 
     expect tasks.map_index(2, i => upload_once(huda, i)).all(reply => reply.status() == 201)
     expect huda.get("/books").int_at("books.size") == 2
+  })
+}
+
+test "a book is removed by its uploader or a librarian, once it has no jobs" {
+  with_server(() => {
+    huda = librarian()
+    (job, tarek) = (sample_job(huda), hire(huda, "tarek", "transcriber"))
+    hudas = "/books/{huda.get(job).text_at("book")}"
+    expect tarek.delete(hudas).status() == 403
+    expect huda.delete(hudas).text_at("error") == "has_jobs"
+
+    for remover in [tarek, huda] {
+      tareks = "/books/{tarek.post("/books", book_json("Draft", 2)).text_at("id")}"
+      expect remover.delete(tareks).status() == 204 and huda.get(tareks).status() == 404
+    }
+
+    expect sides_in(huda.get("{job}/volumes/1/sheets/1")) == "P1 P2"
+    expect huda.delete(job).status() == 204 and huda.delete(job).status() == 404
+    expect huda.delete(hudas).status() == 204
+  })
+}
+
+test "if a book is removed just as a job for it starts, only one of the two happens" {
+  with_server(() => {
+    huda = librarian()
+    _ = huda.put("/branches/giza", limits_json("single", 5))
+    id = huda.post("/books", book_json("Miramar", 2)).text_at("id")
+    statuses = simulate(only: [], () => {
+      tasks.all(
+        () => huda.delete("/books/{id}").status(),
+        () => huda.post("/jobs", job_json(id, "giza")).status(),
+      )
+    })
+
+    expect statuses == (204, 404) or statuses == (409, 201)
   })
 }

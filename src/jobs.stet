@@ -16,6 +16,7 @@ pub fn add_routes(edit router: http.Router<Text>) {
   router.read("GET /jobs", list)
   router.read("GET /jobs/:id", show)
   router.write("POST /jobs", create)
+  router.write("DELETE /jobs/:id", remove)
   router.write("POST /jobs/:id/volumes/:number/reports", report)
 }
 
@@ -111,5 +112,13 @@ fn list(_: SignedIn<Text>, request: Request, search: Search, paging: Paging) -> 
     })
 
     Jobs { jobs: page.items, next: page.next }
+  })
+}
+
+fn remove(caller: SignedIn<Text>, request: Request, id: Str) -> Response {
+  database.write(request, caller, (state, _) => {
+    _ = error.found(state.jobs.get(id))
+    state.jobs.remove(id)
+    http.empty(204)
   })
 }

@@ -33,6 +33,12 @@ pub fn State.add_book(edit self, id: Str, book: Book, contents: Contents, pages:
   for index, page in pages { @pages.insert((id, index + 1), page) }
 }
 
+pub fn State.remove_book(edit self, id: Str) {
+  @books.remove(id)
+  @contents.remove(id)
+  _ = @pages.remove_range(:under(id))
+}
+
 pub fn State.contents_of(self, book_id: Str) -> Contents {
   @contents.get(book_id) else panic("a book is saved with its contents")
 }
@@ -62,6 +68,10 @@ pub State is saved_state.Stored {
 
     by_transcriber = books.all_changes(before.books, (_, _, _) => tx.role >= access.transcriber)
     tx.guard_rule("an operator can't add or remove a book", by_transcriber)
+
+    by_uploader =
+      books.all_old_rows(before.books, book => access.may_remove_book(tx.user_id, tx.role, book))
+    tx.guard_rule("only its uploader or a librarian removes a book", by_uploader)
 
     // Sheets that are already embossed have to match the ones that are still to come.
     is_unchanged = books.all_changes(before.books, (id, _, _) => comes_or_goes(before, after, id))

@@ -45,6 +45,21 @@ test "an operator can't add or remove a book" {
     == "an operator can't add or remove a book"
 }
 
+test "only its uploader or a librarian removes a book" {
+  role = each(access.transcriber, access.librarian)
+  broken = broken_rule(role, state => {
+    state.jobs.remove("j")
+    state.remove_book("a")
+  })
+
+  expect broken
+    == if role == access.librarian {
+      none
+    } else {
+      "only its uploader or a librarian removes a book"
+    }
+}
+
 test "a stored book never changes" {
   part = each(0..4)
   broken = broken_rule(access.librarian, state => match part {
@@ -89,11 +104,7 @@ test "a job's book and branch are kept" {
     0 => state.jobs.put("k", sample_job(state, "b", "maadi"))
     1 => state.jobs.put("k", sample_job(state, "a", "giza"))
     2 => state.branches.remove("maadi")
-    else => {
-      state.books.remove("a")
-      state.contents.remove("a")
-      _ = state.pages.remove_range(:under("a"))
-    }
+    else => state.remove_book("a")
   })
 
   expect broken == "a job's book and branch are kept"
