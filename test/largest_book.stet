@@ -1,0 +1,120 @@
+// Takes the largest book through each route of the built server, across a kill.
+import exec
+import json { Json }
+import settings
+import web
+
+const page_count = 10_000
+
+data Session is Json { token: Text }
+data Saved is Json { id: Text }
+data Volume is Json { number: Int, sheets: Int }
+data Job is Json { id: Text, volumes: List<Volume> }
+data Progress is Json { needed: Text }
+data Chapter is Json { title: Text, page: Int }
+data PrintPage is Json { number: Text, page: Int }
+
+fn start() -> exec.Child {
+  program = settings.program("PROGRAM") else panic("PROGRAM isn't set")
+  options = exec.Start {
+    output: :pipe,
+    error: :inherit,
+    overrides: exec.any_environment(),
+    settings: [
+      exec.EnvVar { name: "LIBRARIAN_NAME", value: "huda" },
+      exec.EnvVar { name: "LIBRARIAN_PASSWORD", value: "a long password" },
+    ],
+  }
+
+  :started(server) = exec.start(program, options) else panic("the server didn't start")
+  if Exec.stream(server, :output)?.next() is none { panic("the server didn't start") }
+  server
+}
+
+// Each page is full, and differs from the others.
+fn pages(first: Int, last: Int) -> Text {
+  List
+    .filled_by(last - first + 1, i => "{(first + i).zero_pad(40)}\r\n".repeat(25) + "\u{c}")
+    .join("")
+}
+
+fn upload(api: web.Client) -> Text {
+  chapters = List.filled_by(page_count, i => Chapter { title: "Chapter {i + 1}", page: i + 1 })
+  print_pages =
+    List.filled_by(2 * page_count, i => PrintPage { number: "{i + 1}", page: i / 2 + 1 })
+  body = json.object()
+    .put("title", "Lisan al-Arab")
+    .object("format", json.object().put("cells_per_line", 40).put("lines_per_page", 25))
+    .put("braille", pages(1, page_count))
+    .put("chapters", chapters)
+    .put("print_pages", print_pages)
+    .finish()
+
+  api.post_json<Saved>("/books", body).id
+}
+
+fn start_job(api: web.Client, book: Str, branch: Str, sides: Str, max_sheets: Int) -> Job {
+  limits = json.object()
+    .put("cells_per_line", 40)
+    .put("lines_per_page", 25)
+    .put("sides", sides)
+    .put("max_sheets", max_sheets)
+    .finish()
+
+  _ = api.request("/branches/{branch}", web.Request { method: "PUT", body: :json(limits) })
+  api.post_json<Job>("/jobs", json.object().put("book", book).put("branch", branch).finish())
+}
+
+fn check(is_true: Bool, what: Literal) {
+  if not is_true { panic(what) }
+}
+
+fn main() {
+  url = settings.url("URL") else panic("URL isn't set")
+  var api = web.Client { site: web.site(url) }, server = start()
+  token = api.post_json<Session>("/login", `{"name":"huda","password":"a long password"}`).token
+  api.auth = web.bearer_from_secret(copy token, url)
+
+  book = upload(api)
+  thick = start_job(api, book, "giza", "double", 1_000)
+  thin = start_job(api, book, "shubra", "single", 1)
+  check(thick.volumes.map(volume => volume.sheets) == List.filled(5, 1_000), "wrong thick volumes")
+  check(thin.volumes.size == page_count, "wrong thin volumes")
+  progress = api.post_json<Progress>(
+    "/jobs/{thick.id}/volumes/5/reports",
+    `{"embossed":"1-600","spoiled":"7"}`,
+  )
+  check(progress.needed == "7,601-1000", "wrong sheets needed")
+  _ = api.post_json<Progress>("/jobs/{thin.id}/volumes/{page_count}/reports", `{"embossed":"1"}`)
+
+  _ = exec.stop(server, :kill, 0s)
+  server = start()
+
+  var whole = List<u8>()
+  for volume in thick.volumes {
+    whole.extend(api.get("/jobs/{thick.id}/volumes/{volume.number}").body)
+  }
+
+  check(whole == pages(1, page_count).bytes, "the volumes aren't the book")
+
+  remaining = api.get("/jobs/{thick.id}/volumes/5/remaining").body
+  check(
+    remaining == (pages(8_013, 8_014) + pages(9_201, page_count)).bytes,
+    "wrong remaining sheets",
+  )
+  replacement = api.get("/jobs/{thick.id}/volumes/2/sheets/1000").body
+  check(replacement == pages(3_999, 4_000).bytes, "wrong replacement")
+  passage = api.get("/books/{book}/passage?branch=giza&from=1&to={2 * page_count}").body
+  check(passage == whole, "the longest passage isn't the book")
+
+  check(api.get_json<Job>("/jobs/{thin.id}").volumes == thin.volumes, "the job has changed")
+  check(api.get_json<Saved>("/books/{book}").id == book, "the book is lost")
+  _ = api.get("/jobs")
+
+  for job in [thick, thin] {
+    _ = api.request("/jobs/{job.id}", web.Request { method: "DELETE" })
+  }
+
+  _ = api.request("/books/{book}", web.Request { method: "DELETE" })
+  check(exec.stop(server, :term, 10s) is :exited(0), "the server didn't stop cleanly")
+}
