@@ -121,7 +121,7 @@ pub spec fn covers(volumes: [Span], page_count: Int) -> Bool {
 
 // The sheets are within a quarter of the average for the fewest volumes, to the nearest sheet
 // outward.
-spec fn is_balanced(sheets: Int, total: Int, max_sheets: SheetLimit) -> Bool {
+pub spec fn is_balanced(sheets: Int, total: Int, max_sheets: SheetLimit) -> Bool {
   volumes = total.ceil_div(max_sheets)
   4 * volumes * (sheets + 1) > 3 * total and 4 * volumes * (sheets - 1) < 5 * total
 }

@@ -2,7 +2,7 @@
 // a sheet's number goes on meaning the same pages when the branch's limits change.
 import server/store
 import ./book { Book, Chapter }
-import ./division { covers }
+import ./division { covers, is_balanced }
 import ./paper { Limits, Sides }
 import ./sheets { Span, sheets_in }
 import ./volume { Volume }
@@ -26,10 +26,15 @@ pub fn Job.new(
   now: Moment,
 ) -> Job {
   require every chapter in chapters { chapter.page <= book.page_count }
-  claim covers(result.spans(), book.page_count)
+  claim covers(result.spans(), book.page_count) and result.sides == limits.sides
   claim every volume in result.volumes {
     volume.is_good.size == sheets_in(volume.span.first, volume.span.last, result.sides)
       and volume.is_good.size <= limits.max_sheets
+      and is_balanced(
+        volume.is_good.size,
+        sheets_in(1, book.page_count, limits.sides),
+        limits.max_sheets,
+      )
       and not volume.is_good.has(true)
   }
 
@@ -48,6 +53,22 @@ pub fn Job.volume(self, number: Int) -> Volume? {
 
 pub fn Job.report(edit self, number: Int, embossed: [Int], spoiled: [Int]) {
   require 1 <= number <= @volumes.size
+
+  // Only the sheets that are named change, and only in the volume that's named.
+  claim @volumes.size == (old @volumes).size
+  claim every at, volume in @volumes {
+    earlier = (old @volumes)[at]
+    volume.span == earlier.span
+      and volume.is_good.size == earlier.is_good.size
+      and every index, is_good in volume.is_good {
+        if at + 1 != number {
+          is_good == earlier.is_good[index]
+        } else {
+          is_good
+            == ((earlier.is_good[index] or embossed.has(index + 1)) and not spoiled.has(index + 1))
+        }
+      }
+  }
 
   @volumes[number - 1].report(embossed, spoiled)
 }
