@@ -22,3 +22,28 @@ SPEC.md leaves these open. Each is answered for now as it says here.
 5. After an interruption I get exactly the sheets that I still need.
 6. I'm never sent a book that's too wide or too long for my embosser's paper.
 7. A passage has all of the print pages that I asked for.
+
+## Other rules
+- A book is too wide or too long by the format that its transcriber gave, even if no line or page is
+  full. An upload is refused if it overflows that format, and spaces at the end of a line count.
+- A line ends with LF or CR LF. Any other control character, such as an embosser command, is refused.
+- A last page that lacks a form feed gets one. A final Ctrl-Z, and line ends after the last form
+  feed, are dropped.
+- Among the divisions that are allowed, fewer cut chapters come before more even volumes. Inside a
+  chapter, a volume ends only between sheets.
+- A blank side is one empty line. A double-sided file that ends on a front gets a blank back.
+- A download never counts as embossing, and only a report does. A sheet that one report lists as
+  both embossed and spoiled is spoiled.
+- Sheets are sent in order and once each, however they were listed.
+- If a branch's limits change, its jobs keep their volumes. Their downloads are refused while the
+  book doesn't fit, or the branch embosses a different number of sides. A volume that's now too
+  thick is refused whole or as remaining sheets, but its replacements are still sent.
+- A passage isn't bound, so the binding limit doesn't apply, and it's laid out for the branch as it
+  is at the time. The last print page runs to the end of the book.
+- Print page numbers match in any case, and in Arabic, Persian or Western digits. A book can't have
+  the same one twice.
+- A book can't be edited, so a corrected one is a new upload. A branch can't be removed.
+- A librarian may remove anyone but themselves. A removed person's books and jobs stay.
+- A book may have 10,000 pages of up to 200 cells by 200 lines, 10,000 chapters and 20,000 print
+  pages, in an upload of up to 16 MiB. A branch's binding limit is from 1 to 1,000 sheets, and its
+  name has up to 60 lower-case ASCII letters, digits and hyphens.

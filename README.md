@@ -1,4 +1,108 @@
 # Braille Books by the Volume
 
-An HTTP braille library that serves stored books as bindable volumes, and gives an interrupted
-embosser exactly the sheets that it still needs.
+An HTTP braille library. Transcribers upload books with their chapters and print page numbers. For
+each branch's paper and binder, it divides a book into balanced volumes, preferring chapter
+boundaries. Operators download volumes, passages by print page and replacement sheets, and an
+interrupted embosser gets exactly the sheets that it still needs.
+
+## Running it
+
+    stet build
+    LIBRARIAN_NAME=huda LIBRARIAN_PASSWORD='a long password' tmp/main
+
+Those two settings make the first account. It listens on `HOST` and `PORT` (127.0.0.1:8080), and
+keeps its data in `DATA` (data/). On a network, also set `HOSTS` to its names, and put TLS in front.
+
+This takes a book of ten pages from its upload to an interrupted first volume:
+
+```sh
+url=http://127.0.0.1:8080
+token=$(curl -s $url/login --json '{"name":"huda","password":"a long password"}' | jq -r .token)
+api() { route=$1; shift; curl -sS --fail-with-body -H "Authorization: Bearer $token" "$url$route" "$@"; }
+
+api /branches/giza -X PUT --json '{"cells_per_line":40,"lines_per_page":25,"sides":"double","max_sheets":3}'
+
+for letter in A B C D E F G H I J; do printf ',PAGE %s\r\n\f' $letter; done > book.brf
+book=$(jq -n --rawfile braille book.brf '{
+  title: "الأيام", format: {cells_per_line: 40, lines_per_page: 25}, braille: $braille,
+  chapters: [{title: "One", page: 1}, {title: "Two", page: 7}],
+  print_pages: [{number: "1", page: 1}, {number: "2", page: 4}, {number: "3", page: 7, at_top: true}]
+}' | api /books --json @- | jq -r .id)
+
+job=$(api /jobs --json "{\"book\":\"$book\",\"branch\":\"giza\"}" | jq -r .id)
+api /jobs/$job                                      # two volumes: pages 1-6 and 7-10
+api /jobs/$job/volumes/1 -o volume.brf
+
+# The embosser stops after two sheets, and the first is torn.
+api /jobs/$job/volumes/1/reports --json '{"embossed":"1-2","spoiled":"1"}'
+api /jobs/$job/volumes/1/remaining -o rest.brf      # sheets 1 and 3: pages 1, 2, 5 and 6
+
+api /jobs/$job/volumes/2/sheets/2 -o sheet.brf      # pages 9 and 10
+api "/books/$book/passage?branch=giza&from=2" -o passage.brf  # a blank front, then pages 4-6
+```
+
+## Routes
+
+A transcriber may do all that an operator may, and a librarian all that a transcriber may.
+
+| Route | Who | What it does |
+|-|-|-|
+| `POST /login` | anyone | Takes `name` and `password`, and returns a bearer `token` |
+| `POST /logout`, `POST /password` | operator | Ends the session, or swaps `password` for `new_password` |
+| `POST /staff` | librarian | Adds someone, with `name`, `password` and `role` |
+| `GET /staff`, `DELETE /staff/:id` | librarian | Lists the staff, or removes someone |
+| `PUT /branches/:name` | librarian | Sets a branch's limits. `sides` is `single` or `double` |
+| `GET /branches` | operator | Lists the branches |
+| `POST /books` | transcriber | Uploads a book |
+| `DELETE /books/:id` | its uploader, or a librarian | Removes a book that has no jobs |
+| `GET /books?title=`, `GET /books/:id` | operator | Searches the catalog, or shows a book's contents |
+| `GET /books/:id/passage?branch=&from=&to=&sheets=` | operator | Sends print pages `from` through `to`. `to` and `sheets` are optional |
+| `POST /jobs` | operator | Starts one copy of a `book` at a `branch`, and fixes its volumes |
+| `GET /jobs?branch=&book=`, `GET /jobs/:id` | operator | Lists jobs, or shows a job's volumes and what each still needs |
+| `DELETE /jobs/:id` | operator | Removes a job. Keep it while its volumes may need replacements |
+| `GET /jobs/:id/volumes/:n` | operator | Sends a whole volume |
+| `POST /jobs/:id/volumes/:n/reports` | operator | Records the sheets that were `embossed` or `spoiled` |
+| `GET /jobs/:id/volumes/:n/remaining` | operator | Sends the sheets still needed, or 204 if there are none |
+| `GET /jobs/:id/volumes/:n/sheets/:list` | operator | Sends replacements for these sheets |
+| `GET /healthz` | anyone | Says that the server is up |
+
+- **Books** are BRF files, with a form feed after each page. A chapter's or a print page's `page` is
+  the braille page on which it starts, counting from 1. Set `at_top` if a print page starts a fresh
+  braille page. Otherwise a passage that ends with the one before includes that braille page too.
+- **Sheets** count from 1 in each volume or passage, and are listed as in `3,7-9,20-`. A download's
+  `x-sheets` header says which ones it has, and those are the numbers to report. `x-sides` says how
+  to set the embosser.
+- **Lists** take `limit`, and `from`, which is the `next` of the reply before.
+- **Retries** of a write are safe with an `idempotency-key` header. Without one, a late repeat of a
+  report can mark a sheet as good after it was spoiled.
+- **Refusals** are JSON, with an `error` and a `message`. A book that doesn't suit the branch gets
+  409, with `too_wide`, `too_long`, `too_thick` or `sides_changed`.
+
+## What's proved
+
+- A job's volumes have every page once, in order. None has more sheets than the branch could bind
+  when the job began, and each is within a quarter of the average, rounded outward to a sheet.
+- The pages read from an upload are its bytes, apart from the form feeds and the file's ending. Each
+  is ASCII braille that fits the book's format.
+- The sheets laid out for a volume or a passage have its pages unchanged, once and in order, and are
+  otherwise blank. On double-sided paper, odd pages are fronts.
+- A sheet has the same front and back whichever other sheets are sent with it.
+- The sheets that a volume still needs are exactly those that were never reported as embossed, or
+  were last reported as spoiled.
+- No file is made for a branch whose lines or pages are smaller than the book's format.
+- Given print pages that passed the upload's check, a passage has every braille page that they're
+  on, and no extra page at either end.
+
+## What's checked on every change
+
+A stored book never changes, a job keeps its volumes and its book, and only the right roles change
+books and branches.
+
+## What's only tested
+
+- That a division is always found, has the fewest volumes, cuts the fewest chapters and is then the
+  most even. Small books are compared with every possible division.
+- That valid uploads are accepted, and reading sheet lists and finding print page numbers.
+- The routes that join the proved parts to requests and to the store, including the refusal of a
+  volume once its branch's binding limit is lowered.
+- Accounts, requests made at the same time, crashes and disk faults, and a book of 10,000 pages.
