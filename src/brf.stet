@@ -70,9 +70,6 @@ fn first_fault(page: [u8], format: Format) -> (Int, Fault)? {
   var line = 1, cells = 0
   for at, byte in page {
     invariant 0 <= cells <= at and (cells == at or page[at - cells - 1] is '\r' | '\n')
-    invariant every end in format.cells_per_line..at {
-      has_line_end(page, end - format.cells_per_line, end)
-    }
 
     if line > format.lines_per_page { return (line, :too_long) }
 

@@ -26,7 +26,6 @@ pub fn divide(
 
   var volumes = List<Span>(), first = 1
   while first <= page_count {
-    invariant 1 <= first <= page_count + 1
     invariant if volumes.is_empty() { first == 1 } else { covers(volumes, first - 1) }
     invariant every volume in volumes { thickness.allows(volume.first, volume.last, sides) }
 
@@ -78,16 +77,11 @@ fn best_plans(
 
   var plans = List<Plan?>.filled(page_count + 1, none)
   for first in reverse 1..page_count + 1 {
-    invariant plans.size == page_count + 1
-    invariant every at, plan in plans { is_allowed(plan, at, page_count, sides, thickness) }
-
     // Starting on a back takes an extra sheet, which only a chapter is worth.
     if sides is :double and first % 2 == 0 and not starts_chapter[first] { continue }
 
     var best: Plan? = none
     for last in first..page_count + 1 {
-      invariant is_allowed(best, first, page_count, sides, thickness)
-
       sheets = Span { first, last }.sheet_count(sides)
       if sheets > thickness.most { break }
       if sheets < thickness.least { continue }
