@@ -26,7 +26,8 @@ SPEC.md leaves these open. Each is answered for now as it says here.
 ## Other rules
 - A book is too wide or too long by the format that its transcriber gave, even if no line or page is
   full. An upload is refused if it overflows that format, and spaces at the end of a line count.
-- A line ends with LF or CR LF. Any other control character, such as an embosser command, is refused.
+- A line ends with LF or CR LF, and a page's last line may also end with CR alone. Any other control
+  character, such as an embosser command, is refused.
 - A last page that lacks a form feed gets one. A final Ctrl-Z, and line ends after the last form
   feed, are dropped.
 - Among the divisions that are allowed, fewer cut chapters come before more even volumes. Inside a

@@ -17,6 +17,11 @@ pub fn read_pages(file: [u8], format: Format) -> List<Page> {
     every page in result { fits(page, format) }
   }
 
+  // A good file is never refused.
+  spec found = pages_in(without_ending(file))
+  claim succeeds == (1 <= found.size <= max_pages and every page in found { fits(page, format) })
+  claim if succeeds { result == found }
+
   // Count first, since a file of form feeds would take far more memory once it's split.
   if file.count(byte => byte == form_feed) > max_pages { fail Invalid.too_many_pages }
 
@@ -44,13 +49,19 @@ pub fn write_pages(pages: [Page]) -> List<u8> {
 }
 
 fn split(text: [u8]) -> List<Page> {
-  claim joins_to(result, text)
+  claim joins_to(result, text) and result == pages_in(text)
+  claim result.size >= text.count(byte => byte == form_feed)
 
   var pages = List<Page>(), start = 0
   for at, byte in text {
     invariant 0 <= start <= at and joined(pages) == text[..start]
+    invariant not text[start..at].has(0x0c)
+    invariant text.parts(0x0c) == pages + text[start..].parts(0x0c)
+    invariant pages.size == text[..at].count(each => each == form_feed)
 
     if byte == form_feed {
+      prove text[start..] == text[start..at] + [0x0c] + text[at + 1..]
+      proof parts_join(text[start..at], 0x0c, text[at + 1..])
       pages.push(copy text[start..at])
       start = at + 1
     }
@@ -58,6 +69,7 @@ fn split(text: [u8]) -> List<Page> {
 
   // The last page may lack its form feed, but stray line ends after one aren't a page.
   rest = text[start..]
+  proof parts_one(rest, 0x0c)
   if rest.any(byte => byte is not '\r' | '\n') { pages.push(copy rest) }
   pages
 }
@@ -65,11 +77,13 @@ fn split(text: [u8]) -> List<Page> {
 // Returns the first line that an embosser would get wrong, and why. Spaces at the end of a line
 // count as cells, since an embosser wraps them too.
 fn first_fault(page: [u8], format: Format) -> (Int, Fault)? {
-  claim if result is none { fits(page, format) }
+  claim (result is none) == fits(page, format)
 
   var line = 1, cells = 0
   for at, byte in page {
     invariant 0 <= cells <= at and (cells == at or page[at - cells - 1] is '\r' | '\n')
+    invariant every earlier in at - cells..at { page[earlier] is ' '..='~' }
+    invariant line == 1 + page[..at].count(each => each == '\n')
 
     if line > format.lines_per_page { return (line, :too_long) }
 
@@ -101,14 +115,26 @@ spec fn joins_to(pages: [Page], text: [u8]) -> Bool {
       and every byte in text[whole.size..] { byte is '\r' | '\n' })
 }
 
-spec fn are_pages_of(pages: [Page], file: [u8]) -> Bool {
-  joins_to(pages, if file.last() == 0x1a { file[..file.size - 1] } else { file })
+spec fn are_pages_of(pages: [Page], file: [u8]) -> Bool { joins_to(pages, without_ending(file)) }
+
+spec fn without_ending(file: [u8]) -> [u8] {
+  if file.last() == 0x1a { file[..file.size - 1] } else { file }
+}
+
+// The pages are what's between the form feeds. What follows the last is one too, unless it's only
+// line ends.
+spec fn pages_in(text: [u8]) -> [[u8]] {
+  parts = text.parts(0x0c)
+  is_stray = every byte in parts[parts.size - 1] { byte is '\r' | '\n' }
+  if is_stray { parts[..parts.size - 1] } else { parts }
 }
 
 // A page fits if it has only cells and line ends, no more cells in a row than a line holds, and
-// nothing after its last line.
+// nothing after its last line. A carriage return has to end its line, or the cells after it would
+// be embossed on top of those before.
 spec fn fits(page: [u8], format: Format) -> Bool {
   (every byte in page { byte is ' '..='~' | '\r' | '\n' })
+    and (every next in 1..page.size { page[next - 1] != '\r' or page[next] == '\n' })
     and (every end in format.cells_per_line..page.size {
       has_line_end(page, end - format.cells_per_line, end)
     })

@@ -24,6 +24,11 @@ test "embosser commands and other text aren't braille" {
   expect texts("A\nB{odd}C") fails Invalid.at(1, 2, :not_braille)
 }
 
+test "a carriage return can't start a line again, but may end a page" {
+  expect texts(each("AB\rCD", "\rA", "A\r\r\n")) fails Invalid.at(1, 1, :not_braille)
+  expect texts("AB\r\u{c}C") == ["AB\r", "C"]
+}
+
 test "a book has from 1 to 10,000 pages" {
   expect texts(each("", "\r\n", "\u{1a}")) fails Invalid.no_pages
   expect texts("A\u{c}".repeat(10_000)).size == 10_000
