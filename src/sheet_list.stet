@@ -5,6 +5,9 @@ pub type Invalid = malformed | out_of_range
 
 // Like `parse`, but fails with a 400 that names the request's field.
 pub fn from_request(field: Str, text: Str, sheet_count: Size) -> List<Int> {
+  claim succeeds == is_list(text, sheet_count)
+  claim if succeeds { are_sheets_of(result, text, sheet_count) }
+
   parse(text, sheet_count) catch invalid {
     why: error.Sentence = match invalid {
       :malformed => "must be a list of sheets, such as 3,7-9"
@@ -17,22 +20,36 @@ pub fn from_request(field: Str, text: Str, sheet_count: Size) -> List<Int> {
 
 // Returns the sheets in order and each once, however they were written. "" has none.
 pub fn parse(text: Str, sheet_count: Size) -> List<Int> {
-  claim if succeeds {
-    every sheet in result { 1 <= sheet <= sheet_count }
-  }
+  claim succeeds == is_list(text, sheet_count)
+  claim if succeeds { are_sheets_of(result, text, sheet_count) }
 
   if text.is_blank() { return [] }
 
   var is_listed = List.filled(sheet_count, false)
+  spec parts = text.parts(',')
+  spec var done = 0
   for part in text.split(',') {
+    invariant 0 <= done <= parts.size and _rest.remaining() == parts[done..]
+    invariant every at in 0..done { is_range(parts[at], sheet_count) }
+    invariant is_listed.size == sheet_count
+    invariant every index, mark in is_listed {
+      mark == any at in 0..done { range_has(parts[at], index + 1, sheet_count) }
+    }
+
     (first, last) = parse_range(part, sheet_count)
     for sheet in first..=last { is_listed[sheet - 1] = true }
+    spec done += 1
   }
 
   positions_of(true, is_listed)
 }
 
 fn parse_range(text: Str, sheet_count: Size) -> (Int, Int) {
+  claim succeeds == is_range(text, sheet_count)
+  claim if succeeds {
+    result.0 == first_of(text) and result.1 == last_of(text, sheet_count)
+  }
+
   (from, to) = text.cut('-')
   first = parse_sheet(from, sheet_count)
   end = to else return (first, first)
@@ -74,4 +91,45 @@ pub fn text(sheets: [Int]) -> Text {
   }
 
   parts.join(",")
+}
+
+// A blank text is a list too, with no sheets.
+pub spec fn is_list(text: Str, sheet_count: Int) -> Bool {
+  is_blank(text) or every part in text.parts(',') { is_range(part, sheet_count) }
+}
+
+// These are all of the sheets that the text names and no others, in order and once each.
+pub spec fn are_sheets_of(sheets: [Int], text: Str, sheet_count: Int) -> Bool {
+  (every sheet in sheets { 1 <= sheet <= sheet_count })
+    and (every sheet in 1..=sheet_count { sheets.has(sheet) == names(text, sheet, sheet_count) })
+    and (every at in 1..sheets.size { sheets[at - 1] < sheets[at] })
+}
+
+pub spec fn names(text: Str, sheet: Int, sheet_count: Int) -> Bool {
+  not is_blank(text) and any part in text.parts(',') { range_has(part, sheet, sheet_count) }
+}
+
+spec fn is_range(part: [u8], sheet_count: Int) -> Bool {
+  1 <= first_of(part) <= last_of(part, sheet_count) <= sheet_count
+}
+
+spec fn range_has(part: [u8], sheet: Int, sheet_count: Int) -> Bool {
+  first_of(part) <= sheet <= last_of(part, sheet_count)
+}
+
+spec fn first_of(part: [u8]) -> Int { number_in(part.cut('-').0) }
+
+spec fn last_of(part: [u8], sheet_count: Int) -> Int {
+  end = part.cut('-').1 else return first_of(part)
+  if is_blank(end) { sheet_count } else { number_in(end) }
+}
+
+// Anything but digits counts as 0, which is no sheet.
+spec fn number_in(text: [u8]) -> Int {
+  digits = text.trim()
+  if every byte in digits { '0' <= byte <= '9' } { value_of_digits(digits, 10) } else { 0 }
+}
+
+spec fn is_blank(text: [u8]) -> Bool {
+  every char in utf8_chars(text) { is_blank_char(char) }
 }
