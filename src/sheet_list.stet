@@ -1,4 +1,6 @@
 // Lists of sheets as an operator writes them, such as "3,7-9,20-". An open range runs to the end.
+part proofs/sheet_list
+
 import error
 
 pub type Invalid = malformed | out_of_range
@@ -83,14 +85,42 @@ pub fn positions_of(wanted: Bool, marks: [Bool]) -> List<Int> {
 
 // Writes rising sheets as briefly as `parse` can read them back, but with no open range.
 pub fn text(sheets: [Int]) -> Text {
+  // Operators copy this into their reports, so it has to name the same sheets.
+  claim every sheet_count: Size {
+    if are_rising(sheets, sheet_count) {
+      is_list(result, sheet_count) and are_sheets_of(sheets, result, sheet_count)
+    }
+  }
+
   var parts = List<Text>(), start = 0
+  spec var runs: [(Int, Int)] = []
   for at, sheet in sheets {
+    invariant 0 <= start <= at and (at < sheets.size or start == at)
+    invariant every index in start..min(at + 1, sheets.size) {
+      sheets[index] == sheets[start] + index - start
+    }
+
+    invariant parts.size == runs.size
+    invariant every index, run in runs { parts[index] == range_text(run.0, run.1) }
+    invariant are_runs_of(runs, sheets[..start])
+
     if sheets.get(at + 1) == sheet + 1 { continue }
     parts.push(if at == start { "{sheet}" } else { "{sheets[start]}-{sheet}" })
+    proof one_more_run(runs, sheets, start, at)
+    spec runs = runs + [(sheets[start], sheet)]
     start = at + 1
   }
 
-  parts.join(",")
+  written = parts.join(",")
+  prove every sheet_count: Size {
+    if are_rising(sheets, sheet_count) {
+      is_list(written, sheet_count) and are_sheets_of(sheets, written, sheet_count)
+    }
+  } by {
+    runs_read_back(written, parts, runs, sheets, sheet_count)
+  }
+
+  written
 }
 
 // A blank text is a list too, with no sheets.
@@ -100,9 +130,13 @@ pub spec fn is_list(text: Str, sheet_count: Int) -> Bool {
 
 // These are all of the sheets that the text names and no others, in order and once each.
 pub spec fn are_sheets_of(sheets: [Int], text: Str, sheet_count: Int) -> Bool {
+  are_rising(sheets, sheet_count)
+    and every sheet in 1..=sheet_count { sheets.has(sheet) == names(text, sheet, sheet_count) }
+}
+
+pub spec fn are_rising(sheets: [Int], sheet_count: Int) -> Bool {
   (every sheet in sheets { 1 <= sheet <= sheet_count })
-    and (every sheet in 1..=sheet_count { sheets.has(sheet) == names(text, sheet, sheet_count) })
-    and (every at in 1..sheets.size { sheets[at - 1] < sheets[at] })
+    and every at in 1..sheets.size { sheets[at - 1] < sheets[at] }
 }
 
 pub spec fn names(text: Str, sheet: Int, sheet_count: Int) -> Bool {
