@@ -1,4 +1,6 @@
 // Divides a book into volumes.
+part proofs/division
+
 import ./paper { PageNumber, SheetLimit, Sides }
 import ./sheets { Span, sheets_in }
 
@@ -21,29 +23,53 @@ pub fn divide(
     )
   }
 
+  // Every book is divided, into no more volumes than its sheets would fill.
+  claim never panics
+  claim terminates
+  claim result.size == sheets_in(1, page_count, sides).ceil_div(max_sheets)
+
+  // The division is an allowed one, and no other is better.
+  spec task = Task { page_count, chapter_starts, sides, max_sheets }
+  claim task.allows(result)
+  claim every other: List<Span> {
+    if task.allows(other) { task.score(result).is_as_good_as(task.score(other)) }
+  }
+
   thickness = allowed_thickness(Span { first: 1, last: page_count }.sheet_count(sides), max_sheets)
   plans = best_plans(page_count, chapter_starts, sides, thickness)
+  spec search = Search { page_count, chapter_starts, sides, thickness }
+  proof whole_book_has_plan(task, search, plans)
 
   var volumes = List<Span>(), first = 1
   while first <= page_count {
+    decreases page_count + 1 - first
+    invariant 1 <= first <= page_count + 1 and volumes.size < first
     invariant if volumes.is_empty() { first == 1 } else { covers(volumes, first - 1) }
-    invariant every volume in volumes { thickness.allows(volume.first, volume.last, sides) }
+    invariant every volume in volumes { search.allows(volume.first, volume.last) }
+    invariant search.rest(plans, first) is some(rest)
+      and search.rest(plans, 1) == task.score(volumes).plus(rest)
 
     plan = plans[first] else panic("an even division is always allowed")
     volumes.push(Span { first, last: plan.last })
     first = plan.last + 1
   }
 
+  proof sheets_need_volumes(task, volumes)
+  prove every other: List<Span> {
+    if task.allows(other) { task.score(volumes).is_as_good_as(task.score(other)) }
+  } by {
+    plans_are_best(task, search, plans, other, 0)
+  }
+
   volumes
 }
 
 // The range of sheets that a volume may have.
-data Thickness { least: Int, most: Int }
+data Thickness { least: Int, most: SheetLimit }
 
 // The range is rounded outward, so that it has the sizes of an even division.
 fn allowed_thickness(total: PageNumber, max_sheets: SheetLimit) -> Thickness {
-  claim result.most <= max_sheets
-  claim every sheets in result.least..=result.most { is_balanced(sheets, total, max_sheets) }
+  claim result.is_for(total, max_sheets)
 
   volumes = total.ceil_div(max_sheets)
   Thickness {
@@ -69,19 +95,25 @@ fn best_plans(
   thickness: Thickness,
 ) -> List<Plan?> {
   require every start in chapter_starts { start <= page_count }
-  claim result.size == page_count + 1
-  claim every first, plan in result { is_allowed(plan, first, page_count, sides, thickness) }
+  spec search = Search { page_count, chapter_starts, sides, thickness }
+  claim search.is_solved(result, 1)
 
   var starts_chapter = List.filled(page_count + 1, false)
   for start in chapter_starts { starts_chapter[start] = true }
+  prove every page, is_start in starts_chapter { is_start == search.chapter_starts.has(page) }
 
   var plans = List<Plan?>.filled(page_count + 1, none)
   for first in reverse 1..page_count + 1 {
+    invariant search.is_solved(plans, first)
+    invariant every earlier in 0..first { plans[earlier] is none }
+
     // Starting on a back takes an extra sheet, which only a chapter is worth.
     if sides is :double and first % 2 == 0 and not starts_chapter[first] { continue }
 
     var best: Plan? = none
     for last in first..page_count + 1 {
+      invariant search.is_best(best, plans, first, last)
+
       sheets = Span { first, last }.sheet_count(sides)
       if sheets > thickness.most { break }
       if sheets < thickness.least { continue }
@@ -99,7 +131,10 @@ fn best_plans(
       best = Plan { last, cost }
     }
 
+    prove search.is_best(best, plans, first, page_count + 1)
+    spec later_plans = plans
     plans[first] = best
+    proof one_more_plan(search, later_plans, plans, first)
   }
 
   plans
@@ -120,18 +155,35 @@ pub spec fn is_balanced(sheets: Int, total: Int, max_sheets: SheetLimit) -> Bool
   4 * volumes * (sheets + 1) > 3 * total and 4 * volumes * (sheets - 1) < 5 * total
 }
 
-spec fn Thickness.allows(self, first: Int, last: Int, sides: Sides) -> Bool {
-  @least <= sheets_in(first, last, sides) <= @most
-}
+// A book to divide, and the branch's limits.
+spec data Task { page_count: Int, chapter_starts: List<Int>, sides: Sides, max_sheets: SheetLimit }
 
-spec fn is_allowed(
-  plan: Plan?,
-  first: Int,
-  page_count: Int,
-  sides: Sides,
-  thickness: Thickness,
-) -> Bool {
-  if plan is some(found) {
-    first <= found.last <= page_count and thickness.allows(first, found.last, sides)
+spec fn Task.allows(self, volumes: [Span]) -> Bool {
+  covers(volumes, @page_count) and every volume in volumes {
+    sheets = sheets_in(volume.first, volume.last, @sides)
+    sheets <= @max_sheets
+      and is_balanced(sheets, sheets_in(1, @page_count, @sides), @max_sheets)
+      and (@sides is :single or volume.first % 2 == 1 or @chapter_starts.has(volume.first))
   }
 }
+
+spec data Score { volumes: Int, cuts: Int, squares: Int }
+
+// `cuts` counts the volumes that end inside a chapter.
+spec fn Task.score(self, volumes: [Span]) -> Score {
+  Score {
+    volumes: volumes.size,
+    cuts: volumes.count(
+      volume => volume.last != @page_count and not @chapter_starts.has(volume.last + 1)
+    ),
+    squares: volumes.sum(volume => squared(sheets_in(volume.first, volume.last, @sides))),
+  }
+}
+
+spec fn Score.is_as_good_as(self, other: Score) -> Bool {
+  if @volumes != other.volumes { return @volumes < other.volumes }
+  if @cuts != other.cuts { return @cuts < other.cuts }
+  @squares <= other.squares
+}
+
+spec fn squared(n: Int) -> Int { n * n }
