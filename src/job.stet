@@ -14,6 +14,14 @@ pub type Job {
   pub readonly volumes: List<Volume>,
   pub readonly created_at: Moment,
 }
+  // The volumes run on from page 1. State.rules has them end where the book does.
+  claim @volumes.size >= 1 and @volumes[0].span.first == 1
+  claim every at in 1..@volumes.size { @volumes[at].span.first == @volumes[at - 1].span.last + 1 }
+
+  // Each sheet has one mark.
+  claim every volume in @volumes {
+    volume.is_good.size == sheets_in(volume.span.first, volume.span.last, @sides)
+  }
 
 pub Job is store.Row, Equal
 
@@ -26,7 +34,14 @@ pub fn Job.new(
   now: Moment,
 ) -> Job {
   require every chapter in chapters { chapter.page <= book.page_count }
+  claim result.book_id == book_id and result.branch == branch
   claim covers(result.spans(), book.page_count) and result.sides == limits.sides
+  claim result.spans() == division.divide(
+    book.page_count,
+    chapters.map(chapter => chapter.page),
+    limits.sides,
+    limits.max_sheets,
+  )
   claim every volume in result.volumes {
     volume.is_good.size == sheets_in(volume.span.first, volume.span.last, result.sides)
       and volume.is_good.size <= limits.max_sheets
@@ -55,6 +70,7 @@ pub fn Job.report(edit self, number: Int, embossed: [Int], spoiled: [Int]) {
   require 1 <= number <= @volumes.size
 
   // Only the sheets that are named change, and only in the volume that's named.
+  claim identical(self, Job { ..old self, volumes: @volumes })
   claim @volumes.size == (old @volumes).size
   claim every at, volume in @volumes {
     earlier = (old @volumes)[at]
@@ -74,5 +90,19 @@ pub fn Job.report(edit self, number: Int, embossed: [Int], spoiled: [Int]) {
 }
 
 pub fn Job.has_same_sheets(self, other: Job) -> Bool {
-  @book_id == other.book_id and @sides == other.sides and @spans() == other.spans()
+  // Only the marks may differ, and there are as many of those.
+  claim result
+    == (@book_id == other.book_id
+      and @branch == other.branch
+      and @sides == other.sides
+      and @volumes.size == other.volumes.size
+      and every at, volume in @volumes {
+        volume.span == other.volumes[at].span
+          and volume.is_good.size == other.volumes[at].is_good.size
+      })
+
+  @book_id == other.book_id
+    and @branch == other.branch
+    and @sides == other.sides
+    and @spans() == other.spans()
 }

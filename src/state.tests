@@ -98,6 +98,17 @@ test "a job keeps its volumes" {
   ) == "a job keeps its volumes"
 }
 
+test "a job can't be moved to another branch, or to another book" {
+  (book_id, branch) = each(("a", "giza"), ("b", "maadi"))
+  broken = broken_rule(access.librarian, state => {
+    add_sample(edit state, "b")
+    state.branches.put("giza", limits)
+    state.jobs.put("j", sample_job(state, book_id, branch))
+  })
+
+  expect broken == "a job keeps its volumes"
+}
+
 test "a job's book and branch are kept" {
   part = each(0..4)
   broken = broken_rule(access.librarian, state => match part {
