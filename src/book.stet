@@ -1,7 +1,7 @@
 // What the library keeps about a book, apart from its pages.
 import json { Json }
 import ./paper { Format, PageNumber }
-import ./print_pages { PrintPage }
+import ./print_pages { PrintPage, is_in_order }
 
 pub type Title = Text
   where not it.is_blank() and it.char_count() <= 300, "must have 1 to 300 characters"
@@ -20,3 +20,12 @@ pub Chapter is Json
 
 pub data Contents { chapters: List<Chapter>, print_pages: List<PrintPage> }
 pub Contents is Json
+
+pub spec fn Contents.are_for(self, page_count: Int) -> Bool {
+  are_in_order(@chapters, page_count) and is_in_order(@print_pages, page_count)
+}
+
+pub spec fn are_in_order(chapters: [Chapter], page_count: Int) -> Bool {
+  (every chapter in chapters { chapter.page <= page_count })
+    and every at in 1..chapters.size { chapters[at - 1].page <= chapters[at].page }
+}

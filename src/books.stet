@@ -7,7 +7,7 @@ import server/http { Request, Response, SignedIn }
 import server/verbs { Verbs }
 import ./access { Transcriber }
 import ./book { Book, Chapter, Contents, Title }
-import ./brf { Page }
+import ./manuscript { Manuscript }
 import ./paging { Paging }
 import ./paper { Format, max_pages }
 import ./print_pages { PrintPage }
@@ -49,70 +49,14 @@ data Upload is Json {
 }
 
 fn upload(by: Transcriber, request: Request, new: Upload) -> Response {
-  pages = request.compute(() => Frozen.of(read_braille(new.braille, new.format)))
-  check_chapters(new.chapters, pages.size)
-  check_print_pages(new.print_pages, pages.size)
+  contents = Contents { chapters: new.chapters, print_pages: new.print_pages }
+  manuscript = request.compute(() => Frozen.of(Manuscript(new.braille, new.format, contents)))
 
   database.write(request, by.caller, (state, tx) => {
     id = tx.new_id()
-    book = Book {
-      title: new.title,
-      format: new.format,
-      page_count: pages.size,
-      uploaded_by: tx.user_id,
-      uploaded_at: tx.now,
-    }
-
-    state.add_book(
-      id,
-      book,
-      Contents { chapters: new.chapters, print_pages: new.print_pages },
-      pages,
-    )
+    book = state.add_book(id, new.title, manuscript, tx.user_id, tx.now)
     http.json_of(201, summary(id, book))
   })
-}
-
-fn read_braille(file: Str, format: Format) -> List<Page> {
-  brf.read_pages(file, format) catch invalid {
-    why: error.Sentence = match invalid {
-      :no_pages => "has no pages"
-      :too_many_pages => "has more than {max_pages} pages"
-      :at(page, line, :not_braille) =>
-        "page {page}, line {line} has something that isn't ASCII braille"
-      :at(page, line, :too_wide) =>
-        "page {page}, line {line} has more than {format.cells_per_line} cells"
-      :at(page, _, :too_long) => "page {page} has more than {format.lines_per_page} lines"
-    }
-
-    fail bad_field("braille", why)
-  }
-}
-
-fn check_chapters(chapters: [Chapter], page_count: Int) {
-  for index, chapter in chapters {
-    if chapter.page > page_count {
-      fail bad_field("chapters[{index}].page", "is past the last page, which is {page_count}")
-    }
-
-    if index > 0 and chapter.page < chapters[index - 1].page {
-      fail bad_field("chapters[{index}].page", "is out of order")
-    }
-  }
-}
-
-fn check_print_pages(listed: [PrintPage], page_count: Int) {
-  (index, fault) = print_pages.first_fault(listed, page_count) else return
-  fail match fault {
-    :past_the_end =>
-      bad_field("print_pages[{index}].page", "is past the last page, which is {page_count}")
-    :out_of_order => bad_field("print_pages[{index}].page", "is out of order")
-    :repeated => bad_field("print_pages[{index}].number", "is listed twice")
-  }
-}
-
-fn bad_field(field: Str, take why: error.Sentence) -> error.Error {
-  error.with_field(error.bad_request(why), field)
 }
 
 data Search is http.Query { title: Text = "" }

@@ -117,13 +117,13 @@ spec fn joins_to(pages: [Page], text: [u8]) -> Bool {
 
 spec fn are_pages_of(pages: [Page], file: [u8]) -> Bool { joins_to(pages, without_ending(file)) }
 
-spec fn without_ending(file: [u8]) -> [u8] {
+pub spec fn without_ending(file: [u8]) -> [u8] {
   if file.last() == 0x1a { file[..file.size - 1] } else { file }
 }
 
 // The pages are what's between the form feeds. What follows the last is one too, unless it's only
 // line ends.
-spec fn pages_in(text: [u8]) -> [[u8]] {
+pub spec fn pages_in(text: [u8]) -> [[u8]] {
   parts = text.parts(0x0c)
   is_stray = every byte in parts[parts.size - 1] { byte is '\r' | '\n' }
   if is_stray { parts[..parts.size - 1] } else { parts }
@@ -132,7 +132,7 @@ spec fn pages_in(text: [u8]) -> [[u8]] {
 // A page fits if it has only cells and line ends, no more cells in a row than a line holds, and
 // nothing after its last line. A carriage return has to end its line, or the cells after it would
 // be embossed on top of those before.
-spec fn fits(page: [u8], format: Format) -> Bool {
+pub spec fn fits(page: [u8], format: Format) -> Bool {
   (every byte in page { byte is ' '..='~' | '\r' | '\n' })
     and (every next in 1..page.size { page[next - 1] != '\r' or page[next] == '\n' })
     and (every end in format.cells_per_line..page.size {

@@ -17,10 +17,15 @@ pub type Fault = past_the_end | out_of_order | repeated
 
 // Returns the position of the first print page that's wrong, and why.
 pub fn first_fault(print_pages: [PrintPage], page_count: Int) -> (Int, Fault)? {
-  claim if result is none { is_in_order(print_pages, page_count) }
+  claim (result is none) == (is_in_order(print_pages, page_count) and are_distinct(print_pages))
 
   var seen = Set<Text>()
   for index, print_page in print_pages {
+    invariant is_in_order(print_pages[..index], page_count) and are_distinct(print_pages[..index])
+    invariant every number: Text {
+      seen.has(number) == any earlier in 0..index { key(print_pages[earlier].number) == number }
+    }
+
     if print_page.page > page_count { return (index, :past_the_end) }
     if index > 0 and end_before(print_page) < print_pages[index - 1].page {
       return (index, :out_of_order)
@@ -77,12 +82,18 @@ fn key(number: Str) -> Text {
   found
 }
 
-spec fn is_in_order(print_pages: [PrintPage], page_count: Int) -> Bool {
+pub spec fn is_in_order(print_pages: [PrintPage], page_count: Int) -> Bool {
   every later, print_page in print_pages {
     print_page.page <= page_count and every earlier in 0..later {
       print_pages[earlier].page < print_page.page
         or (print_pages[earlier].page == print_page.page and not print_page.at_top)
     }
+  }
+}
+
+pub spec fn are_distinct(print_pages: [PrintPage]) -> Bool {
+  every later, print_page in print_pages {
+    every earlier in 0..later { key(print_pages[earlier].number) != key(print_page.number) }
   }
 }
 

@@ -2,9 +2,10 @@
 import server/saved_state { Tx }
 import server/store
 import ./access
-import ./book { Book, Contents }
+import ./book { Book, Contents, Title }
 import ./brf { Page }
 import ./job { Job }
+import ./manuscript { Manuscript }
 import ./paper { Limits }
 import ./sheets { Span }
 
@@ -27,10 +28,30 @@ pub State is store.Tables
 
 pub const database = saved_state.Database<State>.new()
 
-pub fn State.add_book(edit self, id: Str, book: Book, contents: Contents, pages: [Page]) {
+pub fn State.add_book(
+  edit self,
+  id: Str,
+  title: Title,
+  manuscript: Manuscript,
+  uploaded_by: Str,
+  now: Moment,
+) -> Book {
+  claim @books.row(id) == result and @contents.row(id) == manuscript.contents
+  claim result.format == manuscript.format and result.page_count == manuscript.pages.size
+  claim every index, page in manuscript.pages { @pages.row((id, index + 1)) == page }
+
+  book = Book {
+    title,
+    format: manuscript.format,
+    page_count: manuscript.pages.size,
+    uploaded_by,
+    uploaded_at: now,
+  }
+
   @books.insert(id, book)
-  @contents.insert(id, contents)
-  for index, page in pages { @pages.insert((id, index + 1), page) }
+  @contents.insert(id, manuscript.contents)
+  for index, page in manuscript.pages { @pages.insert((id, index + 1), page) }
+  book
 }
 
 pub fn State.remove_book(edit self, id: Str) {

@@ -5,15 +5,8 @@ const format = Format { cells_per_line: 40, lines_per_page: 25 }
 const limits = Limits { cells_per_line: 40, lines_per_page: 25, sides: :double, max_sheets: 2 }
 
 fn add_sample(edit state: State, id: Str) {
-  book = Book {
-    title: "Miramar",
-    format,
-    page_count: 2,
-    uploaded_by: "",
-    uploaded_at: Moment.epoch(),
-  }
-
-  state.add_book(id, book, Contents { chapters: [], print_pages: [] }, [['A'], ['B']])
+  manuscript = Manuscript("A\u{c}B\u{c}", format, Contents { chapters: [], print_pages: [] })
+  _ = state.add_book(id, "Miramar", manuscript, "", Moment.epoch())
 }
 
 fn sample_job(state: State, book_id: Str, branch: Str, sides: Sides = :double) -> Job {
