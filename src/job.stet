@@ -3,7 +3,7 @@
 import server/store
 import ./book { Book, Chapter }
 import ./division { covers, is_balanced }
-import ./paper { Limits, Sides }
+import ./paper { Limits, PageNumber, Sides }
 import ./sheets { Span, sheets_in }
 import ./volume { Volume }
 
@@ -60,6 +60,8 @@ pub fn Job.new(
 }
 
 fn Job.spans(self) -> List<Span> { @volumes.map(volume => volume.span) }
+
+pub fn Job.last_page(self) -> PageNumber { @volumes[@volumes.size - 1].span.last }
 
 // Volumes count from 1.
 pub fn Job.volume(self, number: Int) -> Volume? {

@@ -3,7 +3,7 @@ import server/saved_state { Tx }
 import server/store
 import ./access
 import ./book { Book, Contents, Title }
-import ./brf { Page }
+import ./brf { Page, fits }
 import ./job { Job }
 import ./manuscript { Manuscript }
 import ./paper { Limits }
@@ -38,7 +38,18 @@ pub fn State.add_book(
 ) -> Book {
   claim @books.row(id) == result and @contents.row(id) == manuscript.contents
   claim result.format == manuscript.format and result.page_count == manuscript.pages.size
-  claim every index, page in manuscript.pages { @pages.row((id, index + 1)) == page }
+  claim every book_id: Text {
+    every number: Int {
+      if book_id == id and 1 <= number <= manuscript.pages.size {
+        @pages.row((book_id, number)) == manuscript.pages[number - 1]
+      } else {
+        @pages.row((book_id, number)) == (old @pages).row((book_id, number))
+      }
+    }
+  }
+
+  claim if (old self).is_valid() { @is_valid() }
+  claim @pages.count_in(:under(id)) == (old @pages).count_in(:under(id)) + result.page_count
 
   book = Book {
     title,
@@ -50,7 +61,21 @@ pub fn State.add_book(
 
   @books.insert(id, book)
   @contents.insert(id, manuscript.contents)
-  for index, page in manuscript.pages { @pages.insert((id, index + 1), page) }
+  for index, page in manuscript.pages {
+    invariant @pages.count_in(:under(id)) == (old @pages).count_in(:under(id)) + index
+    invariant every book_id: Text {
+      every number: Int {
+        if book_id == id and 1 <= number <= index {
+          @pages.row((book_id, number)) == manuscript.pages[number - 1]
+        } else {
+          @pages.row((book_id, number)) == (old @pages).row((book_id, number))
+        }
+      }
+    }
+
+    @pages.insert((id, index + 1), page)
+  }
+
   book
 }
 
@@ -84,6 +109,7 @@ pub State is saved_state.Stored {
   fn rules(before: State, after: State, edit tx: Tx) {
     State { branches, books, contents, pages, jobs } = after  // A new table has to be listed here.
 
+    // These two aren't proved, since a proof can't see that a route has checked the caller's role.
     by_librarian = branches.all_changes(before.branches, (_, _, _) => tx.role >= access.librarian)
     tx.guard_rule("only a librarian changes a branch", by_librarian)
 
@@ -92,36 +118,92 @@ pub State is saved_state.Stored {
 
     by_uploader =
       books.all_old_rows(before.books, book => access.may_remove_book(tx.user_id, tx.role, book))
-    tx.guard_rule("only its uploader or a librarian removes a book", by_uploader)
+    kept_by_uploader = tx.keeps_rule("only its uploader or a librarian removes a book", by_uploader)
+    proved require kept_by_uploader
 
     // Sheets that are already embossed have to match the ones that are still to come.
     is_unchanged = books.all_changes(before.books, (id, _, _) => comes_or_goes(before, after, id))
       and contents.all_changes(before.contents, (id, _, _) => comes_or_goes(before, after, id))
       and pages.all_changes(before.pages, ((id, _), _, _) => comes_or_goes(before, after, id))
-    tx.guard_rule("a stored book never changes", is_unchanged)
+    kept_is_unchanged = tx.keeps_rule("a stored book never changes", is_unchanged)
+    proved require kept_is_unchanged
 
+    // This one is proved at the end, since it depends on there being no stray pages.
     is_whole = books.all_changes(before.books, (id, _, book) => {
       contents.has(id) == (book is not none) and pages.count_under(id) == (book?.page_count else 0)
     })
 
     tx.guard_rule("a book is added and removed whole", is_whole)
 
-    keeps_volumes = jobs.all_changes(
-      before.jobs,
-      (_, old_job, new_job) => match (old_job, new_job) {
-        (some(earlier), some(later)) => earlier.has_same_sheets(later)
-        else => true
-      },
-    )
-    tx.guard_rule("a job keeps its volumes", keeps_volumes)
+    same_volumes = jobs.all_changes(before.jobs, (_, old_job, new_job) => match (old_job, new_job) {
+      (some(earlier), some(later)) => earlier.has_same_sheets(later)
+      else => true
+    })
+
+    kept_same_volumes = tx.keeps_rule("a job keeps its volumes", same_volumes)
+    proved require kept_same_volumes
 
     has_sources = jobs.all_new_values(before.jobs, job => job.book_id, id => books.has(id))
       and jobs.all_new_values(before.jobs, job => job.branch, name => branches.has(name))
       and books.all_changes(before.books, (id, _, _) => books.has(id) or not after.has_jobs(id))
       and branches.all_changes(before.branches, (name, _, _) => branches.has(name))
-    tx.guard_rule("a job's book and branch are kept", has_sources)
+    kept_has_sources = tx.keeps_rule("a job's book and branch are kept", has_sources)
+    proved require kept_has_sources
+
+    covers_book = jobs.all_changes(before.jobs, (_, old_job, new_job) => {
+      (none, some(job)) = (old_job, new_job) else return true
+      books.get(job.book_id) is some(book) and job.last_page() == book.page_count
+    })
+
+    kept_covers_book = tx.keeps_rule("a job's volumes end where its book does", covers_book)
+    proved require kept_covers_book
+
+    // The branch's limits may change afterward, so a download checks them again.
+    suits_branch = jobs.all_changes(before.jobs, (_, old_job, new_job) => {
+      (none, some(job)) = (old_job, new_job) else return true
+      branches.get(job.branch) is some(limits)
+        and job.sides == limits.sides
+        and job.volumes.all(volume => volume.sheet_count() <= limits.max_sheets)
+    })
+
+    kept_suits_branch = tx.keeps_rule("a new job's volumes suit its branch", suits_branch)
+    proved require kept_suits_branch
+
+    if not tx.skips_proof {
+      proved require if before.is_valid() { after.is_valid() }
+      proved require if before.is_valid() { is_whole }
+    }
   }
 }
+
+// Each book has its contents, in order, and just its own pages, which fit its format. Each job has
+// its book and its branch, and its volumes end with the book. This never runs: it's true of a new
+// library, and every change is proved to keep it true.
+pub spec fn State.is_valid(self) -> Bool {
+  (every id: Text {
+    if @books.row(id) is some(book) {
+      @contents.row(id) is some(contents) and contents.are_for(book.page_count)
+    }
+  })
+    and (every id: Text {
+      every number: Int {
+        if @books.row(id) is some(book) and 1 <= number <= book.page_count {
+          @pages.row((id, number)) is some(page) and fits(page, book.format)
+        } else {
+          @pages.row((id, number)) is none
+        }
+      }
+    })
+    and (every id: Text {
+      if @jobs.row(id) is some(job) {
+        @books.row(job.book_id) is some(book)
+          and job.last_page() == book.page_count
+          and @branches.row(job.branch) is not none
+      }
+    })
+}
+
+pub proof fn new_state_is_valid() { claim State {}.is_valid() }
 
 fn comes_or_goes(before: State, after: State, book_id: Str) -> Bool {
   before.books.has(book_id) != after.books.has(book_id)

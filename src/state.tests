@@ -113,3 +113,24 @@ test "a job's book and branch are kept" {
 
   expect broken == "a job's book and branch are kept"
 }
+
+test "a job's volumes end where its book does" {
+  page_count = each(1, 2, 3)
+  broken = broken_rule(access.operator, state => {
+    book = state.books.get("a") else panic("every test has this book")
+    state.jobs.put("k", Job("a", Book { ..book, page_count }, [], "maadi", limits, Moment.epoch()))
+  })
+
+  expect broken == if page_count == 2 { none } else { "a job's volumes end where its book does" }
+}
+
+test "a new job's volumes suit its branch" {
+  (sides, max_sheets) = (each(Sides.all), each(1, 2))
+  broken = broken_rule(access.librarian, state => {
+    state.branches.put("giza", Limits { ..limits, sides, max_sheets })
+    state.jobs.put("k", sample_job(state, "a", "giza", :single))
+  })
+
+  is_suited = sides is :single and max_sheets == 2
+  expect broken == if is_suited { none } else { "a new job's volumes suit its branch" }
+}
