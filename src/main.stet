@@ -13,13 +13,17 @@ import ./access
 import ./accounts
 import ./books
 import ./branches
+import ./download
 import ./downloads
 import ./jobs
 import ./sheets
 import ./state { database }
 
 // Every file for an embosser is made by the one function that checks that the book fits it.
-claim never uses sheets.file_for except [downloads.file_for_branch]
+claim never uses sheets.file_for except [download.file_for_branch]
+
+// Only a Download is ever sent as a file.
+claim never uses http.user_file_download except [downloads.reply]
 
 fn add_routes(edit router: http.Router<Text>) {
   accounts.add_routes(edit router)

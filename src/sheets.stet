@@ -1,5 +1,7 @@
 // Puts a run of pages on sheets. On double-sided paper, a book's odd pages are always fronts and
 // its even pages backs, wherever the run starts.
+part proofs/sheets
+
 import json { Json }
 import ./brf { Page }
 import ./paper { PageNumber, Sides }
@@ -35,8 +37,11 @@ pub fn file_for(span: Span, pages: [Page], sides: Sides, sheets: [Int]) -> List<
   require pages.size == span.page_count()
   require every sheet in sheets { 1 <= sheet <= span.sheet_count(sides) }
   claim result == brf.joined(pick(lay_out(span, pages, sides), sides, sheets))
+  claim result == sheets.flat_map(sheet => sheet_bytes(span, pages, sides, sheet))
 
-  brf.write_pages(pick(lay_out(span, pages, sides), sides, sheets))
+  picked = pick(lay_out(span, pages, sides), sides, sheets)
+  proof sides_make_sheets(span, pages, sides, sheets, picked)
+  brf.write_pages(picked)
 }
 
 // Returns what's on each side of a span's sheets, in the order that they're embossed.
@@ -95,4 +100,24 @@ spec fn blank_fronts(first: Int, sides: Sides) -> Int {
 pub spec fn sheets_in(first: Int, last: Int, sides: Sides) -> Int {
   used_sides = blank_fronts(first, sides) + last - first + 1
   if sides is :double { (used_sides + 1) / 2 } else { used_sides }
+}
+
+// The book's pages that are on a sheet, front first, with none for a blank side.
+pub spec fn pages_on(span: Span, sides: Sides, sheet: Int) -> [Int?] {
+  if sides is :single { return [span.page(span.first + sheet - 1)] }
+
+  front = span.first - blank_fronts(span.first, sides) + 2 * (sheet - 1)
+  [span.page(front), span.page(front + 1)]
+}
+
+spec fn Span.page(self, number: Int) -> Int? {
+  if @first <= number <= @last { number } else { none }
+}
+
+pub spec fn sheet_bytes(span: Span, pages: [Page], sides: Sides, sheet: Int) -> [u8] {
+  pages_on(span, sides, sheet).flat_map(side => side_bytes(span, pages, side) + [0x0c])
+}
+
+spec fn side_bytes(span: Span, pages: [Page], side: Int?) -> [u8] {
+  if side is some(number) { pages.get(number - span.first) else [] } else { ['\r', '\n'] }
 }

@@ -1,0 +1,186 @@
+// What each download has, and when it's refused. The claims here join a file to the stored book.
+import error
+import server/http
+import ./book { Book }
+import ./embosser
+import ./paper { Limits, Sides }
+import ./print_pages { PrintNumber }
+import ./sheet_list { are_rising, are_sheets_of, is_list }
+import ./sheets { Span, pages_on, sheets_in }
+import ./state { State }
+import ./volume { Volume }
+
+// The pages that a download is taken from, and the limits that its branch has now.
+pub data Source { book_id: Text, book: Book, span: Span, limits: Limits }
+
+// `part` says what it is in the file's name, as in "volume 2".
+pub type Download {
+  pub readonly source: Source,
+  pub readonly part: Text,
+  pub readonly sheets: List<Int>,
+  pub readonly file: List<u8>,
+}
+
+pub fn whole_volume(state: State, job_id: Str, number: Int) -> Download {
+  // A volume is never sent to a branch that can't bind it, even if it once could.
+  claim succeeds
+    == (stored_volume(state, job_id, number) is some((source, _))
+      and source.fits()
+      and source.can_be_bound())
+  claim if succeeds {
+    stored_volume(state, job_id, number) is some((source, _))
+      and result.is_from(state, source)
+      and result.sheets == range_list(1, source.sheets() + 1)
+  }
+
+  (source, _) = find_volume(state, job_id, number)
+  embosser.check_binding(source.sheet_count(), source.limits)
+  Download(state, source, source.span.all_sheets(source.limits.sides), "volume {number}")
+}
+
+pub fn remaining(state: State, job_id: Str, number: Int) -> Download {
+  claim succeeds
+    == (stored_volume(state, job_id, number) is some((source, volume))
+      and (not volume.is_good.has(false) or (source.fits() and source.can_be_bound())))
+  claim if succeeds {
+    stored_volume(state, job_id, number) is some((source, volume))
+      and result.is_from(state, source)
+      and volume.is_good.size == source.sheets()
+      and every index, is_good in volume.is_good { result.sheets.has(index + 1) != is_good }
+  }
+
+  (source, volume) = find_volume(state, job_id, number)
+  needed = volume.needed()
+  if not needed.is_empty() { embosser.check_binding(source.sheet_count(), source.limits) }
+  Download(state, source, needed, "volume {number} remaining")
+}
+
+// These may be for a volume that's already bound, so today's binding limit doesn't matter.
+pub fn replacements(state: State, job_id: Str, number: Int, list: Str) -> Download {
+  claim if stored_volume(state, job_id, number) is some((source, _)) and source.fits() {
+    succeeds == is_list(list, source.sheets())
+  }
+
+  claim if succeeds {
+    stored_volume(state, job_id, number) is some((source, _))
+      and result.is_from(state, source)
+      and are_sheets_of(result.sheets, list, source.sheets())
+  }
+
+  (source, _) = find_volume(state, job_id, number)
+  chosen = sheet_list.from_request("sheets", list, source.sheet_count())
+  Download(state, source, chosen, "volume {number} replacements")
+}
+
+// `sheets` picks some of the passage's sheets, as after an interruption.
+pub data PassageQuery { branch: Text, from: PrintNumber, to: PrintNumber?, sheets: Text? }
+pub PassageQuery is http.Query { null_is_none = false }
+
+// A passage isn't bound, so it may have any number of sheets.
+pub fn passage(state: State, book_id: Str, query: PassageQuery) -> Download {
+  book = error.found(state.books.get(book_id))
+  limits = state.branches.get(query.branch) else fail error.not_found("there's no such branch")
+
+  listed = state.contents_of(book_id).print_pages
+  from = print_pages.find(listed, query.from) else fail no_print_page("from")
+  to = print_pages.find(listed, query.to else query.from) else fail no_print_page("to")
+  if to < from {
+    fail error.with_field(error.bad_request("comes before the first page"), "to")
+  }
+
+  span = print_pages.passage(listed, book.page_count, from, to)
+  chosen = match query.sheets {
+    some(list) => sheet_list.from_request("sheets", list, span.sheet_count(limits.sides))
+    none => span.all_sheets(limits.sides)
+  }
+
+  source = Source { book_id, book, span, limits }
+  Download(state, source, chosen, "print pages {listed[from].number} to {listed[to].number}")
+}
+
+fn no_print_page(field: Str) -> error.Error {
+  error.with_field(error.not_found("isn't one of the book's print pages"), field)
+}
+
+fn Source.sheet_count(self) -> Int { @span.sheet_count(@limits.sides) }
+
+fn find_volume(state: State, job_id: Str, number: Int) -> (Source, Volume) {
+  // Whatever has happened to the branch, the sheets are those that the job began with.
+  claim succeeds == (stored_volume(state, job_id, number) is not none)
+  claim if succeeds { stored_volume(state, job_id, number) == result }
+  claim if succeeds { result.1.is_good.size == result.0.sheets() }
+
+  job = error.found(state.jobs.get(job_id))
+  volume = error.found(job.volume(number))
+  book = state.books.get(job.book_id) else panic("a job's book is kept")
+  limits = state.branches.get(job.branch) else panic("a job's branch is kept")
+  embosser.check_sides(job.sides, limits)
+  (Source { book_id: job.book_id, book, span: volume.span, limits }, volume)
+}
+
+fn Download.new(state: State, source: Source, chosen: [Int], part: Str) -> Download {
+  proved require are_rising(chosen, source.sheets())
+  claim succeeds == (chosen.is_empty() or source.fits())
+  claim if succeeds { result.sheets == chosen and result.is_from(state, source) }
+
+  file = if chosen.is_empty() { List<u8>() } else { file_for_branch(state, source, chosen) }
+  Download { source, part, sheets: chosen, file }
+}
+
+pub fn file_for_branch(state: State, source: Source, chosen: [Int]) -> List<u8> {
+  claim succeeds == source.fits()
+  claim if succeeds {
+    result == chosen.flat_map(
+      sheet => stored_sheet(state, source.book_id, source.span, source.limits.sides, sheet)
+    )
+  }
+
+  embosser.check_fit(source.book.format, source.limits)
+  pages = state.pages_of(source.book_id, source.span)
+  file = sheets.file_for(source.span, pages, source.limits.sides, chosen)
+  proof flat_map_same(
+    chosen,
+    sheet => sheets.sheet_bytes(source.span, pages, source.limits.sides, sheet),
+    chosen,
+    sheet => stored_sheet(state, source.book_id, source.span, source.limits.sides, sheet),
+  )
+  file
+}
+
+// The file is these sheets of the source and nothing else, in order and once each. It has none
+// unless the book fits the branch.
+spec fn Download.is_from(self, state: State, source: Source) -> Bool {
+  @source == source
+    and are_rising(@sheets, source.sheets())
+    and (@sheets.is_empty() or source.fits())
+    and @file == @sheets.flat_map(
+      sheet => stored_sheet(state, source.book_id, source.span, source.limits.sides, sheet)
+    )
+}
+
+// What's sent for one sheet. It doesn't depend on the other sheets, or on the branch's limits.
+pub spec fn stored_sheet(state: State, book_id: Str, span: Span, sides: Sides, sheet: Int) -> [u8] {
+  pages_on(span, sides, sheet).flat_map(side => {
+    (if side is some(number) { state.pages.row((book_id, number)) else [] } else { ['\r', '\n'] })
+      + [0x0c]
+  })
+}
+
+// A job's volume as the job began with it, unless its branch now embosses other sides.
+spec fn stored_volume(state: State, job_id: Str, number: Int) -> (Source, Volume)? {
+  job = try state.jobs.row(job_id)
+  book = try state.books.row(job.book_id)
+  limits = try state.branches.row(job.branch)
+  if not (1 <= number <= job.volumes.size) or limits.sides != job.sides { return none }
+
+  volume = job.volumes[number - 1]
+  (Source { book_id: job.book_id, book, span: volume.span, limits }, volume)
+}
+
+spec fn Source.sheets(self) -> Int { sheets_in(@span.first, @span.last, @limits.sides) }
+spec fn Source.can_be_bound(self) -> Bool { @sheets() <= @limits.max_sheets }
+
+spec fn Source.fits(self) -> Bool {
+  @book.format.cells_per_line <= @limits.cells_per_line
+    and @book.format.lines_per_page <= @limits.lines_per_page
+}
