@@ -78,6 +78,38 @@ pub PassageQuery is http.Query { null_is_none = false }
 
 // A passage isn't bound, so it may have any number of sheets.
 pub fn passage(state: State, book_id: Str, query: PassageQuery) -> Download {
+  claim if succeeds {
+    result.is_from(state, result.source)
+      and result.source.book_id == book_id
+      and state.books.row(book_id) == result.source.book
+      and state.branches.row(query.branch) == result.source.limits
+      and match query.sheets {
+        some(list) => are_sheets_of(result.sheets, list, result.source.sheets())
+        none => result.sheets == range_list(1, result.source.sheets() + 1)
+      }
+  }
+
+  // It has all of the print pages that were asked for.
+  claim if succeeds and state.is_valid() {
+    state.contents.row(book_id) is some(contents)
+      and print_pages.find(contents.print_pages, query.from) is some(first)
+      and print_pages.find(contents.print_pages, query.to else query.from) is some(last)
+      and first <= last
+      and print_pages.is_passage(
+        result.source.span, contents.print_pages, result.source.book.page_count, first, last,
+      )
+  }
+
+  // A whole passage is sent if the book has it, and fits the branch.
+  claim if query.sheets is none
+      and state.books.row(book_id) is some(stored)
+      and state.branches.row(query.branch) is some(branch)
+      and state.contents.row(book_id) is some(contents)
+      and print_pages.find(contents.print_pages, query.from) is some(first)
+      and print_pages.find(contents.print_pages, query.to else query.from) is some(last) {
+    succeeds == (first <= last and fits(stored, branch))
+  }
+
   book = error.found(state.books.get(book_id))
   limits = state.branches.get(query.branch) else fail error.not_found("there's no such branch")
 
@@ -180,7 +212,9 @@ spec fn stored_volume(state: State, job_id: Str, number: Int) -> (Source, Volume
 spec fn Source.sheets(self) -> Int { sheets_in(@span.first, @span.last, @limits.sides) }
 spec fn Source.can_be_bound(self) -> Bool { @sheets() <= @limits.max_sheets }
 
-spec fn Source.fits(self) -> Bool {
-  @book.format.cells_per_line <= @limits.cells_per_line
-    and @book.format.lines_per_page <= @limits.lines_per_page
+spec fn Source.fits(self) -> Bool { fits(@book, @limits) }
+
+pub spec fn fits(book: Book, limits: Limits) -> Bool {
+  book.format.cells_per_line <= limits.cells_per_line
+    and book.format.lines_per_page <= limits.lines_per_page
 }

@@ -40,6 +40,11 @@ pub fn first_fault(print_pages: [PrintPage], page_count: Int) -> (Int, Fault)? {
 }
 
 pub fn find(print_pages: [PrintPage], number: Str) -> Int? {
+  claim match result {
+    some(index) => 0 <= index < print_pages.size and key(print_pages[index].number) == key(number)
+    none => every print_page in print_pages { key(print_page.number) != key(number) }
+  }
+
   wanted = key(number)
   print_pages.find_where(print_page => key(print_page.number) == wanted)
 }
@@ -48,15 +53,8 @@ pub fn find(print_pages: [PrintPage], number: Str) -> Int? {
 pub fn passage(print_pages: [PrintPage], page_count: PageNumber, from: Int, to: Int) -> Span {
   require 0 <= from <= to < print_pages.size
 
-  // None of those print pages is cut short, and neither end has a braille page too many.
   claim if is_in_order(print_pages, page_count) {
-    (every index in from..=to {
-      every page in 1..=page_count {
-        if has_text_on(print_pages, index, page) { result.first <= page <= result.last }
-      }
-    })
-      and has_text_on(print_pages, from, result.first)
-      and has_text_on(print_pages, to, result.last)
+    is_passage(result, print_pages, page_count, from, to)
   }
 
   last = if print_pages.get(to + 1) is some(next) { end_before(next) } else { page_count }
@@ -95,6 +93,24 @@ pub spec fn are_distinct(print_pages: [PrintPage]) -> Bool {
   every later, print_page in print_pages {
     every earlier in 0..later { key(print_pages[earlier].number) != key(print_page.number) }
   }
+}
+
+// None of those print pages is cut short, and neither end has a braille page too many.
+pub spec fn is_passage(
+  span: Span,
+  print_pages: [PrintPage],
+  page_count: Int,
+  from: Int,
+  to: Int,
+) -> Bool {
+  (every index in from..=to {
+    every page in 1..=page_count {
+      if has_text_on(print_pages, index, page) { span.first <= page <= span.last }
+    }
+  })
+    and has_text_on(print_pages, from, span.first)
+    and has_text_on(print_pages, to, span.last)
+    and span.last <= page_count
 }
 
 // A print page runs from where it starts to where the next one does, or to the end of the book.

@@ -35,3 +35,11 @@ test "print pages have to be in the book, in order and different" {
     expect first_fault(sample[..] + [last], 11) == (5, fault)
   }
 }
+
+test "every digit matches its own in the other scripts, and no other" {
+  (western, arabic, persian) = ("0123456789", "٠١٢٣٤٥٦٧٨٩", "۰۱۲۳۴۵۶۷۸۹")
+  listed = western.char_list().map(digit => PrintPage { number: "1{digit}", page: 1 })
+  for at, digit in each(western, arabic, persian).char_list() {
+    expect find(listed, "١{digit}") == at and find(listed, "{digit}") is none
+  }
+}
