@@ -172,6 +172,7 @@ pub State is saved_state.Stored {
     if not tx.skips_proof {
       proved require if before.is_valid() { after.is_valid() }
       proved require if before.is_valid() { is_whole }
+      proved require if before.is_valid() { after.keeps_sheets_of(before) }
     }
   }
 }
@@ -201,6 +202,17 @@ pub spec fn State.is_valid(self) -> Bool {
           and @branches.row(job.branch) is not none
       }
     })
+}
+
+// While a job lasts, no change alters what's on its sheets. So a replacement matches the original.
+spec fn State.keeps_sheets_of(self, before: State) -> Bool {
+  every id: Text {
+    if before.jobs.row(id) is some(earlier) and @jobs.row(id) is some(later) {
+      earlier.has_same_sheets(later) and every number: Int {
+        @pages.row((earlier.book_id, number)) == before.pages.row((earlier.book_id, number))
+      }
+    }
+  }
 }
 
 pub proof fn new_state_is_valid() { claim State {}.is_valid() }

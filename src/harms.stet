@@ -1,0 +1,79 @@
+// What must never happen to a reader's book. download.stet claims what's sent for each sheet, and
+// these say that those sheets add up to the book.
+import ./brf
+import ./job { Job }
+import ./paper { Sides }
+import ./sheets { Span, pages_on, sheets_in }
+import ./state { State }
+
+// Leafing through a job's volumes, a reader meets every page of the book once, in order.
+pub proof fn no_page_is_lost_or_repeated(state: State, job_id: Str, job: Job) {
+  require state.is_valid() and state.jobs.row(job_id) == job
+  claim state.books.row(job.book_id) is some(book)
+    and job.volumes.flat_map(volume => pages_of(volume.span, job.sides, volume.is_good.size))
+      == range_list(1, book.page_count + 1)
+
+  volumes_run_on(job, job.volumes.size)
+}
+
+// No page of a volume is missing from the store, or runs off paper of the book's format.
+pub proof fn no_page_is_missing_or_too_large(state: State, job_id: Str, job: Job) {
+  require state.is_valid() and state.jobs.row(job_id) == job
+  claim state.books.row(job.book_id) is some(book) and every volume in job.volumes {
+    every number in volume.span.first..=volume.span.last {
+      state.pages.row((job.book_id, number)) is some(page) and brf.fits(page, book.format)
+    }
+  }
+
+  prove every at in 0..job.volumes.size {
+    job.volumes[job.volumes.size - 1 - at].span.last <= job.last_page()
+  }
+}
+
+// No sheet is wholly blank. On double-sided paper, an odd page is a front with the next behind it.
+pub proof fn no_page_changes_sides(span: Span, sides: Sides, sheet: Int) {
+  require 1 <= sheet <= sheets_in(span.first, span.last, sides)
+  claim match pages_on(span, sides, sheet) {
+    [some(_)] => sides is :single
+    [some(front), some(back)] => sides is :double and front % 2 == 1 and back == front + 1
+    [some(front), none] => sides is :double and front % 2 == 1 and front == span.last
+    [none, some(back)] => sides is :double and back % 2 == 0 and back == span.first
+    else => false
+  }
+}
+
+// The pages on a span's first sheets, without the blank sides.
+spec fn pages_of(span: Span, sides: Sides, sheet_count: Int) -> [Int] {
+  range_list(1, sheet_count + 1)
+    .flat_map(sheet => pages_on(span, sides, sheet)
+      .flat_map(side => if side is some(number) { [number] } else { [] }))
+}
+
+proof fn sheets_run_on(span: Span, sides: Sides, count: Int) {
+  require 1 <= count <= sheets_in(span.first, span.last, sides)
+  decreases count
+
+  spec end = if sides is :single {
+    span.first + count
+  } else {
+    span.first + span.first % 2 - 1 + 2 * count
+  }
+
+  claim pages_of(span, sides, count) == range_list(span.first, min(end, span.last + 1))
+
+  if count > 1 { sheets_run_on(span, sides, count - 1) }
+  prove range_list(1, count + 1) == range_list(1, count) + [count]
+}
+
+proof fn volumes_run_on(job: Job, count: Int) {
+  require 1 <= count <= job.volumes.size
+  decreases count
+  claim job.volumes[..count].flat_map(
+    volume => pages_of(volume.span, job.sides, volume.is_good.size)
+  ) == range_list(1, job.volumes[count - 1].span.last + 1)
+
+  last = job.volumes[count - 1]
+  if count > 1 { volumes_run_on(job, count - 1) }
+  sheets_run_on(last.span, job.sides, last.is_good.size)
+  prove job.volumes[..count] == job.volumes[..count - 1] + [last]
+}
