@@ -107,7 +107,7 @@ pub fn passage(state: State, book_id: Str, query: PassageQuery) -> Download {
       and state.contents.row(book_id) is some(contents)
       and print_pages.find(contents.print_pages, query.from) is some(first)
       and print_pages.find(contents.print_pages, query.to else query.from) is some(last) {
-    succeeds == (first <= last and fits(stored, branch))
+    succeeds == (first <= last and embosser.fits(stored.format, branch))
   }
 
   book = error.found(state.books.get(book_id))
@@ -212,9 +212,4 @@ spec fn stored_volume(state: State, job_id: Str, number: Int) -> (Source, Volume
 spec fn Source.sheets(self) -> Int { sheets_in(@span.first, @span.last, @limits.sides) }
 spec fn Source.can_be_bound(self) -> Bool { @sheets() <= @limits.max_sheets }
 
-spec fn Source.fits(self) -> Bool { fits(@book, @limits) }
-
-pub spec fn fits(book: Book, limits: Limits) -> Bool {
-  book.format.cells_per_line <= limits.cells_per_line
-    and book.format.lines_per_page <= limits.lines_per_page
-}
+spec fn Source.fits(self) -> Bool { embosser.fits(@book.format, @limits) }

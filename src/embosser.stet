@@ -4,9 +4,7 @@ import ./paper { Format, Limits, Sides }
 
 // A line or a page that overflows is wrapped by the embosser, which shifts all that follows it.
 pub fn check_fit(format: Format, limits: Limits) {
-  claim succeeds
-    == (format.cells_per_line <= limits.cells_per_line
-      and format.lines_per_page <= limits.lines_per_page)
+  claim succeeds == fits(format, limits)
 
   if format.cells_per_line > limits.cells_per_line {
     fail error.conflict(
@@ -45,4 +43,8 @@ pub fn check_binding(sheet_count: Int, limits: Limits) {
       code: "too_thick",
     )
   }
+}
+
+pub spec fn fits(format: Format, limits: Limits) -> Bool {
+  format.cells_per_line <= limits.cells_per_line and format.lines_per_page <= limits.lines_per_page
 }

@@ -8,8 +8,8 @@ import ./embosser
 import ./job { Job }
 import ./paging { Paging }
 import ./paper { Sides }
-import ./sheet_list
-import ./state { database }
+import ./sheet_list { is_list, names }
+import ./state { database, State }
 import ./volume { Volume }
 
 pub fn add_routes(edit router: http.Router<Text>) {
@@ -62,15 +62,34 @@ data NewJob is Json { book: Text, branch: Text }
 
 fn create(caller: SignedIn<Text>, request: Request, new: NewJob) -> Response {
   database.write(request, caller, (state, tx) => {
-    book = state.books.get(new.book) else fail error.not_found("there's no such book")
-    limits = state.branches.get(new.branch) else fail error.not_found("there's no such branch")
-    embosser.check_fit(book.format, limits)
-
     id = tx.new_id()
-    job = Job(new.book, book, state.contents_of(new.book).chapters, new.branch, limits, tx.now)
-    state.jobs.insert(id, job)
-    http.json_of(201, details(id, job))
+    http.json_of(201, details(id, start_job(edit state, id, new, tx.now)))
   })
+}
+
+fn start_job(edit state: State, id: Str, new: NewJob, now: Moment) -> Job {
+  // A job is started if the book fits the branch, with the best division for the branch's limits.
+  claim succeeds
+    == ((old state).books.row(new.book) is some(book)
+      and (old state).branches.row(new.branch) is some(limits)
+      and embosser.fits(book.format, limits))
+  claim if succeeds {
+    state.jobs.row(id) == result
+      and result.book_id == new.book
+      and result.branch == new.branch
+      and state.books.row(new.book) is some(book)
+      and state.branches.row(new.branch) is some(limits)
+      and state.contents.row(new.book) is some(contents)
+      and result == Job(new.book, book, contents.chapters, new.branch, limits, now)
+  }
+
+  book = state.books.get(new.book) else fail error.not_found("there's no such book")
+  limits = state.branches.get(new.branch) else fail error.not_found("there's no such branch")
+  embosser.check_fit(book.format, limits)
+
+  job = Job(new.book, book, state.contents_of(new.book).chapters, new.branch, limits, now)
+  state.jobs.insert(id, job)
+  job
 }
 
 data Report is Json { embossed: Text = "", spoiled: Text = "" }
@@ -84,15 +103,43 @@ fn report(
   sent: Report,
 ) -> Response {
   database.write(request, caller, (state, _) => {
-    var job = error.found(state.jobs.get(id))
-    sheet_count = error.found(job.volume(number)).sheet_count()
-    embossed = sheet_list.from_request("embossed", sent.embossed, sheet_count)
-    spoiled = sheet_list.from_request("spoiled", sent.spoiled, sheet_count)
-
-    job.report(number, embossed, spoiled)
-    state.jobs.put(id, job)
-    http.json_of(200, volume_reply(number, job.volumes[number - 1]))
+    http.json_of(200, volume_reply(number, save_report(edit state, id, number, sent)))
   })
+}
+
+// Returns the volume as it's saved.
+fn save_report(edit state: State, id: Str, number: Int, sent: Report) -> Volume {
+  // A report is accepted if its lists are the volume's sheets.
+  claim succeeds
+    == ((old state).jobs.row(id) is some(job)
+      and job.volume(number) is some(volume)
+      and is_list(sent.embossed, volume.is_good.size)
+      and is_list(sent.spoiled, volume.is_good.size))
+
+  // The sheets that it names are marked, and no others, in this job or another.
+  claim state.jobs.differs_only_at((old state).jobs, id)
+  claim if succeeds {
+    (old state).jobs.row(id) is some(earlier)
+      and state.jobs.row(id) is some(later)
+      and later.has_same_sheets(earlier)
+      and later.volume(number) == result
+      and every at, volume in earlier.volumes {
+        every index, was_good in volume.is_good {
+          is_embossed = at + 1 == number and names(sent.embossed, index + 1, volume.is_good.size)
+          is_spoiled = at + 1 == number and names(sent.spoiled, index + 1, volume.is_good.size)
+          later.volumes[at].is_good[index] == ((was_good or is_embossed) and not is_spoiled)
+        }
+      }
+  }
+
+  var job = error.found(state.jobs.get(id))
+  sheet_count = error.found(job.volume(number)).sheet_count()
+  embossed = sheet_list.from_request("embossed", sent.embossed, sheet_count)
+  spoiled = sheet_list.from_request("spoiled", sent.spoiled, sheet_count)
+
+  job.report(number, embossed, spoiled)
+  state.jobs.put(id, job)
+  job.volumes[number - 1]
 }
 
 fn show(_: SignedIn<Text>, request: Request, id: Str) -> Details {

@@ -15,6 +15,7 @@ import ./books
 import ./branches
 import ./download
 import ./downloads
+import ./job
 import ./jobs
 import ./sheets
 import ./state { database }
@@ -24,6 +25,9 @@ claim never uses sheets.file_for except [download.file_for_branch]
 
 // Only a Download is ever sent as a file.
 claim never uses http.user_file_download except [downloads.reply]
+
+// Only an operator's report marks a sheet.
+claim never uses job.Job.report except [jobs.save_report]
 
 fn add_routes(edit router: http.Router<Text>) {
   accounts.add_routes(edit router)
