@@ -1,4 +1,5 @@
 import json
+import tasks
 import server/scenarios { anonymous, kill, start }
 import ./scenes { book_json, job_json, librarian, limits_json, sample_job, sides_in, with_server }
 
@@ -134,5 +135,34 @@ test "a passage is refused if it isn't in the book, or is too wide for the branc
     ] {
       expect huda.get("/books/{id}/passage?{query}").status() == status
     }
+  })
+}
+
+test "a download is whole or refused if its job and book are removed meanwhile" {
+  with_server(() => {
+    huda = librarian()
+    job = sample_job(huda)
+    book = "/books/{huda.get(job).text_at("book")}"
+    (file, removals) = simulate(only: [], () => {
+      tasks.all(
+        () => huda.get("{job}/volumes/2"),
+        () => (huda.delete(job).status(), huda.delete(book).status()),
+      )
+    })
+
+    expect removals == (204, 204)
+    if file.status() != 404 { expect sides_in(file) == "- P8 P9 P10 P11 P12" }
+  })
+}
+
+test "a title or a print page's number can't spoil a download's headers" {
+  odd = each("a\r\nx-sheets: 9", "\u{0}\u{7f}", "../\\\";%", "\u{202e}ب")
+  with_server(() => {
+    huda = librarian()
+    _ = huda.put("/branches/giza", limits_json("double", 1))
+    listed = ",\"print_pages\":[{json.object().put("number", odd).put("page", 1).finish()}]"
+    id = huda.post("/books", book_json("{odd}{"📖".repeat(280)}", 2, more: listed)).text_at("id")
+    file = huda.get("/books/{id}/passage?branch=giza&from={odd.percent_encode()}")
+    expect sides_in(file) == "P1 P2" and file.header("x-sheets") == "1"
   })
 }

@@ -1,0 +1,165 @@
+// Compares the server with a plain model, as a branch's limits change under a job. The claims stop
+// short of the handlers, the headers and the JSON, so this looks at those.
+import json
+import server/scenarios { Reply, TestClient, kill, start }
+import ./paper { Sides }
+import ./scenes { book_json, job_json, librarian, limits_json, sides_in, with_server }
+import ./sheet_list
+
+with scenarios
+
+type BookSize = Int where 1 <= it <= 16
+type Binding = Int where 1 <= it <= 5
+type Choice = Int where 0 <= it <= 7
+type Paper = fitting | too_wide | too_long
+
+data Branch { sides: Sides, max_sheets: Binding, paper: Paper }
+
+// Volumes and sheets are chosen by a number that wraps around, so that most of them exist.
+type Step =
+  | set_limits(Branch)
+  | set_binding(Binding)
+  | report(volume: Choice, embossed: List<Choice>, spoiled: List<Choice>)
+  | replace(volume: Choice, sheets: List<Choice>)
+  | restart
+
+// `sheets` has what was on each sheet when the job began, as `sides_in` shows it.
+data ModelVolume { path: Text, sheets: List<Text>, good: Set<Int> = Set() }
+
+fn ModelVolume.all(self) -> List<Int> { List.filled_by(@sheets.size, index => index + 1) }
+fn ModelVolume.needed(self) -> List<Int> { @all().filter(sheet => not @good.has(sheet)) }
+
+fn ModelVolume.chosen(self, choices: [Choice]) -> List<Int> {
+  choices.map(choice => 1 + choice % @sheets.size)
+}
+
+fn model_sheets(first: Int, last: Int, sides: Sides) -> List<Text> {
+  List
+    .filled_by(16, index => index + 1)
+    .chunks(sides.per_sheet)
+    .map(pages => pages.map(page => if first <= page <= last { "P{page}" } else { "-" }).join(" "))
+    .filter(sheet => sheet.contains("P"))
+}
+
+fn save_branch(client: TestClient, branch: Branch) {
+  cells = if branch.paper is :too_wide { 39 } else { 40 }
+  lines = if branch.paper is :too_long { 24 } else { 25 }
+  expect client.put(
+    "/branches/giza",
+    limits_json(branch.sides.name, branch.max_sheets, cells, lines),
+  ).status() is 200 | 201
+}
+
+fn written(sheets: [Int]) -> Text { sheets.map(sheet => "{sheet}").join(",") }
+
+// `is_bound` is false for replacements, which the binding limit doesn't stop.
+fn check_file(
+  file: Reply,
+  volume: ModelVolume,
+  wanted: [Int],
+  is_bound: Bool,
+  sides: Sides,
+  branch: Branch,
+) {
+  if branch.sides != sides {
+    expect file.status() == 409 and file.text_at("error") == "sides_changed"
+  } else if wanted.is_empty() {
+    expect file.status() == 204
+  } else if is_bound and volume.sheets.size > branch.max_sheets {
+    expect file.status() == 409 and file.text_at("error") == "too_thick"
+  } else if branch.paper is not :fitting {
+    expect file.status() == 409 and file.text_at("error") == branch.paper.name
+  } else {
+    in_order = volume.all().filter(sheet => wanted.has(sheet))
+    expect sides_in(file) == in_order.map(sheet => volume.sheets[sheet - 1]).join(" ")
+    expect sheet_list.parse(file.header("x-sheets"), volume.sheets.size) == in_order
+    expect file.header("x-sides") == sides.name
+  }
+}
+
+test "a job's files and progress agree with a plain model" (
+  page_count: BookSize,
+  chapter: BookSize,
+  sides: Sides,
+  max_sheets: Binding,
+  steps: List<Step>,
+) {
+  set_time_limit(2m)
+  with_server(() => {
+    huda = librarian()
+    var branch = Branch { sides, max_sheets, paper: :fitting }
+    save_branch(huda, branch)
+    book_id = huda.post("/books", book_json("Miramar", page_count, [min(chapter, page_count)]))
+      .text_at("id")
+    started = huda.post("/jobs", job_json(book_id, "giza"))
+    job = "/jobs/{started.text_at("id")}"
+    other_copy = huda.post("/jobs", job_json(book_id, "giza"))
+
+    var volumes = List.filled_by(started.int_at("volumes.size"), i => ModelVolume {
+      path: "{job}/volumes/{i + 1}",
+      sheets: model_sheets(
+        started.int_at("volumes.{i}.first_page"),
+        started.int_at("volumes.{i}.last_page"),
+        sides,
+      ),
+    })
+
+    var current = 0
+    for step in steps.first_items(10) {
+      match step {
+        :set_limits(limits) => {
+          branch = limits
+          save_branch(huda, branch)
+        }
+        :set_binding(binding) => {
+          branch = Branch { sides, max_sheets: binding, paper: :fitting }
+          save_branch(huda, branch)
+        }
+        :report(choice, embossed, spoiled) => {
+          current = choice % volumes.size
+          edit volume = volumes[current]
+          body = json.object()
+            .put("embossed", written(volume.chosen(embossed)))
+            .put("spoiled", written(volume.chosen(spoiled)))
+            .finish()
+          volume.good.extend(volume.chosen(embossed))
+          for sheet in volume.chosen(spoiled) { _ = volume.good.swap_remove(sheet) }
+          needed = huda.post("{volume.path}/reports", body).text_at("needed")
+          expect sheet_list.parse(needed, volume.sheets.size) == volume.needed()
+        }
+        :replace(choice, sheets) => {
+          current = choice % volumes.size
+          volume = volumes[current]
+          wanted = volume.chosen(sheets[..] + [choice])
+          check_file(
+            huda.get("{volume.path}/sheets/{written(wanted)}"),
+            volume,
+            wanted,
+            false,
+            sides,
+            branch,
+          )
+        }
+        :restart => {
+          kill()
+          start([])
+        }
+      }
+
+      volume = volumes[current]
+      check_file(huda.get(volume.path), volume, volume.all(), true, sides, branch)
+      check_file(huda.get("{volume.path}/remaining"), volume, volume.needed(), true, sides, branch)
+    }
+
+    shown = huda.get(job)
+    expect shown.int_at("sheets_needed") == volumes.sum(volume => volume.needed().size)
+    for i, volume in volumes {
+      expect shown.int_at("volumes.{i}.number") == i + 1
+        and shown.int_at("volumes.{i}.sheets") == volume.sheets.size
+      expect sheet_list.parse(shown.text_at("volumes.{i}.needed"), volume.sheets.size)
+        == volume.needed()
+    }
+
+    expect huda.get("/jobs/{other_copy.text_at("id")}").body == other_copy.body
+  })
+}
