@@ -35,7 +35,8 @@ SPEC.md leaves these open. Each is answered for now as it says here.
 - A blank side is one empty line. A double-sided file that ends on a front gets a blank back.
 - A download never counts as embossing, and only a report does. A sheet that one report lists as
   both embossed and spoiled is spoiled.
-- Sheets are sent in order and once each, however they were listed.
+- Sheets are sent in order and once each, however they were listed. A download's path may have
+  4,096 bytes, and its query and headers 32 KiB, so a longer list of sheets takes two downloads.
 - If a branch's limits change, its jobs keep their volumes. Their downloads are refused while the
   book doesn't fit, or the branch embosses a different number of sides. A volume that's now too
   thick is refused whole or as remaining sheets, but its replacements are still sent.
