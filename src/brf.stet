@@ -57,11 +57,8 @@ fn split(text: [u8]) -> List<Page> {
     invariant 0 <= start <= at and joined(pages) == text[..start]
     invariant not text[start..at].has(0x0c)
     invariant text.parts(0x0c) == pages + text[start..].parts(0x0c)
-    invariant pages.size == text[..at].count(each => each == form_feed)
 
     if byte == form_feed {
-      prove text[start..] == text[start..at] + [0x0c] + text[at + 1..]
-      proof parts_join(text[start..at], 0x0c, text[at + 1..])
       pages.push(copy text[start..at])
       start = at + 1
     }

@@ -43,7 +43,6 @@ pub fn divide(
   var volumes = List<Span>(), first = 1
   while first <= page_count {
     decreases page_count + 1 - first
-    invariant 1 <= first <= page_count + 1 and volumes.size < first
     invariant if volumes.is_empty() { first == 1 } else { covers(volumes, first - 1) }
     invariant every volume in volumes { search.allows(volume.first, volume.last) }
     invariant search.rest(plans, first) is some(rest)
@@ -131,10 +130,7 @@ fn best_plans(
       best = Plan { last, cost }
     }
 
-    prove search.is_best(best, plans, first, page_count + 1)
-    spec later_plans = plans
     plans[first] = best
-    proof one_more_plan(search, later_plans, plans, first)
   }
 
   plans

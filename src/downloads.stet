@@ -29,7 +29,7 @@ fn passage(_: SignedIn<Text>, request: Request, id: Str, query: PassageQuery) ->
 }
 
 // An empty file might still feed a sheet, so no sheets are no content.
-pub fn reply(take found: Download) -> Response {
+fn reply(take found: Download) -> Response {
   claim result.status == if found.sheets.is_empty() { 204 } else { 200 }
   claim if not found.sheets.is_empty() { result.bytes() is some(body) and body == found.file }
 

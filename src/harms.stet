@@ -75,5 +75,4 @@ proof fn volumes_run_on(job: Job, count: Int) {
   last = job.volumes[count - 1]
   if count > 1 { volumes_run_on(job, count - 1) }
   sheets_run_on(last.span, job.sides, last.is_good.size)
-  prove job.volumes[..count] == job.volumes[..count - 1] + [last]
 }

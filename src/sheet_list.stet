@@ -32,8 +32,6 @@ pub fn parse(text: Str, sheet_count: Size) -> List<Int> {
   spec var done = 0
   for part in text.split(',') {
     invariant 0 <= done <= parts.size and _rest.remaining() == parts[done..]
-    invariant every at in 0..done { is_range(parts[at], sheet_count) }
-    invariant is_listed.size == sheet_count
     invariant every index, mark in is_listed {
       mark == any at in 0..done { range_has(parts[at], index + 1, sheet_count) }
     }
@@ -95,14 +93,11 @@ pub fn text(sheets: [Int]) -> Text {
   var parts = List<Text>(), start = 0
   spec var runs: [(Int, Int)] = []
   for at, sheet in sheets {
-    invariant 0 <= start <= at and (at < sheets.size or start == at)
-    invariant every index in start..min(at + 1, sheets.size) {
-      sheets[index] == sheets[start] + index - start
-    }
-
+    // Each part spells one run, and the runs have just the sheets before `start`.
     invariant parts.size == runs.size
-    invariant every index, run in runs { parts[index] == range_text(run.0, run.1) }
-    invariant are_runs_of(runs, sheets[..start])
+      and (every index, run in runs { parts[index] == range_text(run.0, run.1) })
+      and 0 <= start <= at
+      and are_runs_of(runs, sheets[..start])
 
     if sheets.get(at + 1) == sheet + 1 { continue }
     parts.push(if at == start { "{sheet}" } else { "{sheets[start]}-{sheet}" })

@@ -81,19 +81,6 @@ spec fn Search.is_solved(self, plans: [Plan?], from: Int) -> Bool {
     and every first in from..plans.size { @is_best(plans[first], plans, first, @page_count + 1) }
 }
 
-proof fn one_more_plan(search: Search, later_plans: [Plan?], plans: [Plan?], first: Int) {
-  require 1 <= first < plans.size and search.is_solved(later_plans, first + 1)
-  require plans == later_plans.with_item_at(first, plans[first])
-  require search.is_best(plans[first], later_plans, first, search.page_count + 1)
-  claim search.is_solved(plans, first)
-
-  prove every start in first..plans.size {
-    every last in start..plans.size {
-      search.offer(plans, start, last) == search.offer(later_plans, start, last)
-    }
-  }
-}
-
 // Pages that start on a fresh sheet can be bound in `count` volumes, if their sheets are within
 // that many times the range.
 proof fn even_division(search: Search, plans: [Plan?], first: Int, count: Int) {
@@ -109,16 +96,10 @@ proof fn even_division(search: Search, plans: [Plan?], first: Int, count: Int) {
   claim search.rest(plans, first) is some(score) and score.volumes <= count
 
   prove search.is_best(plans[first], plans, first, search.page_count + 1)
-  if count == 1 {
-    prove search.offer(plans, first, search.page_count) is some(offer) and offer.volumes == 1
-  } else {
-    prove least <= most
-    prove least <= (count - 1) * least <= (count - 1) * most
+  if count > 1 {
     sheets = min(most, left - (count - 1) * least)
     next = first + if search.sides is :single { sheets } else { 2 * sheets }
-    prove sheets_in(next, search.page_count, search.sides) == left - sheets
     even_division(search, plans, next, count - 1)
-    prove search.offer(plans, first, next - 1) is some(offer) and offer.volumes <= count
   }
 }
 
@@ -152,8 +133,6 @@ proof fn plans_are_best(task: Task, search: Search, plans: [Plan?], other: [Span
 
   volume = other[from]
   if from + 1 < other.size { plans_are_best(task, search, plans, other, from + 1) }
-  prove other[from..] == [volume] + other[from + 1..]
-  prove task.score(other[from..]) == task.score([volume]).plus(task.score(other[from + 1..]))
   prove search.allows(volume.first, volume.last)
   prove search.is_best(plans[volume.first], plans, volume.first, search.page_count + 1)
   prove search.offer(plans, volume.first, volume.last) is some(offer)

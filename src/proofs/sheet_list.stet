@@ -27,9 +27,6 @@ proof fn one_more_run(runs: [(Int, Int)], sheets: [Int], start: Int, end: Int) {
   prove every sheet in sheets[start]..=sheets[end] { sheets[..end + 1].has(sheet) } by {
     prove sheets[..end + 1][start + sheet - sheets[start]] == sheet
   }
-
-  spec more = runs + [(sheets[start], sheets[end])]
-  prove more[runs.size] == (sheets[start], sheets[end])
 }
 
 proof fn number_is_read(number: Int) {
@@ -38,10 +35,6 @@ proof fn number_is_read(number: Int) {
   spec digits = signed_decimal(number)
   claim digits.size >= 1 and every byte in digits { '0' <= byte <= '9' }
   claim number_in(digits) == number and not is_blank(digits)
-
-  decimal_back(number)
-  prove digits.trim() == digits
-  prove utf8_chars(digits)[0] == digits[0]
 }
 
 proof fn range_is_read(first: Int, last: Int, sheet_count: Int) {
@@ -51,20 +44,7 @@ proof fn range_is_read(first: Int, last: Int, sheet_count: Int) {
   claim first_of(part) == first and last_of(part, sheet_count) == last
   claim not part.has(',') and part.size >= 1 and '0' <= part[0] <= '9'
 
-  number_is_read(first)
   number_is_read(last)
-}
-
-proof fn joined_parts_split(parts: [[u8]]) {
-  require parts.size >= 1 and every part in parts { not part.has(',') }
-  claim parts.join(",").parts(',') == parts and parts[0].is_prefix_of(parts.join(","))
-
-  if parts.size == 1 {
-    parts_one(parts[0], ',')
-  } else {
-    joined_parts_split(parts[..parts.size - 1])
-    parts_join(parts[..parts.size - 1].join(","), ',', parts[parts.size - 1])
-  }
 }
 
 proof fn runs_read_back(
@@ -87,12 +67,10 @@ proof fn runs_read_back(
       and parts[index].size >= 1
       and '0' <= parts[index][0] <= '9'
   } by {
-    prove sheets.has(run.0) and sheets.has(run.1)
     range_is_read(run.0, run.1, sheet_count)
   }
 
   if parts.size >= 1 {
-    joined_parts_split(parts)
     prove utf8_chars(written)[0] == written[0]
     prove not is_blank(written)
   }
