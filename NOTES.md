@@ -10,6 +10,8 @@ SPEC.md leaves these open. Each is answered for now as it says here.
   left blank, so that odd pages are still fronts and even pages backs.
 - **Which format are the files in?** BRF: six-dot ASCII braille, with a form feed after each page.
   Unicode braille and eight-dot code pages are refused.
+- **Should a page that's uploaded with no bytes be given an empty line?** No, it's sent as it came, as
+  a bare form feed. An embosser that skips such a form feed would put later pages on the wrong sides.
 - **Who may use the library?** Only its staff. They share everything, and no operator is tied to a
   branch.
 

@@ -80,29 +80,60 @@ A transcriber may do all that an operator may, and a librarian all that a transc
 
 ## What's proved
 
-- A job's volumes have every page once, in order. None has more sheets than the branch could bind
-  when the job began, and each is within a quarter of the average, rounded outward to a sheet.
-- The pages read from an upload are its bytes, apart from the form feeds and the file's ending. Each
-  is ASCII braille that fits the book's format.
-- The sheets laid out for a volume or a passage have its pages unchanged, once and in order, and are
-  otherwise blank. On double-sided paper, odd pages are fronts.
-- A sheet has the same front and back whichever other sheets are sent with it.
-- The sheets that a volume still needs are exactly those that were never reported as embossed, or
-  were last reported as spoiled.
-- No file is made for a branch whose lines or pages are smaller than the book's format.
-- Given print pages that passed the upload's check, a passage has every braille page that they're
-  on, and no extra page at either end.
+**Uploads**
+- A file is accepted exactly if it has 1 to 10,000 pages of ASCII braille that fit its format, with
+  no carriage return inside a line, and its chapters and print pages are in the book and in order,
+  with no print page twice. Its pages are stored byte for byte, apart from the form feeds and the
+  file's ending.
 
-## What's checked on every change
+**Volumes**
+- Every book can be divided, at any limits. It gets the fewest volumes that can be bound, each
+  within a quarter of the average, rounded outward to a sheet. No other allowed division ends fewer
+  volumes inside a chapter, or as few and is more even.
+- A job starts exactly if its book and branch exist and the book fits the branch's paper. It's saved
+  with that division, and with every sheet still needed.
+- A job's sheets have every page of its book once, in order, and are otherwise blank. On
+  double-sided paper, odd pages are fronts.
 
-A stored book never changes, a job keeps its volumes and its book, and only the right roles change
-books and branches.
+**Downloads and reports**
+- A download's body is the stored pages of its sheets, unchanged, and nothing else. Those sheets are
+  all of the volume's, exactly the ones still needed, or exactly the ones listed.
+- A sheet has the same front and back whichever others are sent with it, for as long as its job
+  lasts, and whatever happens to its branch's limits.
+- No file is made for a branch whose lines or pages are smaller than the book's format, or from a
+  job whose branch now embosses a different number of sides. A volume that's now too thick isn't
+  sent whole or as remaining sheets. Nothing else refuses a volume that exists, or a valid list of
+  its sheets.
+- A passage has every braille page that its print pages are on, and no extra page at either end. A
+  whole one is sent if the book has those print pages, in that order, and fits the branch.
+- A report is accepted exactly if its lists are of that volume's sheets. It marks those sheets and
+  no others, and nothing but a report marks one.
+- A list such as `3,7-9,20-` is read as exactly the sheets that it names, and a list that the
+  library writes reads back as the same sheets.
+
+**Saved data, for every route**
+- A book is added and removed whole, never changes, and is removed only by its uploader or a
+  librarian. Its pages fit its format, and its chapters and print pages are in order.
+- A job keeps its book, its branch and its volumes. They cover the book, have one mark for each
+  sheet, and were within the branch's binding limit when the job began.
+
+## Where the proofs stop
+
+- They begin after a request's fields are read, and end at a download's body. Each handler's few
+  lines that pass the fields on are only tested, as are headers such as `x-sheets`, JSON replies,
+  and which error a refusal gives.
+- Apart from the division's, they're about calls that don't panic or run past a request's limits.
+- Which print page numbers count as the same, by case and by digits, is only tested.
+- They take Stet's store on trust, and start from an empty library. A job's volumes and marks are
+  checked against each other as it's loaded, but nothing else checks the rows that are already saved.
+
+## What's only checked on every change
+
+That only a librarian changes a branch, and that an operator can't add or remove a book.
 
 ## What's only tested
 
-- That a division is always found, has the fewest volumes, cuts the fewest chapters and is then the
-  most even. Small books are compared with every possible division.
-- That valid uploads are accepted, and reading sheet lists and finding print page numbers.
-- The routes that join the proved parts to requests and to the store, including the refusal of a
-  volume once its branch's binding limit is lowered.
-- Accounts, requests made at the same time, crashes and disk faults, and a book of 10,000 pages.
+- The whole server, against a model of a job whose branch's limits change, and against an embosser
+  that's interrupted at random.
+- Accounts and each route's roles, and the lists of books, jobs and branches.
+- Requests made at the same time, retries, crashes and disk faults, and a book of 10,000 pages.
