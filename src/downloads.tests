@@ -117,6 +117,24 @@ test "a passage has the braille for its print pages, on the sides that it has in
   })
 }
 
+test "a passage's sheets aren't swapped for others when the branch changes sides" {
+  with_server(() => {
+    huda = librarian()
+    _ = huda.put("/branches/giza", limits_json("double", 50))
+    id = huda.post("/books", book_json("Miramar", 11, more: sample_print_pages)).text_at("id")
+    second = "/books/{id}/passage?branch=giza&from=1&to=2&sheets=2"
+    expect sides_in(huda.get("{second}&sides=double")) == "P5 P6"
+
+    _ = huda.put("/branches/giza", limits_json("single", 50))
+    refusal = huda.get("{second}&sides=double")
+    expect refusal.status() == 409 and refusal.text_at("error") == "sides_changed"
+
+    // Without the sides, there's no telling which sheet was the second.
+    unclear = huda.get(second)
+    expect unclear.status() == 400 and unclear.text_at("field") == "sides"
+  })
+}
+
 test "a passage is refused if it isn't in the book, or is too wide for the branch" {
   with_server(() => {
     huda = librarian()
