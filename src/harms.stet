@@ -1,6 +1,7 @@
 // What must never happen to a reader's book. download.stet claims what's sent for each sheet, and
 // these say that those sheets add up to the book.
 import ./brf
+import ./download { PassageQuery }
 import ./job { Job }
 import ./paper { Sides }
 import ./sheets { Span, pages_on, sheets_in }
@@ -40,6 +41,32 @@ pub proof fn no_page_changes_sides(span: Span, sides: Sides, sheet: Int) {
     [none, some(back)] => sides is :double and back % 2 == 0 and back == span.first
     else => false
   }
+}
+
+// Asking again for some of a passage's sheets never gets other pages, whatever has happened to the
+// branch. Nothing is saved about a passage, so the request itself has to settle them. This is
+// never called, and is only a plain function because a lemma can't read the disk.
+pub fn no_passage_sheet_is_swapped(
+  earlier: State,
+  later: State,
+  book_id: Str,
+  query: PassageQuery,
+) -> ProofOnly<Bool> {
+  claim if succeeds
+      and query.sheets is not none
+      and earlier.books.row(book_id) == later.books.row(book_id)
+      and earlier.contents.row(book_id) == later.contents.row(book_id) {
+    result
+  }
+
+  first = download.passage(earlier, book_id, query).source
+  second = download.passage(later, book_id, query).source
+  proof_only(
+    every sheet: Int {
+      pages_on(first.span, first.limits.sides, sheet)
+        == pages_on(second.span, second.limits.sides, sheet)
+    }
+  )
 }
 
 // The pages on a span's first sheets, without the blank sides.
