@@ -42,8 +42,9 @@ SPEC.md leaves these open. Each is answered for now as it says here.
 - If a branch's limits change, its jobs keep their volumes. Their downloads are refused while the
   book doesn't fit, or the branch embosses a different number of sides. A volume that's now too
   thick is refused whole or as remaining sheets, but its replacements are still sent.
-- A passage isn't bound, so the binding limit doesn't apply, and it's laid out for the branch as it
-  is at the time. The last print page runs to the end of the book.
+- A passage isn't bound, so the binding limit doesn't apply. A whole one is laid out for the branch
+  as it is at the time. Its `sheets` are refused without `sides`, and so is any request whose `sides`
+  isn't the branch's. The last print page runs to the end of the book.
 - Print page numbers match in any case, and in Arabic, Persian or Western digits. A book can't have
   the same one twice.
 - A book can't be edited, so a corrected one is a new upload. A branch can't be removed.

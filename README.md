@@ -56,7 +56,7 @@ A transcriber may do all that an operator may, and a librarian all that a transc
 | `POST /books` | transcriber | Uploads a book |
 | `DELETE /books/:id` | its uploader, or a librarian | Removes a book that has no jobs |
 | `GET /books?title=`, `GET /books/:id` | operator | Searches the catalog, or shows a book's contents |
-| `GET /books/:id/passage?branch=&from=&to=&sheets=` | operator | Sends print pages `from` through `to`. `to` and `sheets` are optional |
+| `GET /books/:id/passage?branch=&from=&to=&sheets=&sides=` | operator | Sends print pages `from` through `to`. The last three are optional |
 | `POST /jobs` | operator | Starts one copy of a `book` at a `branch`, and fixes its volumes |
 | `GET /jobs?branch=&book=`, `GET /jobs/:id` | operator | Lists jobs, or shows a job's volumes and what each still needs |
 | `DELETE /jobs/:id` | operator | Removes a job. Keep it while its volumes may need replacements |
@@ -71,7 +71,7 @@ A transcriber may do all that an operator may, and a librarian all that a transc
   braille page. Otherwise a passage that ends with the one before includes that braille page too.
 - **Sheets** count from 1 in each volume or passage, and are listed as in `3,7-9,20-`. A download's
   `x-sheets` header says which ones it has, and those are the numbers to report. `x-sides` says how
-  to set the embosser.
+  to set the embosser. To get some of a passage's `sheets` again, give its `x-sides` as `sides`.
 - **Lists** take `limit`, and `from`, which is the `next` of the reply before.
 - **Retries** of a write are safe with an `idempotency-key` header. Without one, a late repeat of a
   report can mark a sheet as good after it was spoiled.
@@ -105,7 +105,9 @@ A transcriber may do all that an operator may, and a librarian all that a transc
   sent whole or as remaining sheets. Nothing else refuses a volume that exists, or a valid list of
   its sheets.
 - A passage has every braille page that its print pages are on, and no extra page at either end. A
-  whole one is sent if the book has those print pages, in that order, and fits the branch.
+  whole one is sent if the book has those print pages, in that order, and suits the branch.
+- Asking again for some of a passage's sheets gets the same pages or a refusal, whatever happens to
+  the branch.
 - A report is accepted exactly if its lists are of that volume's sheets. It marks those sheets and
   no others, and nothing but a report marks one.
 - A list such as `3,7-9,20-` is read as exactly the sheets that it names, and a list that the

@@ -72,8 +72,16 @@ pub fn replacements(state: State, job_id: Str, number: Int, list: Str) -> Downlo
   Download(state, source, chosen, "volume {number} replacements")
 }
 
-// `sheets` picks some of the passage's sheets, as after an interruption.
-pub data PassageQuery { branch: Text, from: PrintNumber, to: PrintNumber?, sheets: Text? }
+// `sheets` picks some of the passage's sheets, as after an interruption. Their numbers depend on
+// how it was laid out, which isn't saved, so `sides` has to say.
+pub data PassageQuery {
+  branch: Text,
+  from: PrintNumber,
+  to: PrintNumber?,
+  sheets: Text?,
+  sides: Sides?,
+}
+
 pub PassageQuery is http.Query { null_is_none = false }
 
 // A passage isn't bound, so it may have any number of sheets.
@@ -83,6 +91,7 @@ pub fn passage(state: State, book_id: Str, query: PassageQuery) -> Download {
       and result.source.book_id == book_id
       and state.books.row(book_id) == result.source.book
       and state.branches.row(query.branch) == result.source.limits
+      and query.suits(result.source.limits.sides)
       and match query.sheets {
         some(list) => are_sheets_of(result.sheets, list, result.source.sheets())
         none => result.sheets == range_list(1, result.source.sheets() + 1)
@@ -107,11 +116,17 @@ pub fn passage(state: State, book_id: Str, query: PassageQuery) -> Download {
       and state.contents.row(book_id) is some(contents)
       and print_pages.find(contents.print_pages, query.from) is some(first)
       and print_pages.find(contents.print_pages, query.to else query.from) is some(last) {
-    succeeds == (first <= last and embosser.fits(stored.format, branch))
+    succeeds
+      == (first <= last and query.suits(branch.sides) and embosser.fits(stored.format, branch))
+  }
+
+  if query.sheets is not none and query.sides is none {
+    fail error.with_field(error.bad_request("is needed with sheets"), "sides")
   }
 
   book = error.found(state.books.get(book_id))
   limits = state.branches.get(query.branch) else fail error.not_found("there's no such branch")
+  if query.sides is some(sides) { embosser.check_sides(sides, limits) }
 
   listed = state.contents_of(book_id).print_pages
   from = print_pages.find(listed, query.from) else fail no_print_page("from")
@@ -128,6 +143,11 @@ pub fn passage(state: State, book_id: Str, query: PassageQuery) -> Download {
 
   source = Source { book_id, book, span, limits }
   Download(state, source, chosen, "print pages {listed[from].number} to {listed[to].number}")
+}
+
+// Only a whole passage may be laid out for whichever sides the branch has now.
+spec fn PassageQuery.suits(self, sides: Sides) -> Bool {
+  @sides == sides or (@sides is none and @sheets is none)
 }
 
 fn no_print_page(field: Str) -> error.Error {

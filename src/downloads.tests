@@ -109,8 +109,9 @@ test "a passage has the braille for its print pages, on the sides that it has in
       ("branch=giza&from=v", "P1 P2 P3 -"),
       ("branch=giza&from=1", "- P4 P5 P6 P7 -"),
       ("branch=giza&from=%D9%A2&to=3", "P7 P8 P9 P10 P11 -"),
-      ("branch=giza&from=1&to=2&sheets=3-", "P7 P8 P9 P10"),
+      ("branch=giza&from=1&to=2&sheets=3-&sides=double", "P7 P8 P9 P10"),
       ("branch=shubra&from=1", "P4 P5 P6 P7"),
+      ("branch=shubra&from=1&sheets=2&sides=single", "P5"),
     ] {
       expect sides_in(huda.get("{book}/passage?{query}")) == expected
     }
@@ -148,7 +149,9 @@ test "a passage is refused if it isn't in the book, or is too wide for the branc
       ("branch=giza&from=1&to=4", 404),
       ("branch=giza&from=2&to=1", 400),
       ("branch=giza&from=1&to=", 400),
-      ("branch=giza&from=1&sheets=4", 400),
+      ("branch=giza&from=1&sheets=4&sides=double", 400),
+      ("branch=giza&from=1&sheets=1&sides=", 400),
+      ("branch=giza&from=1&sides=single", 409),
       ("branch=giza", 400),
     ] {
       expect huda.get("/books/{id}/passage?{query}").status() == status

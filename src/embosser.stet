@@ -21,13 +21,13 @@ pub fn check_fit(format: Format, limits: Limits) {
   }
 }
 
-// A job that was laid out for the other kind of embosser would have its pages paired wrongly.
+// Sheets that were laid out for the other kind of embosser would have their pages paired wrongly.
 pub fn check_sides(sides: Sides, limits: Limits) {
   claim succeeds == (sides == limits.sides)
 
   if sides != limits.sides {
     fail error.conflict(
-      "the job is {sides}-sided, and the branch is now {limits.sides}-sided",
+      "the sheets are {sides}-sided, and the branch is now {limits.sides}-sided",
       code: "sides_changed",
     )
   }

@@ -97,7 +97,10 @@ fn set_up_staff(name: Str) -> Customer {
 
   print_pages = `,"print_pages":[{"number":"1","page":1},{"number":"2","page":2}]`
   book_id = transcriber.post("/books", book_json(name, 3, [2], print_pages)).text_at("id")
-  _ = operator.get("/books/{book_id}/passage?branch=giza&from=1&to=2&sheets=1")
+
+  // The access test notes that `sheets` never worked, since it tries that without `sides`.
+  passage = "/books/{book_id}/passage?branch=giza&from=1&to=2"
+  for more in ["", "&sides=double", "&sheets=1&sides=double"] { _ = operator.get(passage + more) }
 
   Customer {
     people: [huda, transcriber, operator],

@@ -109,8 +109,9 @@ fn main() {
 
   // With its commas escaped, this list is close to the 32 KiB that a request's headers may have.
   odd_sheets = List.filled_by(4_000, i => "{2 * i + 1}").join(",")
-  scattered =
-    api.get("/books/{book}/passage?branch=shubra&from=1&to={2 * page_count}&sheets={odd_sheets}")
+  scattered = api.get(
+    "/books/{book}/passage?branch=shubra&from=1&to={2 * page_count}&sides=single&sheets={odd_sheets}"
+  )
   odd_pages = List.filled_by(4_000, i => pages(2 * i + 1, 2 * i + 1)).join("")
   check(scattered.body == odd_pages.bytes, "wrong scattered sheets")
   check(scattered.header("x-sheets") == odd_sheets, "wrong list of scattered sheets")
