@@ -38,6 +38,17 @@ test "the catalog is searched by title, and comes in parts" {
   })
 }
 
+test "a title is found whether its hamza or accent was typed as one character or two" {
+  (joined, apart) = each(("ال\u{623}يام", "ال\u{627}\u{654}يام"), ("Caf\u{e9}", "cafe\u{301}"))
+  with_server(() => {
+    huda = librarian()
+    for title in [joined, apart, "Miramar"] { _ = huda.post("/books", book_json(title, 1)) }
+    for typed in [joined, apart] {
+      expect huda.get("/books?title={typed.percent_encode()}").int_at("books.size") == 2
+    }
+  })
+}
+
 // A book of three pages, whose print page 1 starts on the second and is followed by this one.
 fn with_print_page(number: Str, page: Int) -> Text {
   second = json.object().put("number", number).put("page", page).finish()

@@ -24,6 +24,14 @@ test "a number is found in any case and in any digits" {
   expect find(sample, "10") == 4 and find(sample, "4") is none
 }
 
+test "the page أ is the same whether its hamza was typed as one character or two" {
+  (joined, apart) = ("\u{623}", "\u{627}\u{654}")
+  (listed, typed) = each((joined, apart), (apart, joined))
+  preface = [PrintPage { number: listed, page: 1 }]
+  expect find(preface, typed) == 0 and find(preface, "ب") is none
+  expect first_fault(preface[..] + [PrintPage { number: typed, page: 2 }], 2) == (1, :repeated)
+}
+
 test "print pages have to be in the book, in order and different" {
   expect first_fault(sample, 8) is none and first_fault([], 1) is none
   expect first_fault(sample, 7) == (4, :past_the_end)
