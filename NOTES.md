@@ -45,8 +45,10 @@ SPEC.md leaves these open. Each is answered for now as it says here.
 - A passage isn't bound, so the binding limit doesn't apply. A whole one is laid out for the branch
   as it is at the time. Its `sheets` are refused without `sides`, and so is any request whose `sides`
   isn't the branch's. The last print page runs to the end of the book.
-- Print page numbers match in any case, and in Arabic, Persian or Western digits. A book can't have
-  the same one twice.
+- Titles and print page numbers match in any case, without the spaces around them, and whether a
+  letter such as أ was typed as one character or two.
+- Print page numbers also match in Arabic, Persian or Western digits. A book can't have the same one
+  twice.
 - A book can't be edited, so a corrected one is a new upload. A branch can't be removed.
 - A librarian may remove anyone but themselves. A removed person's books and jobs stay.
 - A book may have 10,000 pages of up to 200 cells by 200 lines, 10,000 chapters and 20,000 print

@@ -125,7 +125,7 @@ A transcriber may do all that an operator may, and a librarian all that a transc
   lines that pass the fields on are only tested, as are headers such as `x-sheets`, JSON replies,
   and which error a refusal gives.
 - Apart from the division's, they're about calls that don't panic or run past a request's limits.
-- Which print page numbers count as the same, by case and by digits, is only tested.
+- Which print page numbers count as the same, however they were typed, is only tested.
 - They take Stet's store on trust, and start from an empty library. A job's volumes and marks are
   checked against each other as it's loaded, but nothing else checks the rows that are already saved.
 

@@ -63,10 +63,10 @@ data Search is http.Query { title: Text = "" }
 data Catalog is Json { books: List<Summary>, next: Text? }
 
 fn list(_: SignedIn<Text>, request: Request, search: Search, paging: Paging) -> Catalog {
-  wanted = unicode.lower(search.title)
+  wanted = unicode.name_key(search.title)
   database.read(request, state => {
     page = state.books.all().page(paging.from, paging.limit, (id, book) => {
-      if unicode.lower(book.title).contains(wanted) { summary(id, book) } else { none }
+      if unicode.name_key(book.title).contains(wanted) { summary(id, book) } else { none }
     })
 
     Catalog { books: page.items, next: page.next }

@@ -66,10 +66,10 @@ fn end_before(next: PrintPage) -> Int {
   if next.at_top { next.page - 1 } else { next.page }
 }
 
-// Numbers match whatever their case, and in Arabic, Persian or Western digits.
+// Numbers match as names do, and in Arabic, Persian or Western digits.
 fn key(number: Str) -> Text {
   var found = ""
-  for char in unicode.lower(unicode.trim(number)).chars {
+  for char in unicode.name_key(number).chars {
     match char {
       '\u{660}'..='\u{669}' => found.add_int(Int(char) - Int('\u{660}'))
       '\u{6f0}'..='\u{6f9}' => found.add_int(Int(char) - Int('\u{6f0}'))
