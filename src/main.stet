@@ -15,10 +15,10 @@ import ./books
 import ./branches
 import ./download
 import ./downloads
-import ./job
 import ./jobs
 import ./sheets
 import ./state { database }
+import ./volume
 
 // Every file for an embosser is made by the one function that checks that the book fits it.
 claim never uses sheets.file_for except [download.file_for_branch]
@@ -27,7 +27,7 @@ claim never uses sheets.file_for except [download.file_for_branch]
 claim never uses http.user_file_download except [downloads.reply]
 
 // Only an operator's report marks a sheet.
-claim never uses job.Job.report except [jobs.save_report]
+claim never uses volume.Volume.report except [jobs.save_report]
 
 fn add_routes(edit router: http.Router<Text>) {
   accounts.add_routes(edit router)
