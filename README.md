@@ -104,8 +104,9 @@ A transcriber may do all that an operator may, and a librarian all that a transc
   job whose branch now embosses a different number of sides. A volume that's now too thick isn't
   sent whole or as remaining sheets. Nothing else refuses a volume that exists, or a valid list of
   its sheets.
-- A passage has every braille page that its print pages are on, and no extra page at either end. A
-  whole one is sent if the book has those print pages, in that order, and suits the branch.
+- A passage has every braille page that its print pages are on, and no extra page at either end. It's
+  sent, whole or as any valid list of its sheets, if the book has those print pages in that order,
+  and the book and the request's `sides` suit the branch.
 - Asking again for some of a passage's sheets gets the same pages or a refusal, whatever happens to
   the branch.
 - A report is accepted exactly if its lists are of that volume's sheets. It marks those sheets and

@@ -120,6 +120,20 @@ pub fn passage(state: State, book_id: Str, query: PassageQuery) -> Download {
       == (first <= last and query.suits(branch.sides) and embosser.fits(stored.format, branch))
   }
 
+  // So is any valid list of its sheets.
+  claim if query.sheets is some(list)
+      and state.books.row(book_id) is some(stored)
+      and state.branches.row(query.branch) is some(branch)
+      and state.contents.row(book_id) is some(contents)
+      and print_pages.find(contents.print_pages, query.from) is some(first)
+      and print_pages.find(contents.print_pages, query.to else query.from) is some(last)
+      and first <= last
+      and query.suits(branch.sides)
+      and embosser.fits(stored.format, branch) {
+    wanted = print_pages.passage(contents.print_pages, stored.page_count, first, last)
+    succeeds == is_list(list, sheets_in(wanted.first, wanted.last, branch.sides))
+  }
+
   if query.sheets is not none and query.sides is none {
     fail error.with_field(error.bad_request("is needed with sheets"), "sides")
   }
