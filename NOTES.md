@@ -13,7 +13,12 @@ SPEC.md leaves these open. Each is answered for now as it says here.
 - **Should a page that's uploaded with no bytes be given an empty line?** No, it's sent as it came, as
   a bare form feed. An embosser that skips such a form feed would put later pages on the wrong sides.
 - **Who may use the library?** Only its staff. They share everything, and no operator is tied to a
-  branch.
+  branch. So any operator may remove a job, after which a new one may number its sheets differently.
+- **Should replacements be refused if they're more than the branch now binds?** No, since the volume
+  may already be bound. So after a limit is lowered, `sheets/1-` still sends a volume that's too thick.
+- **Should a report need an `idempotency-key`?** No. Without one, a late repeat of a report marks its
+  sheets as good again, and one that was spoiled in between is left out of the remaining sheets.
+- **Should a search ignore a missing hamza or vowel marks?** No, so الايام doesn't find الأيام.
 
 ## Rules that must always hold
 1. A book's volumes have every page once, in order.

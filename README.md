@@ -73,8 +73,8 @@ A transcriber may do all that an operator may, and a librarian all that a transc
   `x-sheets` header says which ones it has, and those are the numbers to report. `x-sides` says how
   to set the embosser. To get some of a passage's `sheets` again, give its `x-sides` as `sides`.
 - **Lists** take `limit`, and `from`, which is the `next` of the reply before.
-- **Retries** of a write are safe with an `idempotency-key` header. Without one, a late repeat of a
-  report can mark a sheet as good after it was spoiled.
+- **Retries** of a write are safe for a day with an `idempotency-key` header. Without one, a late
+  repeat of a report can mark a sheet as good after it was spoiled.
 - **Refusals** are JSON, with an `error` and a `message`. A book that doesn't suit the branch gets
   409, with `too_wide`, `too_long`, `too_thick` or `sides_changed`.
 
@@ -101,16 +101,16 @@ A transcriber may do all that an operator may, and a librarian all that a transc
 - A sheet has the same front and back whichever others are sent with it, for as long as its job
   lasts, and whatever happens to its branch's limits.
 - No file is made for a branch whose lines or pages are smaller than the book's format, or from a
-  job whose branch now embosses a different number of sides. A volume that's now too thick isn't
-  sent whole or as remaining sheets. Nothing else refuses a volume that exists, or a valid list of
-  its sheets.
+  job whose branch now embosses a different number of sides. A volume that's now too thick is only
+  sent as replacements, though those may list all of its sheets. Nothing else refuses a volume that
+  exists, or a valid list of its sheets.
 - A passage has every braille page that its print pages are on, and no extra page at either end. It's
   sent, whole or as any valid list of its sheets, if the book has those print pages in that order,
   and the book and the request's `sides` suit the branch.
 - Asking again for some of a passage's sheets gets the same pages or a refusal, whatever happens to
   the branch.
 - A report is accepted exactly if its lists are of that volume's sheets. It marks those sheets and
-  no others, and nothing but a report marks one.
+  no others, and no other route marks one as embossed.
 - A list such as `3,7-9,20-` is read as exactly the sheets that it names, and a list that the
   library writes reads back as the same sheets.
 
@@ -126,6 +126,7 @@ A transcriber may do all that an operator may, and a librarian all that a transc
   lines that pass the fields on are only tested, as are headers such as `x-sheets`, JSON replies,
   and which error a refusal gives.
 - Apart from the division's, they're about calls that don't panic or run past a request's limits.
+- That nothing but a report turns an embossed sheet back into a needed one is only tested.
 - Which print page numbers count as the same, however they were typed, is only tested.
 - They take Stet's store on trust, and start from an empty library. A job's volumes and marks are
   checked against each other as it's loaded, but nothing else checks the rows that are already saved.
