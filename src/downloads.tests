@@ -1,7 +1,9 @@
 import json
 import tasks
-import server/scenarios { anonymous, kill, start }
-import ./scenes { book_json, job_json, librarian, limits_json, sample_job, sides_in, with_server }
+import server/scenarios { Reply, anonymous, kill, start }
+import ./scenes {
+  book_json, job_json, librarian, limits_json, sample_job, sides_in, ten_page_job, with_server,
+}
 
 with scenarios
 
@@ -185,5 +187,48 @@ test "a title or a print page's number can't spoil a download's headers" {
     id = huda.post("/books", book_json("{odd}{"📖".repeat(280)}", 2, more: listed)).text_at("id")
     file = huda.get("/books/{id}/passage?branch=giza&from={odd.percent_encode()}")
     expect sides_in(file) == "P1 P2" and file.header("x-sheets") == "1"
+  })
+}
+
+// Returns the name for which a download was refused.
+fn unknown_name(refusal: Reply) -> Text {
+  expect refusal.status() == 400 and refusal.text_at("error") == "unknown_name"
+  refusal.text_at("field")
+}
+
+test "a passage refuses a query name that it doesn't take" {
+  with_server(() => {
+    huda = librarian()
+    passage = "/books/{huda.get(ten_page_job(huda)).text_at("book")}/passage?branch=giza"
+    for (query, name) in [
+      ("from=2&too=6", "too"),
+      ("from=2&To=6", "To"),
+      ("from=2&to=6&sheet=2&sides=double", "sheet"),
+      ("form=2", "form"),  // The misspelling is named, and not the `from` that's missing.
+    ] {
+      expect unknown_name(huda.get("{passage}&{query}")) == name
+    }
+
+    for query in ["from=2&to=6", "from=2&&t%6F=6&"] {
+      expect sides_in(huda.get("{passage}&{query}")) == "- P2 P3 P4 P5 P6"
+    }
+  })
+}
+
+test "a job's downloads refuse every query name" {
+  with_server(() => {
+    huda = librarian()
+    volume = "{ten_page_job(huda)}/volumes/1"
+    expect unknown_name(huda.get("{volume}?sheets=2")) == "sheets"
+    expect unknown_name(huda.get("{volume}/remaining?sheets")) == "sheets"
+    expect unknown_name(huda.get("{volume}/sheets/2?sides=single")) == "sides"
+    expect sides_in(huda.get("{volume}?")) == "P1 P2 P3 P4 P5 P6"
+
+    // Other routes ignore one.
+    expect huda.post("{volume}/reports?sheets=2", `{"embossed":"1-3"}`).status() == 200
+    expect huda.get("/books?too=6").status() == 200 and huda.get("/jobs?too=6").status() == 200
+
+    // It's refused even if there's nothing left to send.
+    expect unknown_name(huda.get("{volume}/remaining?sheets=2")) == "sheets"
   })
 }

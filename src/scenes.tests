@@ -60,6 +60,19 @@ pub fn sample_job(by: TestClient) -> Text {
   "/jobs/{by.post("/jobs", job_json(book_id, "giza")).text_at("id")}"
 }
 
+// Like `sample_job`, but the volumes are pages 1 to 6 and 7 to 10, at a limit of 3 sheets. Each
+// braille page starts the print page of its number.
+pub fn ten_page_job(by: TestClient) -> Text {
+  _ = by.put("/branches/giza", limits_json("double", 3))
+  listed = List.filled_by(10, i => {
+    json.object().put("number", "{i + 1}").put("page", i + 1).put("at_top", true).finish()
+  })
+
+  upload = book_json("Miramar", 10, [1, 7], ",\"print_pages\":[{listed.join(",")}]")
+  book_id = by.post("/books", upload).text_at("id")
+  "/jobs/{by.post("/jobs", job_json(book_id, "giza")).text_at("id")}"
+}
+
 // Shows a download of such a book with a space between its sides, and a dash for a blank one.
 pub fn sides_in(file: Reply) -> Text {
   expect file.status() == 200 and file.body.ends_with("\u{c}")
