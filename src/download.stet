@@ -1,5 +1,6 @@
 // What each download has, and when it's refused. The claims here join a file to the stored book.
 import error
+import format
 import server/http
 import ./book { Book }
 import ./embosser
@@ -83,6 +84,8 @@ pub data PassageQuery {
 }
 
 pub PassageQuery is http.Query { null_is_none = false }
+
+pub const passage_options = format.names_of<PassageQuery, http.InQuery>()
 
 // A passage isn't bound, so it may have any number of sheets.
 pub fn passage(state: State, book_id: Str, query: PassageQuery) -> Download {

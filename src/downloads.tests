@@ -1,4 +1,5 @@
 import json
+import sim
 import tasks
 import server/scenarios { Reply, anonymous, kill, start }
 import ./scenes {
@@ -230,5 +231,38 @@ test "a job's downloads refuse every query name" {
 
     // It's refused even if there's nothing left to send.
     expect unknown_name(huda.get("{volume}/remaining?sheets=2")) == "sheets"
+  })
+}
+
+// Names that another download, a path or a list takes, or that only differ from one in case.
+const near_misses: List<Text> = ["branch", "from", "to", "sides", "SIDES", "id", "list", "limit"]
+
+type Name = Text where 1 <= it.size <= 40
+data Option { name: Name, value: Name? }
+
+test "a download with any name that it doesn't take is refused, wherever that comes" (
+  drawn: Option,
+) {
+  with_server(() => {
+    huda = librarian()
+    job = ten_page_job(huda)
+    passage_query = ["branch=giza", "from=2", "to=6", "sheets=2", "sides=double"]
+    for (path, query) in [
+      ("/books/{huda.get(job).text_at("book")}/passage", passage_query[..]),
+      ("{job}/volumes/1", passage_query[..0]),
+      ("{job}/volumes/1/remaining", passage_query[..0]),
+      ("{job}/volumes/1/sheets/2", passage_query[..0]),
+    ] {
+      expect huda.get("{path}?{query.join("&")}").status() == 200
+
+      for name in near_misses[..] + [drawn.name] {
+        if query.any(pair => pair.cut('=').0 == name) { continue }
+
+        value = if drawn.value is some(text) { "={text.percent_encode()}" } else { "" }
+        var pairs = query.map(pair => "{pair}")
+        pairs.insert(Sim.below(pairs.size + 1), name.percent_encode() + value)
+        expect unknown_name(huda.get("{path}?{pairs.join("&")}")) == name
+      }
+    }
   })
 }

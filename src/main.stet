@@ -16,6 +16,7 @@ import ./branches
 import ./download
 import ./downloads
 import ./jobs
+import ./query_names
 import ./sheets
 import ./state { database }
 import ./volume
@@ -25,6 +26,14 @@ claim never uses sheets.file_for except [download.file_for_branch]
 
 // Only a Download is ever sent as a file.
 claim never uses http.user_file_download except [downloads.reply]
+
+// No download is sent until its query is known to have only the options that it was made with. A
+// passage is made with a PassageQuery's, and any other download with none.
+claim before downloads.reply(_) inside http.run_route {
+  any query_names.check(_, known) returned _ {
+    known.is_empty() or (known == download.passage_options and download.passage returned _)
+  }
+}
 
 // Only an operator's report marks a sheet.
 claim never uses volume.Volume.report except [jobs.save_report]
