@@ -29,6 +29,7 @@ SPEC.md leaves these open. Each is answered for now as it says here.
 5. After an interruption I get exactly the sheets that I still need.
 6. I'm never sent a book that's too wide or too long for my embosser's paper.
 7. A passage has all of the print pages that I asked for.
+8. A download is never sent with one of my options ignored.
 
 ## Other rules
 - A book is too wide or too long by the format that its transcriber gave, even if no line or page is
@@ -44,6 +45,8 @@ SPEC.md leaves these open. Each is answered for now as it says here.
   both embossed and spoiled is spoiled.
 - Sheets are sent in order and once each, however they were listed. A download's path may have
   4,096 bytes, and its query and headers 32 KiB, so a longer list of sheets takes two downloads.
+- A download's query names are checked before their values, and before its job or book is looked up.
+  An option that's given twice is refused.
 - If a branch's limits change, its jobs keep their volumes. Their downloads are refused while the
   book doesn't fit, or the branch embosses a different number of sides. A volume that's now too
   thick is refused whole or as remaining sheets, but its replacements are still sent.

@@ -72,6 +72,9 @@ A transcriber may do all that an operator may, and a librarian all that a transc
 - **Sheets** count from 1 in each volume or passage, and are listed as in `3,7-9,20-`. A download's
   `x-sheets` header says which ones it has, and those are the numbers to report. `x-sides` says how
   to set the embosser. To get some of a passage's `sheets` again, give its `x-sides` as `sides`.
+- **Downloads** refuse a query name that they don't take, with 400 `unknown_name` and that name as
+  the `field`. A passage takes the five above, in lower case, and a job's downloads take none. Other
+  routes ignore such a name.
 - **Lists** take `limit`, and `from`, which is the `next` of the reply before.
 - **Retries** of a write are safe for a day with an `idempotency-key` header. Without one, a late
   repeat of a report can mark a sheet as good after it was spoiled.
@@ -109,6 +112,7 @@ A transcriber may do all that an operator may, and a librarian all that a transc
   and the book and the request's `sides` suit the branch.
 - Asking again for some of a passage's sheets gets the same pages or a refusal, whatever happens to
   the branch.
+- No download is sent if its query has a name that isn't one of its options.
 - A report is accepted exactly if its lists are of that volume's sheets. It marks those sheets and
   no others, and no other route marks one as embossed.
 - A list such as `3,7-9,20-` is read as exactly the sheets that it names, and a list that the
@@ -122,9 +126,9 @@ A transcriber may do all that an operator may, and a librarian all that a transc
 
 ## Where the proofs stop
 
-- They begin after a request's fields are read, and end at a download's body. Each handler's few
-  lines that pass the fields on are only tested, as are headers such as `x-sheets`, JSON replies,
-  and which error a refusal gives.
+- Apart from a download's query names, they begin after a request's fields are read. They end at a
+  download's body. Each handler's few lines that pass the fields on are only tested, as are headers
+  such as `x-sheets`, JSON replies, and which error a refusal gives.
 - Apart from the division's, they're about calls that don't panic or run past a request's limits.
 - That nothing but a report turns an embossed sheet back into a needed one is only tested.
 - Which print page numbers count as the same, however they were typed, is only tested.

@@ -2,6 +2,7 @@
 import server/http { Request, Response, SignedIn }
 import server/verbs { Verbs }
 import ./download { Download, PassageQuery }
+import ./query_names
 import ./sheet_list
 import ./state { database }
 
@@ -13,19 +14,37 @@ pub fn add_routes(edit router: http.Router<Text>) {
 }
 
 fn whole_volume(_: SignedIn<Text>, request: Request, id: Str, number: Int) -> Response {
-  database.read(request, state => reply(download.whole_volume(state, id, number)))
+  database.read(request, state => {
+    query_names.check(request, [])
+    reply(download.whole_volume(state, id, number))
+  })
 }
 
 fn remaining(_: SignedIn<Text>, request: Request, id: Str, number: Int) -> Response {
-  database.read(request, state => reply(download.remaining(state, id, number)))
+  database.read(request, state => {
+    query_names.check(request, [])
+    reply(download.remaining(state, id, number))
+  })
 }
 
 fn replacements(_: SignedIn<Text>, request: Request, id: Str, number: Int, list: Str) -> Response {
-  database.read(request, state => reply(download.replacements(state, id, number, list)))
+  database.read(request, state => {
+    query_names.check(request, [])
+    reply(download.replacements(state, id, number, list))
+  })
 }
 
-fn passage(_: SignedIn<Text>, request: Request, id: Str, query: PassageQuery) -> Response {
-  database.read(request, state => reply(download.passage(state, id, query)))
+// The names are checked first, so that a misspelled `from` is named and not just missed.
+fn passage(
+  _: SignedIn<Text>,
+  request: Request,
+  id: Str,
+  sent: http.Later<PassageQuery>,
+) -> Response {
+  database.read(request, state => {
+    query_names.check(request, download.passage_options)
+    reply(download.passage(state, id, sent.read()))
+  })
 }
 
 // An empty file might still feed a sheet, so no sheets are no content.

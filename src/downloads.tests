@@ -152,6 +152,7 @@ test "a passage is refused if it isn't in the book, or is too wide for the branc
       ("branch=giza&from=1&to=4", 404),
       ("branch=giza&from=2&to=1", 400),
       ("branch=giza&from=1&to=", 400),
+      ("branch=giza&from=1&to=2&to=3", 400),
       ("branch=giza&from=1&sheets=4&sides=double", 400),
       ("branch=giza&from=1&sheets=1&sides=", 400),
       ("branch=giza&from=1&sides=single", 409),
