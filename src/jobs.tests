@@ -1,7 +1,8 @@
 import tasks
 import server/scenarios { Reply, TestClient, power_loss, start }
 import ./scenes {
-  book_json, hire, job_json, librarian, limits_json, sample_job, sides_in, with_server,
+  book_json, hire, job_json, librarian, limits_json, sample_job, sides_in, ten_page_job,
+  with_server,
 }
 
 with scenarios
@@ -120,5 +121,46 @@ test "whatever fails, reports that are made at once are all kept if they're ackn
     for i, reply in replies {
       if reply.end is :status(200) { expect not needed.has(i + 1) }
     }
+  })
+}
+
+test "only a librarian removes a job that has an embossed sheet" {
+  with_server(() => {
+    huda = librarian()
+    (tarek, omar) = (hire(huda, "tarek", "transcriber"), hire(huda, "omar", "operator"))
+    job = ten_page_job(huda)
+    _ = omar.post("{job}/volumes/2/reports", `{"embossed":"1"}`)
+    reported = omar.get(job).body
+
+    expect omar.delete(job).status() == 403 and tarek.delete(job).status() == 403
+    expect omar.get(job).body == reported
+    expect sides_in(omar.get("{job}/volumes/2/sheets/1")) == "P7 P8"
+    expect huda.delete(job).status() == 204 and omar.delete(job).status() == 404
+  })
+}
+
+test "an operator removes a job that needs all of its sheets" {
+  with_server(() => {
+    huda = librarian()
+    (downloaded, spoiled) = (ten_page_job(huda), ten_page_job(huda))
+    omar = hire(huda, "omar", "operator")
+    expect omar.get("{downloaded}/volumes/1").status() == 200
+    expect omar.delete(downloaded).status() == 204
+
+    expect omar.post("{spoiled}/volumes/1/reports", `{"embossed":"1"}`).text_at("needed") == "2-3"
+    expect omar.post("{spoiled}/volumes/1/reports", `{"spoiled":"1"}`).text_at("needed") == "1-3"
+    expect omar.delete(spoiled).status() == 204
+  })
+}
+
+test "if an operator removes a job just as a sheet is reported, only one of the two happens" {
+  with_server(() => {
+    huda = librarian()
+    (job, omar) = (ten_page_job(huda), hire(huda, "omar", "operator"))
+    statuses = simulate(only: [], () => {
+      tasks.all(() => omar.delete(job).status(), () => report_sheet(huda, job, 1).status())
+    })
+
+    expect statuses == (204, 404) or statuses == (403, 200)
   })
 }
