@@ -68,6 +68,14 @@ pub fn Job.volume(self, number: Int) -> Volume? {
   if number >= 1 { @volumes.get(number - 1) } else { none }
 }
 
+pub fn Job.has_embossed_sheet(self) -> Bool {
+  claim result == any volume in @volumes {
+    any is_good in volume.is_good { is_good }
+  }
+
+  @volumes.any(volume => volume.is_good.has(true))
+}
+
 pub fn Job.report(edit self, number: Int, embossed: [Int], spoiled: [Int]) {
   require 1 <= number <= @volumes.size
 

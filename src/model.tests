@@ -2,8 +2,9 @@
 // short of the handlers, the headers and the JSON, so this looks at those.
 import json
 import server/scenarios { Reply, TestClient, kill, start }
+import ./access { Role }
 import ./paper { Sides }
-import ./scenes { book_json, job_json, librarian, limits_json, sides_in, with_server }
+import ./scenes { book_json, hire, job_json, librarian, limits_json, sides_in, with_server }
 import ./sheet_list
 
 with scenarios
@@ -83,6 +84,7 @@ test "a job's files and progress agree with a plain model" (
   sides: Sides,
   max_sheets: Binding,
   steps: List<Step>,
+  remover: Role,
 ) {
   set_time_limit(2m)
   with_server(() => {
@@ -158,6 +160,14 @@ test "a job's files and progress agree with a plain model" (
         and shown.int_at("volumes.{i}.sheets") == volume.sheets.size
       expect sheet_list.parse(shown.text_at("volumes.{i}.needed"), volume.sheets.size)
         == volume.needed()
+    }
+
+    may_remove = remover is :librarian or volumes.all(volume => volume.needed() == volume.all())
+    removal = hire(huda, "omar", remover.name).delete(job)
+    if may_remove {
+      expect removal.status() == 204 and huda.get(job).status() == 404
+    } else {
+      expect removal.status() == 403 and huda.get(job).body == shown.body
     }
 
     expect huda.get("/jobs/{other_copy.text_at("id")}").body == other_copy.body

@@ -143,6 +143,16 @@ pub State is saved_state.Stored {
     kept_same_volumes = tx.keeps_rule("a job keeps its volumes", same_volumes)
     proved require kept_same_volumes
 
+    // Only its job says which pages are on an embossed sheet.
+    removed_by_librarian = jobs.all_changes(before.jobs, (_, old_job, new_job) => {
+      (some(job), none) = (old_job, new_job) else return true
+      tx.role >= access.librarian or not job.has_embossed_sheet()
+    })
+
+    kept_removed_by_librarian =
+      tx.keeps_rule("only a librarian removes an embossed job", removed_by_librarian)
+    proved require kept_removed_by_librarian
+
     has_sources = jobs.all_new_values(before.jobs, job => job.book_id, id => books.has(id))
       and jobs.all_new_values(before.jobs, job => job.branch, name => branches.has(name))
       and books.all_changes(before.books, (id, _, _) => books.has(id) or not after.has_jobs(id))

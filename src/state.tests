@@ -91,6 +91,21 @@ test "a job keeps its volumes" {
   ) == "a job keeps its volumes"
 }
 
+test "only a librarian removes an embossed job" {
+  role = each(access.operator, access.transcriber, access.librarian)
+  var before = State {}
+  add_sample(edit before, "a")
+  var job = sample_job(before, "a", "maadi", :single)
+  job.report(1, [2], [])
+  before.jobs.put("j", job)
+
+  var after = copy before, tx = saved_state.fake_tx("ann", Moment.epoch(), role: role)
+  after.jobs.remove("j")
+  saved_state.run_rules(before, after, edit tx)
+  expect tx.broken_rule.map(rule => "{rule}")
+    == if role == access.librarian { none } else { "only a librarian removes an embossed job" }
+}
+
 test "a job can't be moved to another branch, or to another book" {
   (book_id, branch) = each(("a", "giza"), ("b", "maadi"))
   broken = broken_rule(access.librarian, state => {
