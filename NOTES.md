@@ -12,8 +12,8 @@ SPEC.md leaves these open. Each is answered for now as it says here.
   Unicode braille and eight-dot code pages are refused.
 - **Should a page that's uploaded with no bytes be given an empty line?** No, it's sent as it came, as
   a bare form feed. An embosser that skips such a form feed would put later pages on the wrong sides.
-- **Who may use the library?** Only its staff. They share everything, and no operator is tied to a
-  branch. So any operator may remove a job, after which a new one may number its sheets differently.
+- **Who may use the library?** Only its staff. They share everything, apart from rule 9, and no
+  operator is tied to a branch.
 - **Should replacements be refused if they're more than the branch now binds?** No, since the volume
   may already be bound. So after a limit is lowered, `sheets/1-` still sends a volume that's too thick.
 - **Should a report need an `idempotency-key`?** No. Without one, a late repeat of a report marks its
@@ -30,6 +30,7 @@ SPEC.md leaves these open. Each is answered for now as it says here.
 6. I'm never sent a book that's too wide or too long for my embosser's paper.
 7. A passage has all of the print pages that I asked for.
 8. A download is never sent with one of my options ignored.
+9. Only a librarian can remove a job that has an embossed sheet.
 
 ## Other rules
 - A book is too wide or too long by the format that its transcriber gave, even if no line or page is
@@ -58,6 +59,8 @@ SPEC.md leaves these open. Each is answered for now as it says here.
 - Print page numbers also match in Arabic, Persian or Western digits. A book can't have the same one
   twice.
 - A book can't be edited, so a corrected one is a new upload. A branch can't be removed.
+- Any of the staff may remove a job that needs all of its sheets, even if that's because each one
+  that was embossed has since been reported as spoiled.
 - A librarian may remove anyone but themselves. A removed person's books and jobs stay.
 - A book may have 10,000 pages of up to 200 cells by 200 lines, 10,000 chapters and 20,000 print
   pages, in an upload of up to 16 MiB. A branch's binding limit is from 1 to 1,000 sheets, and its

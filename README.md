@@ -59,7 +59,7 @@ A transcriber may do all that an operator may, and a librarian all that a transc
 | `GET /books/:id/passage?branch=&from=&to=&sheets=&sides=` | operator | Sends print pages `from` through `to`. The last three are optional |
 | `POST /jobs` | operator | Starts one copy of a `book` at a `branch`, and fixes its volumes |
 | `GET /jobs?branch=&book=`, `GET /jobs/:id` | operator | Lists jobs, or shows a job's volumes and what each still needs |
-| `DELETE /jobs/:id` | operator | Removes a job. Keep it while its volumes may need replacements |
+| `DELETE /jobs/:id` | operator, or a librarian while any sheet stands as embossed | Removes a job. Keep it while its volumes may need replacements |
 | `GET /jobs/:id/volumes/:n` | operator | Sends a whole volume |
 | `POST /jobs/:id/volumes/:n/reports` | operator | Records the sheets that were `embossed` or `spoiled` |
 | `GET /jobs/:id/volumes/:n/remaining` | operator | Sends the sheets still needed, or 204 if there are none |
@@ -123,6 +123,7 @@ A transcriber may do all that an operator may, and a librarian all that a transc
   librarian. Its pages fit its format, and its chapters and print pages are in order.
 - A job keeps its book, its branch and its volumes. They cover the book, have one mark for each
   sheet, and were within the branch's binding limit when the job began.
+- While any of a job's sheets stands as embossed, nobody but a librarian removes it.
 
 ## Where the proofs stop
 

@@ -2,6 +2,7 @@
 import json { Json }
 import server/verbs
 import ./book { Book }
+import ./job { Job }
 
 // The ranks are saved with the accounts, so they can't be renumbered.
 pub const operator = 0
@@ -25,4 +26,8 @@ pub fn role_of(rank: Int) -> Role {
 
 pub fn may_remove_book(user_id: Str, rank: Int, book: Book) -> Bool {
   rank >= librarian or (rank >= transcriber and book.uploaded_by == user_id)
+}
+
+pub fn may_remove_job(rank: Int, job: Job) -> Bool {
+  rank >= librarian or not job.has_embossed_sheet()
 }

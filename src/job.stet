@@ -69,8 +69,9 @@ pub fn Job.volume(self, number: Int) -> Volume? {
 }
 
 pub fn Job.has_embossed_sheet(self) -> Bool {
-  claim result == any volume in @volumes {
-    any is_good in volume.is_good { is_good }
+  // It's false just when the job needs all of its sheets.
+  claim result != every volume in @volumes {
+    every index, _ in volume.is_good { volume.needed().has(index + 1) }
   }
 
   @volumes.any(volume => volume.is_good.has(true))

@@ -4,6 +4,7 @@ import format
 import json { Json }
 import server/http { Request, Response, SignedIn }
 import server/verbs { Verbs }
+import ./access
 import ./embosser
 import ./job { Job }
 import ./paging { Paging }
@@ -163,8 +164,12 @@ fn list(_: SignedIn<Text>, request: Request, search: Search, paging: Paging) -> 
 }
 
 fn remove(caller: SignedIn<Text>, request: Request, id: Str) -> Response {
-  database.write(request, caller, (state, _) => {
-    _ = error.found(state.jobs.get(id))
+  database.write(request, caller, (state, tx) => {
+    job = error.found(state.jobs.get(id))
+    if not access.may_remove_job(tx.role, job) {
+      fail error.forbidden("only a librarian may remove a job that has an embossed sheet")
+    }
+
     state.jobs.remove(id)
     http.empty(204)
   })
