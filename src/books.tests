@@ -49,6 +49,44 @@ test "a title is found whether its hamza or accent was typed as one character or
   })
 }
 
+fn titles_found(client: TestClient, words: Str) -> List<Text> {
+  found = client.get("/books?title={words.percent_encode()}")
+  List.filled_by(found.int_at("books.size"), i => found.text_at("books.{i}.title"))
+}
+
+test "a title is found as people in Cairo type it, and is shown as it was uploaded" {
+  searches = [
+    ("الأيام", "الايام"),
+    ("ألف ليلة وليلة", "الف ليله"),
+    ("حديث عيسى بن هشام", "عيسي"),
+    ("القرآن الكريم", "القران"),
+    ("كَلِيلَة ودِمْنَة", "كليلة"),
+    ("الصف ٣", "الصف 3"),
+  ]
+
+  with_server(() => {
+    huda = librarian()
+    for (title, _) in searches { _ = huda.post("/books", book_json(title, 1)) }
+    for (title, words) in searches { expect titles_found(huda, words) == [title] }
+  })
+}
+
+test "a search ignores marks and tatweels, but not a hamza by itself" {
+  (poetry, sky) = ("في الشعر الجاهلي", "سماء")
+  with_server(() => {
+    huda = librarian()
+    for title in [poetry, sky] { _ = huda.post("/books", book_json(title, 1)) }
+    for words in ["فى الشعر", "الشـــعر"] { expect titles_found(huda, words) == [poetry] }
+    expect titles_found(huda, "سماا").is_empty() and titles_found(huda, "ء") == [sky]
+
+    // Nor do they hide the spaces around the words.
+    expect titles_found(huda, "\u{640} {sky} \u{64b}") == [sky]
+    for words in ["\u{640}", "\u{64e}\u{654}\u{670}", "\u{640} \u{640}"] {
+      expect titles_found(huda, words) == [poetry, sky]
+    }
+  })
+}
+
 // A book of three pages, whose print page 1 starts on the second and is followed by this one.
 fn with_print_page(number: Str, page: Int) -> Text {
   second = json.object().put("number", number).put("page", page).finish()

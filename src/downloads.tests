@@ -121,6 +121,20 @@ test "a passage has the braille for its print pages, on the sides that it has in
   })
 }
 
+test "أ and ا are different print pages" {
+  listed =
+    `,"print_pages":[{"number":"أ","page":1,"at_top":true},{"number":"ا","page":2,"at_top":true}]`
+  with_server(() => {
+    huda = librarian()
+    _ = huda.put("/branches/giza", limits_json("double", 3))
+    id = huda.post("/books", book_json("Miramar", 2, more: listed)).text_at("id")
+    for (from, expected) in [("أ", "P1 -"), ("ا", "- P2")] {
+      expect sides_in(huda.get("/books/{id}/passage?branch=giza&from={from.percent_encode()}"))
+        == expected
+    }
+  })
+}
+
 test "a passage's sheets aren't swapped for others when the branch changes sides" {
   with_server(() => {
     huda = librarian()
