@@ -2,7 +2,6 @@
 import error
 import format
 import json { Json }
-import unicode
 import server/http { Request, Response, SignedIn }
 import server/verbs { Verbs }
 import ./access { Transcriber }
@@ -12,6 +11,7 @@ import ./paging { Paging }
 import ./paper { Format, max_pages }
 import ./print_pages { PrintPage }
 import ./state { database }
+import ./title_search { TitleSearch }
 
 // This has room for 10,000 full pages of 40 by 25, written as JSON.
 const max_upload_bytes = 16 << 20
@@ -63,10 +63,10 @@ data Search is http.Query { title: Text = "" }
 data Catalog is Json { books: List<Summary>, next: Text? }
 
 fn list(_: SignedIn<Text>, request: Request, search: Search, paging: Paging) -> Catalog {
-  wanted = unicode.name_key(search.title)
+  wanted = TitleSearch(search.title)
   database.read(request, state => {
     page = state.books.all().page(paging.from, paging.limit, (id, book) => {
-      if unicode.name_key(book.title).contains(wanted) { summary(id, book) } else { none }
+      if wanted.finds(book.title) { summary(id, book) } else { none }
     })
 
     Catalog { books: page.items, next: page.next }
