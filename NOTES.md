@@ -18,7 +18,6 @@ SPEC.md leaves these open. Each is answered for now as it says here.
   may already be bound. So after a limit is lowered, `sheets/1-` still sends a volume that's too thick.
 - **Should a report need an `idempotency-key`?** No. Without one, a late repeat of a report marks its
   sheets as good again, and one that was spoiled in between is left out of the remaining sheets.
-- **Should a search ignore a missing hamza or vowel marks?** No, so الايام doesn't find الأيام.
 
 ## Rules that must always hold
 1. A book's volumes have every page once, in order.
@@ -31,6 +30,7 @@ SPEC.md leaves these open. Each is answered for now as it says here.
 7. A passage has all of the print pages that I asked for.
 8. A download is never sent with one of my options ignored.
 9. Only a librarian can remove a job that has an embossed sheet.
+10. A search finds every title that has my words as I typed them, whatever else it allows for.
 
 ## Other rules
 - A book is too wide or too long by the format that its transcriber gave, even if no line or page is
@@ -56,8 +56,13 @@ SPEC.md leaves these open. Each is answered for now as it says here.
   isn't the branch's. The last print page runs to the end of the book.
 - Titles and print page numbers match in any case, without the spaces around them, and whether a
   letter such as أ was typed as one character or two.
-- Print page numbers also match in Arabic, Persian or Western digits. A book can't have the same one
-  twice.
+- Both also match in Arabic, Persian or Western digits. A book can't have the same print page twice,
+  but أ and ا are different ones.
+- In a title search, أ, إ, آ and ٱ count as ا, ؤ as و, ئ and ى as ي, and ة as ه. A ء by itself stays
+  a letter.
+- A title search ignores the marks U+064B to U+0655 and U+0670, and the tatweel. One that has only
+  those and spaces lists every book. The hamza of ۀ, ۂ or ۓ is such a mark, however it was typed.
+- Titles are kept and shown as they were uploaded.
 - A book can't be edited, so a corrected one is a new upload. A branch can't be removed.
 - Any of the staff may remove a job that needs all of its sheets, even if that's because each one
   that was embossed has since been reported as spoiled.

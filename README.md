@@ -75,6 +75,8 @@ A transcriber may do all that an operator may, and a librarian all that a transc
 - **Downloads** refuse a query name that they don't take, with 400 `unknown_name` and that name as
   the `field`. A passage takes the five above, in lower case, and a job's downloads take none. Other
   routes ignore such a name.
+- **Searches** find any part of a title, in any case and any digits, with or without its hamzas and
+  vowel marks. So الف ليله finds ألف ليلة وليلة. NOTES.md says which letters count as the same.
 - **Lists** take `limit`, and `from`, which is the `next` of the reply before.
 - **Retries** of a write are safe for a day with an `idempotency-key` header. Without one, a late
   repeat of a report can mark a sheet as good after it was spoiled.
@@ -118,6 +120,10 @@ A transcriber may do all that an operator may, and a librarian all that a transc
 - A list such as `3,7-9,20-` is read as exactly the sheets that it names, and a list that the
   library writes reads back as the same sheets.
 
+**Searches**
+- A title matches if it has the words as they were typed, apart from case, the spaces around them,
+  and whether a letter was one character or two. Listing the books that match is only tested.
+
 **Saved data, for every route**
 - A book is added and removed whole, never changes, and is removed only by its uploader or a
   librarian. Its pages fit its format, and its chapters and print pages are in order.
@@ -132,7 +138,8 @@ A transcriber may do all that an operator may, and a librarian all that a transc
   such as `x-sheets`, JSON replies, and which error a refusal gives.
 - Apart from the division's, they're about calls that don't panic or run past a request's limits.
 - That nothing but a report turns an embossed sheet back into a needed one is only tested.
-- Which print page numbers count as the same, however they were typed, is only tested.
+- Which print page numbers count as the same, however they were typed, is only tested. So is which
+  other spellings a search finds, and that it finds no more.
 - They take Stet's store on trust, and start from an empty library. A job's volumes and marks are
   checked against each other as it's loaded, but nothing else checks the rows that are already saved.
 

@@ -1,6 +1,7 @@
 // Matches the pages of the print edition to the braille pages.
 import json { Json }
 import unicode
+import ./digits
 import ./paper { PageNumber }
 import ./sheets { Span }
 
@@ -69,14 +70,7 @@ fn end_before(next: PrintPage) -> Int {
 // Numbers match as names do, and in Arabic, Persian or Western digits.
 fn key(number: Str) -> Text {
   var found = ""
-  for char in unicode.name_key(number).chars {
-    match char {
-      '\u{660}'..='\u{669}' => found.add_int(Int(char) - Int('\u{660}'))
-      '\u{6f0}'..='\u{6f9}' => found.add_int(Int(char) - Int('\u{6f0}'))
-      else => found.push_char(char)
-    }
-  }
-
+  for char in unicode.name_key(number).chars { found.push_char(digits.western(char)) }
   found
 }
 

@@ -1,11 +1,34 @@
 // Which titles a search finds.
 import unicode
+import ./digits
 
-pub type TitleSearch { exact: Text }
+pub type TitleSearch { exact: Text, plain: Text }
 
-pub fn TitleSearch.new(words: Str) -> TitleSearch { TitleSearch { exact: unicode.name_key(words) } }
+pub fn TitleSearch.new(words: Str) -> TitleSearch {
+  TitleSearch { exact: unicode.name_key(words), plain: plain_key(words) }
+}
 
-pub fn TitleSearch.finds(self, title: Str) -> Bool { unicode.name_key(title).contains(@exact) }
+// The plain key alone could lose a match, since dropping a mark may join a letter to an accent.
+pub fn TitleSearch.finds(self, title: Str) -> Bool {
+  plain_key(title).contains(@plain) or unicode.name_key(title).contains(@exact)
+}
+
+// Spells text as it's typed in Cairo. NFD splits a letter such as أ, آ, ؤ or ئ into a plain one and
+// a mark, which is dropped with the others.
+fn plain_key(text: Str) -> Text {
+  var plain = ""
+  for char in unicode.nfd(text).chars {
+    match char {
+      '\u{64b}'..='\u{655}' | '\u{670}' | '\u{640}' => {}  // The marks and the tatweel.
+      '\u{671}' => plain.push_char('\u{627}')              // Alef wasla counts as alef.
+      '\u{649}' => plain.push_char('\u{64a}')              // Alef maksura counts as yeh.
+      '\u{629}' => plain.push_char('\u{647}')              // Teh marbuta counts as heh.
+      else => plain.push_char(digits.western(char))
+    }
+  }
+
+  unicode.name_key(plain)
+}
 
 // Whatever else a search allows for, it never misses a title that has its words as they were typed.
 pub proof fn no_exact_match_is_missed(words: Str, title: Str) {
