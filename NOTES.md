@@ -1,23 +1,7 @@
 # Notes
 
 ## Open questions
-SPEC.md leaves these open. Each is answered for now as it says here.
-
-- **Is a whole chapter worth an extra volume?** No. A book gets the fewest volumes that the binding
-  limit allows. A volume may be up to a quarter thinner or thicker than the average in order to end
-  with a chapter.
-- **May a double-sided volume begin with a chapter that starts on a back?** Yes. Its first front is
-  left blank, so that odd pages are still fronts and even pages backs.
-- **Which format are the files in?** BRF: six-dot ASCII braille, with a form feed after each page.
-  Unicode braille and eight-dot code pages are refused.
-- **Should a page that's uploaded with no bytes be given an empty line?** No, it's sent as it came, as
-  a bare form feed. An embosser that skips such a form feed would put later pages on the wrong sides.
-- **Who may use the library?** Only its staff. They share everything, apart from rule 9, and no
-  operator is tied to a branch.
-- **Should replacements be refused if they're more than the branch now binds?** No, since the volume
-  may already be bound. So after a limit is lowered, `sheets/1-` still sends a volume that's too thick.
-- **Should a report need an `idempotency-key`?** No. Without one, a late repeat of a report marks its
-  sheets as good again, and one that was spoiled in between is left out of the remaining sheets.
+None.
 
 ## Rules that must always hold
 1. A book's volumes have every page once, in order.
@@ -33,24 +17,36 @@ SPEC.md leaves these open. Each is answered for now as it says here.
 10. A search finds every title that has my words as I typed them, whatever else it allows for.
 
 ## Other rules
+- Only the staff may use the library. They share everything, apart from rule 9, and no operator is
+  tied to a branch.
+- Files are BRF: six-dot ASCII braille, with a form feed after each page. Unicode braille and
+  eight-dot code pages are refused.
 - A book is too wide or too long by the format that its transcriber gave, even if no line or page is
   full. An upload is refused if it overflows that format, and spaces at the end of a line count.
 - A line ends with LF or CR LF, and a page's last line may also end with CR alone. Any other control
   character, such as an embosser command, is refused.
 - A last page that lacks a form feed gets one. A final Ctrl-Z, and line ends after the last form
   feed, are dropped.
+- A page that's uploaded with no bytes is sent as it came, as a bare form feed.
+- A book gets the fewest volumes that the binding limit allows. A volume may be up to a quarter
+  thinner or thicker than the average in order to end with a chapter.
 - Among the divisions that are allowed, fewer cut chapters come before more even volumes. Inside a
   chapter, a volume ends only between sheets.
+- A double-sided volume may begin with a chapter that starts on a back. Its first front is left
+  blank, so that odd pages are still fronts and even pages backs.
 - A blank side is one empty line. A double-sided file that ends on a front gets a blank back.
 - A download never counts as embossing, and only a report does. A sheet that one report lists as
   both embossed and spoiled is spoiled.
+- A report's `idempotency-key` is optional. Without one, a late repeat marks its sheets as good
+  again, and one that was spoiled in between is left out of the remaining sheets.
 - Sheets are sent in order and once each, however they were listed. A download's path may have
   4,096 bytes, and its query and headers 32 KiB, so a longer list of sheets takes two downloads.
 - A download's query names are checked before their values, and before its job or book is looked up.
   An option that's given twice is refused.
 - If a branch's limits change, its jobs keep their volumes. Their downloads are refused while the
   book doesn't fit, or the branch embosses a different number of sides. A volume that's now too
-  thick is refused whole or as remaining sheets, but its replacements are still sent.
+  thick is refused whole or as remaining sheets, but its replacements are still sent, since it may
+  already be bound. They may list all of its sheets, as `sheets/1-` does.
 - A passage isn't bound, so the binding limit doesn't apply. A whole one is laid out for the branch
   as it is at the time. Its `sheets` are refused without `sides`, and so is any request whose `sides`
   isn't the branch's. The last print page runs to the end of the book.
