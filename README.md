@@ -101,6 +101,8 @@ A transcriber may do all that an operator may, and a librarian all that a transc
   double-sided paper, odd pages are fronts.
 
 **Downloads and reports**
+- No download is sent if its query has a name that isn't one of its options. The rest of this list
+  is about requests that have no such name.
 - A download's body is the stored pages of its sheets, unchanged, and nothing else. Those sheets are
   all of the volume's, exactly the ones still needed, or exactly the ones listed.
 - A sheet has the same front and back whichever others are sent with it, for as long as its job
@@ -114,7 +116,6 @@ A transcriber may do all that an operator may, and a librarian all that a transc
   and the book and the request's `sides` suit the branch.
 - Asking again for some of a passage's sheets gets the same pages or a refusal, whatever happens to
   the branch.
-- No download is sent if its query has a name that isn't one of its options.
 - A report is accepted exactly if its lists are of that volume's sheets. It marks those sheets and
   no others, and no other route marks one as embossed.
 - A list such as `3,7-9,20-` is read as exactly the sheets that it names, and a list that the
@@ -151,5 +152,6 @@ That only a librarian changes a branch, and that an operator can't add or remove
 
 - The whole server, against a model of a job whose branch's limits change, and against an embosser
   that's interrupted at random.
+- That any of the staff may remove a job that needs all of its sheets, and a librarian any job.
 - Accounts and each route's roles, and the lists of books, jobs and branches.
 - Requests made at the same time, retries, crashes and disk faults, and a book of 10,000 pages.

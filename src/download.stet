@@ -85,6 +85,7 @@ pub data PassageQuery {
 
 pub PassageQuery is http.Query { null_is_none = false }
 
+// The query names that a passage takes.
 pub const passage_options = format.names_of<PassageQuery, http.InQuery>()
 
 // A passage isn't bound, so it may have any number of sheets.

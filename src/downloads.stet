@@ -1,4 +1,5 @@
-// The routes that send a file for an embosser.
+// The routes that send a file for an embosser. Each checks its query's names inside its read, since
+// the proof that none is ignored can't see the calls that were made before that.
 import server/http { Request, Response, SignedIn }
 import server/verbs { Verbs }
 import ./download { Download, PassageQuery }
