@@ -5,19 +5,23 @@ None.
 
 ## Rules that must always hold
 1. A book's volumes have every page once, in order.
-2. The braille that I emboss is the braille that the transcriber uploaded.
-3. No volume has more sheets than my branch can bind.
+2. The braille that I emboss is the braille that the transcriber uploaded, apart from a title page's
+   markers.
+3. No volume has more sheets than my branch can bind, counting its title sheets.
 4. A replacement sheet has the same front and back as the sheet that it replaces, even if the
-   branch's limits have changed since.
+   branch's limits or the book's title pages have changed since.
 5. After an interruption I get exactly the sheets that I still need.
-6. I'm never sent a book that's too wide or too long for my embosser's paper.
+6. I'm never sent a book that's too wide or too long for my embosser's paper, or a title page that
+   overflows it.
 7. A passage has all of the print pages that I asked for.
 8. A download is never sent with one of my options ignored.
 9. Only a librarian can remove a job that has an embossed sheet.
 10. A search finds every title that has my words as I typed them, whatever else it allows for.
+11. A title page tells the truth about its volume's number, how many volumes there are, and its
+    print pages.
 
 ## Other rules
-- Only the staff may use the library. They share everything, apart from rule 9, and no operator is
+- Only the staff may use the library. They share every job, apart from rule 9, and no operator is
   tied to a branch.
 - Files are BRF: six-dot ASCII braille, with a form feed after each page. Unicode braille and
   eight-dot code pages are refused.
@@ -28,13 +32,31 @@ None.
 - A last page that lacks a form feed gets one. A final Ctrl-Z, and line ends after the last form
   feed, are dropped.
 - A page that's uploaded with no bytes is sent as it came, as a bare form feed.
-- A book gets the fewest volumes that the binding limit allows. A volume may be up to a quarter
-  thinner or thicker than the average in order to end with a chapter.
+- A book gets the fewest volumes that the binding limit allows, less the title sheets. Not counting
+  those, a volume may be up to a quarter thinner or thicker than the average in order to end with a
+  chapter.
 - Among the divisions that are allowed, fewer cut chapters come before more even volumes. Inside a
   chapter, a volume ends only between sheets.
 - A double-sided volume may begin with a chapter that starts on a back. Its first front is left
   blank, so that odd pages are still fronts and even pages backs.
 - A blank side is one empty line. A double-sided file that ends on a front gets a blank back.
+- Title pages have to fit the book's format with each marker at its widest: the book's page count
+  for `{volume}` and `{volumes}`, and the print page with the most cells for `{from}` and `{to}`.
+- A volume's print pages are those on any of its pages, even in part, as a passage counts them. If
+  it has none, a line with `{from}` or `{to}` keeps only its line end. A page that this leaves with
+  no bytes is sent as a bare form feed.
+- A print page that's all digits is written digit for digit, without the spaces around it, so 07 is
+  `#JG`. A label comes first, even for such a page.
+- A label's cells are any that an upload may have, and are sent as they are, even spaces and braces.
+  Labels are checked even if no page has `{from}` or `{to}`, and are shown as `[]` if there are none.
+- If pages with `{from}` or `{to}` are refused for want of a label, the field at fault is `labels`.
+  If the book has no print pages, or a line is too wide with a label in it, it's `braille`.
+- On double-sided paper, title pages start on a front, and an odd number of them gets a blank back.
+  The book's pages start on a fresh sheet.
+- A job is refused as `too_thick` if its title sheets leave no sheet for the book, unless it's also
+  too wide or too long, which is said first.
+- A job keeps the title pages that it began with, or none. A passage never has them.
+- The reply to a report has the volume's pages and sheets, but not the fields for its spine's label.
 - A download never counts as embossing, and only a report does. A sheet that one report lists as
   both embossed and spoiled is spoiled.
 - A report's `idempotency-key` is optional. Without one, a late repeat marks its sheets as good
@@ -59,7 +81,8 @@ None.
 - A title search ignores the marks U+064B to U+0655 and U+0670, and the tatweel. One that has only
   those and spaces lists every book. The hamza of ۀ, ۂ or ۓ is such a mark, however it was typed.
 - Titles are kept and shown as they were uploaded.
-- A book can't be edited, so a corrected one is a new upload. A branch can't be removed.
+- Apart from its title pages, a book can't be edited, so a corrected one is a new upload. A branch
+  can't be removed.
 - Any of the staff may remove a job that needs all of its sheets, even if that's because each one
   that was embossed has since been reported as spoiled.
 - A librarian may remove anyone but themselves. A removed person's books and jobs stay.
