@@ -2,6 +2,7 @@
 import json { Json }
 import ./paper { Format, PageNumber }
 import ./print_pages { PrintPage, is_in_order }
+import ./sheets { Span }
 
 pub type Title = Text
   where not it.is_blank() and it.char_count() <= 300, "must have 1 to 300 characters"
@@ -20,6 +21,13 @@ pub Chapter is Json
 
 pub data Contents { chapters: List<Chapter>, print_pages: List<PrintPage> }
 pub Contents is Json
+
+// Returns the chapters that start on a span's pages.
+pub fn Contents.chapters_in(self, span: Span) -> [Chapter] {
+  start = @chapters.partition_point(chapter => chapter.page < span.first)
+  end = @chapters.partition_point(chapter => chapter.page <= span.last)
+  @chapters[start..end]
+}
 
 pub spec fn Contents.are_for(self, page_count: Int) -> Bool {
   are_in_order(@chapters, page_count) and is_in_order(@print_pages, page_count)

@@ -5,10 +5,12 @@ import json { Json }
 import server/http { Request, Response, SignedIn }
 import server/verbs { Verbs }
 import ./access
+import ./book { Contents }
 import ./embosser
 import ./job { Job }
 import ./paging { Paging }
 import ./paper { Sides }
+import ./print_pages
 import ./sheet_list { is_list, names }
 import ./state { database, State }
 import ./volume { Volume }
@@ -31,7 +33,18 @@ data Summary is Json {
 }
 
 data VolumeReply is Json { number: Int, first_page: Int, last_page: Int, sheets: Int, needed: Text }
-data Details is Json { job: format.Flat<Summary>, volumes: List<VolumeReply> }
+
+// A volume, and what goes on its spine's label.
+data VolumeDetails {
+  volume: format.Flat<VolumeReply>,
+  print_from: Text?,
+  print_to: Text?,
+  chapters: List<Text>,
+}
+
+VolumeDetails is Json { writes_null = true }
+
+data Details is Json { job: format.Flat<Summary>, volumes: List<VolumeDetails> }
 
 fn summary(id: Str, job: Job) -> Summary {
   Summary {
@@ -54,8 +67,20 @@ fn volume_reply(number: Int, volume: Volume) -> VolumeReply {
   }
 }
 
-fn details(id: Str, job: Job) -> Details {
-  volumes = List.filled_by(job.volumes.size, index => volume_reply(index + 1, job.volumes[index]))
+fn volume_details(job: Job, number: Int, contents: Contents) -> VolumeDetails {
+  volume = job.volumes[number - 1]
+  ends = print_pages.ends_on(contents.print_pages, volume.span)
+  VolumeDetails {
+    volume: format.Flat(volume_reply(number, volume)),
+    print_from: ends.map(((first, _)) => contents.print_pages[first].number),
+    print_to: ends.map(((_, last)) => contents.print_pages[last].number),
+    chapters: contents.chapters_in(volume.span).map(chapter => chapter.title),
+  }
+}
+
+fn details(state: State, id: Str, job: Job) -> Details {
+  contents = state.contents_of(job.book_id)
+  volumes = List.filled_by(job.volumes.size, index => volume_details(job, index + 1, contents))
   Details { job: format.Flat(summary(id, job)), volumes }
 }
 
@@ -64,7 +89,8 @@ data NewJob is Json { book: Text, branch: Text }
 fn create(caller: SignedIn<Text>, request: Request, new: NewJob) -> Response {
   database.write(request, caller, (state, tx) => {
     id = tx.new_id()
-    http.json_of(201, details(id, start_job(edit state, id, new, tx.now)))
+    job = start_job(edit state, id, new, tx.now)
+    http.json_of(201, details(state, id, job))
   })
 }
 
@@ -144,7 +170,7 @@ fn save_report(edit state: State, id: Str, number: Int, sent: Report) -> Volume 
 }
 
 fn show(_: SignedIn<Text>, request: Request, id: Str) -> Details {
-  database.read(request, state => details(id, error.found(state.jobs.get(id))))
+  database.read(request, state => details(state, id, error.found(state.jobs.get(id))))
 }
 
 data Search is http.Query { book: Text?, branch: Text? }

@@ -2,7 +2,7 @@ import tasks
 import server/scenarios { Reply, TestClient, power_loss, start }
 import ./scenes {
   book_json, hire, job_json, librarian, limits_json, sample_job, sides_in, ten_page_job,
-  with_server,
+  upload_ayam, with_server,
 }
 
 with scenarios
@@ -36,6 +36,35 @@ test "each branch gets volumes for its own limits, and a job keeps those that it
     expect omar.get("/jobs?book={book_id}").int_at("jobs.size") == 3
     expect omar.get("/jobs?book=other").int_at("jobs.size") == 0
     expect omar.get("/jobs?branch=shubra").text_at("jobs.0.id") == other.text_at("id")
+  })
+}
+
+test "each volume gives the print pages and chapters for its spine's label" {
+  with_server(() => {
+    huda = librarian()
+    _ = huda.put("/branches/giza", limits_json("double", 3))
+    started = huda.post("/jobs", job_json(upload_ayam(huda), "giza"))
+    expect huda.get("/jobs/{started.text_at("id")}").body == started.body
+    expect volumes_of(started) == [(1, 6, 3), (7, 10, 2)]
+    for i, (from, to, chapters) in [("1", "2", `["One"]`), ("٣", "10", `["Two"]`)] {
+      expect started.text_at("volumes.{i}.print_from") == from
+      expect started.text_at("volumes.{i}.print_to") == to
+      expect started.json_at("volumes.{i}.chapters") == chapters
+    }
+  })
+}
+
+test "a volume may have no print pages, and any number of chapters" {
+  with_server(() => {
+    huda = librarian()
+    _ = huda.put("/branches/giza", limits_json("single", 2))
+    upload = book_json("Miramar", 6, [3, 3, 4], `,"print_pages":[{"number":" Xii","page":4}]`)
+    job = huda.post("/jobs", job_json(huda.post("/books", upload).text_at("id"), "giza"))
+    for i, (number, chapters) in [("null", 0), (`" Xii"`, 3), (`" Xii"`, 0)] {
+      expect job.json_at("volumes.{i}.print_from") == number
+      expect job.json_at("volumes.{i}.print_to") == number
+      expect job.int_at("volumes.{i}.chapters.size") == chapters
+    }
   })
 }
 

@@ -62,6 +62,17 @@ pub fn passage(print_pages: [PrintPage], page_count: PageNumber, from: Int, to: 
   Span { first: print_pages[from].page, last }
 }
 
+// Returns the positions of the first and last print pages that are on a span's pages, even in part.
+// A job may have 10,000 volumes, so this doesn't look at every print page.
+pub fn ends_on(print_pages: [PrintPage], span: Span) -> (Int, Int)? {
+  started = print_pages.partition_point(print_page => print_page.page <= span.last)
+  if started == 0 { return none }
+
+  // A print page is over before the span if the next one says so.
+  first = print_pages[1..].partition_point(next => end_before(next) < span.first)
+  (first, started - 1)
+}
+
 // Returns the braille page on which the print page before this one ends.
 fn end_before(next: PrintPage) -> Int {
   if next.at_top { next.page - 1 } else { next.page }

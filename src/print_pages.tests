@@ -19,6 +19,18 @@ test "a passage includes the braille page that it shares with the next print pag
 
 test "the last print page runs to the end of the book" { expect pages_for("١٠", "١٠") == (8, 11) }
 
+test "a span's print pages are those whose passages share a page with it" {
+  first = each(1..12)
+  span = Span { first, last: each(first..12) }
+  shared = List.filled_by(sample.size, at => at).filter(at => {
+    pages = passage(sample, 11, at, at)
+    pages.first <= span.last and span.first <= pages.last
+  })
+
+  expect ends_on(sample, span) == shared.first().map(at => (at, shared[shared.size - 1]))
+  expect ends_on([], span) is none
+}
+
 test "a number is found in any case and in any digits" {
   expect find(sample, " IV") == 0 and find(sample, "٢") == 2 and find(sample, "۳") == 3
   expect find(sample, "10") == 4 and find(sample, "4") is none

@@ -73,6 +73,21 @@ pub fn ten_page_job(by: TestClient) -> Text {
   "/jobs/{by.post("/jobs", job_json(book_id, "giza")).text_at("id")}"
 }
 
+// Uploads a book of ten pages, with the chapters One at page 1 and Two at `second_chapter`, and
+// returns its id. Its print pages are 1 at page 1, 2 at 4, ٣ at the top of 7, and 10 at 9.
+pub fn upload_ayam(by: TestClient, second_chapter: Int = 7) -> Text {
+  listed = """
+    ,"print_pages":[
+      \{"number":"1","page":1}, \{"number":"2","page":4},
+      \{"number":"٣","page":7,"at_top":true}, \{"number":"10","page":9}
+    ]
+    """
+  upload = book_json("الأيام", 10, [1, second_chapter], listed)
+    .replace(`"Chapter","page":1}`, `"One","page":1}`)
+    .replace("Chapter", "Two")
+  by.post("/books", upload).text_at("id")
+}
+
 // Shows a download of such a book with a space between its sides, and a dash for a blank one.
 pub fn sides_in(file: Reply) -> Text {
   expect file.status() == 200 and file.body.ends_with("\u{c}")
