@@ -22,16 +22,26 @@ pub fn read_pages(file: [u8], format: Format) -> List<Page> {
   claim succeeds == (1 <= found.size <= max_pages and every page in found { fits(page, format) })
   claim if succeeds { result == found }
 
+  pages = split_file(file)
+  for index, page in pages {
+    if first_fault(page, format) is some((line, fault)) { fail Invalid.at(index + 1, line, fault) }
+  }
+
+  pages
+}
+
+// Returns a file's pages, whatever is on them.
+pub fn split_file(file: [u8]) -> List<Page> {
+  spec found = pages_in(without_ending(file))
+  claim succeeds == (1 <= found.size <= max_pages)
+  claim if succeeds { result == found and are_pages_of(result, file) }
+
   // Count first, since a file of form feeds would take far more memory once it's split.
   if file.count(byte => byte == form_feed) > max_pages { fail Invalid.too_many_pages }
 
   pages = split(if file.last() == end_of_file { file[..file.size - 1] } else { file })
   if pages.is_empty() { fail Invalid.no_pages }
   if pages.size > max_pages { fail Invalid.too_many_pages }
-  for index, page in pages {
-    if first_fault(page, format) is some((line, fault)) { fail Invalid.at(index + 1, line, fault) }
-  }
-
   pages
 }
 
@@ -73,7 +83,7 @@ fn split(text: [u8]) -> List<Page> {
 
 // Returns the first line that an embosser would get wrong, and why. Spaces at the end of a line
 // count as cells, since an embosser wraps them too.
-fn first_fault(page: [u8], format: Format) -> (Int, Fault)? {
+pub fn first_fault(page: [u8], format: Format) -> (Int, Fault)? {
   claim (result is none) == fits(page, format)
 
   var line = 1, cells = 0

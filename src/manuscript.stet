@@ -39,14 +39,18 @@ fn read_braille(file: Str, format: Format) -> List<Page> {
     why: error.Sentence = match invalid {
       :no_pages => "has no pages"
       :too_many_pages => "has more than {max_pages} pages"
-      :at(page, line, :not_braille) =>
-        "page {page}, line {line} has something that isn't ASCII braille"
-      :at(page, line, :too_wide) =>
-        "page {page}, line {line} has more than {format.cells_per_line} cells"
-      :at(page, _, :too_long) => "page {page} has more than {format.lines_per_page} lines"
+      :at(page, line, fault) => describe_fault(page, line, fault, format)
     }
 
     fail bad_field("braille", why)
+  }
+}
+
+pub fn describe_fault(page: Int, line: Int, fault: brf.Fault, format: Format) -> error.Sentence {
+  match fault {
+    :not_braille => "page {page}, line {line} has something that isn't ASCII braille"
+    :too_wide => "page {page}, line {line} has more than {format.cells_per_line} cells"
+    :too_long => "page {page} has more than {format.lines_per_page} lines"
   }
 }
 
@@ -74,6 +78,6 @@ fn check_print_pages(listed: [PrintPage], page_count: Int) {
   }
 }
 
-fn bad_field(field: Str, take why: error.Sentence) -> error.Error {
+pub fn bad_field(field: Str, take why: error.Sentence) -> error.Error {
   error.with_field(error.bad_request(why), field)
 }

@@ -29,3 +29,5 @@ pub const max_pages = 10_000
 
 // A braille page's place in its book.
 pub type PageNumber = Int where 1 <= it <= max_pages
+
+pub const max_title_pages = 10

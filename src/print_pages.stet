@@ -79,7 +79,7 @@ fn end_before(next: PrintPage) -> Int {
 }
 
 // Numbers match as names do, and in Arabic, Persian or Western digits.
-fn key(number: Str) -> Text {
+pub fn key(number: Str) -> Text {
   var found = ""
   for char in unicode.name_key(number).chars { found.push_char(digits.western(char)) }
   found
