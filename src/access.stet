@@ -24,7 +24,8 @@ pub fn role_of(rank: Int) -> Role {
   Role.all.first_where(role => role.rank == rank) else panic("only a Role's rank is ever saved")
 }
 
-pub fn may_remove_book(user_id: Str, rank: Int, book: Book) -> Bool {
+// That's removing it, or setting or removing its title pages.
+pub fn may_change_book(user_id: Str, rank: Int, book: Book) -> Bool {
   rank >= librarian or (rank >= transcriber and book.uploaded_by == user_id)
 }
 

@@ -3,6 +3,7 @@ import error
 import format
 import json { Json }
 import server/http { Request, Response, SignedIn }
+import server/saved_state { Tx }
 import server/verbs { Verbs }
 import ./access { Transcriber }
 import ./book { Book, Chapter, Contents, Title }
@@ -10,7 +11,8 @@ import ./manuscript { Manuscript }
 import ./paging { Paging }
 import ./paper { Format, max_pages }
 import ./print_pages { PrintPage }
-import ./state { database }
+import ./state { State, database }
+import ./title_pages { Draft, Template, TitlePages }
 import ./title_search { TitleSearch }
 
 // This has room for 10,000 full pages of 40 by 25, written as JSON.
@@ -20,8 +22,10 @@ pub fn add_routes(edit router: http.Router<Text>) {
   router.read("GET /books", list)
   router.read("GET /books/:id", show)
   router.write("DELETE /books/:id", remove)
+  router.write("DELETE /books/:id/title-pages", remove_title_pages)
   router.with(http.Options { max_body: max_upload_bytes, cpu: 2s }, group => {
     group.write("POST /books", upload)
+    group.write("PUT /books/:id/title-pages", set_title_pages)
   })
 }
 
@@ -73,23 +77,24 @@ fn list(_: SignedIn<Text>, request: Request, search: Search, paging: Paging) -> 
   })
 }
 
-data Details is Json { book: format.Flat<Summary>, contents: format.Flat<Contents> }
+data Details { book: format.Flat<Summary>, contents: format.Flat<Contents>, title_pages: Draft? }
+Details is Json { writes_null = true }
 
 fn show(_: SignedIn<Text>, request: Request, id: Str) -> Details {
   database.read(request, state => {
     book = error.found(state.books.get(id))
-    Details { book: format.Flat(summary(id, book)), contents: format.Flat(state.contents_of(id)) }
+    Details {
+      book: format.Flat(summary(id, book)),
+      contents: format.Flat(state.contents_of(id)),
+      title_pages: state.title_pages.get(id)?.draft,
+    }
   })
 }
 
 // A job needs its book for as long as it may need a replacement sheet.
 fn remove(by: Transcriber, request: Request, id: Str) -> Response {
   database.write(request, by.caller, (state, tx) => {
-    book = error.found(state.books.get(id))
-    if not access.may_remove_book(tx.user_id, tx.role, book) {
-      fail error.forbidden("someone else uploaded this book")
-    }
-
+    _ = book_to_change(state, tx, id)
     if state.has_jobs(id) {
       fail error.conflict("remove the book's jobs first", code: "has_jobs")
     }
@@ -97,4 +102,30 @@ fn remove(by: Transcriber, request: Request, id: Str) -> Response {
     state.remove_book(id)
     http.empty(204)
   })
+}
+
+fn set_title_pages(by: Transcriber, request: Request, id: Str, draft: Draft) -> Response {
+  database.write(request, by.caller, (state, tx) => {
+    book = book_to_change(state, tx, id)
+    template = Template(draft, book, state.contents_of(id).print_pages)
+    state.title_pages.put(id, TitlePages { draft, template })
+    http.json_of(200, draft)
+  })
+}
+
+fn remove_title_pages(by: Transcriber, request: Request, id: Str) -> Response {
+  database.write(request, by.caller, (state, tx) => {
+    _ = book_to_change(state, tx, id)
+    state.title_pages.remove(id)
+    http.empty(204)
+  })
+}
+
+fn book_to_change(state: State, tx: Tx, id: Str) -> Book {
+  book = error.found(state.books.get(id))
+  if not access.may_change_book(tx.user_id, tx.role, book) {
+    fail error.forbidden("someone else uploaded this book")
+  }
+
+  book
 }

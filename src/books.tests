@@ -1,7 +1,8 @@
 import tasks
 import server/scenarios { Reply, TestClient, anonymous, power_loss, start }
 import ./scenes {
-  book_json, hire, job_json, librarian, limits_json, sample_job, sides_in, with_server,
+  book_json, hire, job_json, librarian, limits_json, sample_job, set_title, sides_in, upload_ayam,
+  usual_title, with_server,
 }
 
 with scenarios
@@ -168,5 +169,93 @@ test "if a book is removed just as a job for it starts, only one of the two happ
     })
 
     expect statuses == (204, 404) or statuses == (409, 201)
+  })
+}
+
+test "title pages are kept and shown as they were set, until they're replaced or removed" {
+  with_server(() => {
+    huda = librarian()
+    id = upload_ayam(huda)
+    expect huda.get("/books/{id}").json_at("title_pages") == "null"
+
+    braille = "{usual_title}\u{c}\r\n\u{1a}"
+    saved = set_title(huda, id, braille, [(" 3", "C")])
+    expect saved.status() == 200 and saved.text_at("braille") == braille
+    expect saved.json_at("labels") == `[{"number":" 3","braille":"C"}]`
+    power_loss()
+    start([])
+    expect huda.get("/books/{id}").json_at("title_pages") == saved.body
+
+    expect set_title(huda, id, "X").body == `{"braille":"X","labels":[]}`
+    expect huda.get("/books/{id}").json_at("title_pages") == `{"braille":"X","labels":[]}`
+    expect huda.delete("/books/{id}/title-pages").status() == 204
+    expect huda.get("/books/{id}").json_at("title_pages") == "null"
+  })
+}
+
+test "faulty title pages are refused, with the field at fault, and change nothing" {
+  with_server(() => {
+    huda = librarian()
+    id = upload_ayam(huda)
+    saved = set_title(huda, id, usual_title)
+    for (reply, field) in [
+      (set_title(huda, id, `V {Volume}`), "braille"),
+      (set_title(huda, id, ""), "braille"),
+      (set_title(huda, id, "A\u{c}".repeat(11)), "braille"),
+      (set_title(huda, id, "A", [("11", "A")]), "labels[0].number"),
+      (set_title(huda, id, "A", [("1", "")]), "labels[0].braille"),
+      (set_title(huda, id, "A", [("1", "A".repeat(21))]), "labels[0].braille"),
+      (set_title(huda, id, "A", [("1", "A\n")]), "labels[0].braille"),
+      (set_title(huda, id, "A", [("1", "⠁")]), "labels[0].braille"),
+      (huda.put("/books/{id}/title-pages", `{"labels":[]}`), "braille"),
+    ] {
+      expect reply.status() == 400 and reply.text_at("field") == field
+    }
+
+    expect huda.get("/books/{id}").json_at("title_pages") == saved.body
+  })
+}
+
+test "title pages have to fit the book's own format and page count" {
+  with_server(() => {
+    huda = librarian()
+    for (page_count, cells, status) in [(10, 12, 200), (9, 11, 200), (10, 11, 400)] {
+      upload = book_json("Miramar", page_count).replace(":40,", ":{cells},")
+      id = huda.post("/books", upload).text_at("id")
+      expect set_title(huda, id, `V {volume} OF {volumes}`).status() == status
+    }
+  })
+}
+
+test "only a book's uploader or a librarian sets or removes its title pages" {
+  with_server(() => {
+    huda = librarian()
+    tarek = hire(huda, "tarek", "transcriber")
+    id = upload_ayam(tarek)
+    path = "/books/{id}/title-pages"
+    for allowed in [tarek, huda] { expect set_title(allowed, id, usual_title).status() == 200 }
+    for other in [hire(huda, "tala", "transcriber"), hire(huda, "omar", "operator")] {
+      expect set_title(other, id, "X").status() == 403 and other.delete(path).status() == 403
+      expect other.get("/books/{id}").text_at("title_pages.braille") == usual_title
+    }
+
+    for allowed in [tarek, tarek, huda] { expect allowed.delete(path).status() == 204 }
+    expect set_title(huda, "nothing", "X").status() == 404
+    expect huda.delete("/books/nothing/title-pages").status() == 404
+  })
+}
+
+test "a book can be removed just as its title pages are set" {
+  with_server(() => {
+    huda = librarian()
+    id = upload_ayam(huda)
+    statuses = simulate(only: [], () => {
+      tasks.all(
+        () => huda.delete("/books/{id}").status(),
+        () => set_title(huda, id, usual_title).status(),
+      )
+    })
+
+    expect statuses == (204, 404) or statuses == (204, 200)
   })
 }

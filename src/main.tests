@@ -5,8 +5,8 @@ import server/request_search
 import server/scenarios { Reply, TestClient }
 import ./paper { Sides }
 import ./scenes {
-  book_json, hire, job_json, librarian, limits_json, logged_in, person_json, sample_job, sides_in,
-  with_server,
+  book_json, hire, job_json, librarian, limits_json, logged_in, person_json, sample_job, set_title,
+  sides_in, usual_title, with_server,
 }
 import ./sheet_list
 
@@ -98,6 +98,8 @@ fn set_up_staff(name: Str) -> Customer {
   print_pages = `,"print_pages":[{"number":"1","page":1},{"number":"2","page":2}]`
   book_id = transcriber.post("/books", book_json(name, 3, [2], print_pages)).text_at("id")
 
+  _ = set_title(transcriber, book_id, usual_title, [("2", "II")])
+
   // The access test notes that `sheets` never worked, since it tries that without `sides`.
   passage = "/books/{book_id}/passage?branch=giza&from=1&to=2"
   for more in ["", "&sides=double", "&sheets=1&sides=double"] { _ = operator.get(passage + more) }
@@ -105,7 +107,7 @@ fn set_up_staff(name: Str) -> Customer {
   Customer {
     people: [huda, transcriber, operator],
     refused: [
-      (operator, "POST DELETE /books/*"),
+      (operator, "POST PUT DELETE /books/*"),
       (operator, "/staff/*"),
       (operator, "PUT /branches/*"),
       (transcriber, "/staff/*"),

@@ -88,6 +88,18 @@ pub fn upload_ayam(by: TestClient, second_chapter: Int = 7) -> Text {
   by.post("/books", upload).text_at("id")
 }
 
+pub const usual_title = ",AYAM\r\nV \{volume} OF \{volumes}\r\nP \{from}-\{to}\r\n"
+
+// `labels` has a print page's number, and then its cells.
+pub fn set_title(by: TestClient, book_id: Str, braille: Str, labels: [(Str, Str)] = []) -> Reply {
+  listed = labels.map(((number, cells)) => {
+    json.object().put("number", number).put("braille", cells).finish()
+  })
+
+  more = if labels.is_empty() { "" } else { ",\"labels\":[{listed.join(",")}]" }
+  by.put("/books/{book_id}/title-pages", "\{\"braille\":{json.quote(braille)}{more}}")
+}
+
 // Shows a download of such a book with a space between its sides, and a dash for a blank one.
 pub fn sides_in(file: Reply) -> Text {
   expect file.status() == 200 and file.body.ends_with("\u{c}")

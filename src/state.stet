@@ -8,6 +8,7 @@ import ./job { Job }
 import ./manuscript { Manuscript }
 import ./paper { Limits }
 import ./sheets { Span }
+import ./title_pages { TitlePages }
 
 pub data JobIndexes { book: store.Index<Text> }
 
@@ -15,12 +16,13 @@ pub JobIndexes is store.Indexes<Text, Job> {
   fn add_keys(edit self, _id: Text, job: Job) { @book.add(job.book_id) }
 }
 
-// The catalog is in memory. A book's contents and pages are on disk, under its id.
+// The catalog is in memory. A book's contents, pages and title pages are on disk, under its id.
 pub type State {
   pub branches: store.Table<Text, Limits> = store.Table(),
   pub books: store.Table<Text, Book> = store.Table(),
   pub contents: store.Table<Text, Contents, store.OnDisk> = store.Table(),
   pub pages: store.Table<(Text, Int), Page, store.OnDisk> = store.Table(),
+  pub title_pages: store.Table<Text, TitlePages, store.OnDisk> = store.Table(),
   pub jobs: store.Table<Text, Job, store.InMemory, JobIndexes> = store.Table(),
 }
 
@@ -82,6 +84,7 @@ pub fn State.add_book(
 pub fn State.remove_book(edit self, id: Str) {
   @books.remove(id)
   @contents.remove(id)
+  @title_pages.remove(id)
   _ = @pages.remove_range(:under(id))
 }
 
@@ -107,7 +110,8 @@ pub State is saved_state.Stored {
   keeps_members = true
 
   fn rules(before: State, after: State, edit tx: Tx) {
-    State { branches, books, contents, pages, jobs } = after  // A new table has to be listed here.
+    // A new table has to be listed here.
+    State { branches, books, contents, pages, title_pages, jobs } = after
 
     // These two aren't proved, since a proof can't see that a route has checked the caller's role.
     by_librarian = branches.all_changes(before.branches, (_, _, _) => tx.role >= access.librarian)
@@ -117,9 +121,19 @@ pub State is saved_state.Stored {
     tx.guard_rule("an operator can't add or remove a book", by_transcriber)
 
     by_uploader =
-      books.all_old_rows(before.books, book => access.may_remove_book(tx.user_id, tx.role, book))
+      books.all_old_rows(before.books, book => access.may_change_book(tx.user_id, tx.role, book))
     kept_by_uploader = tx.keeps_rule("only its uploader or a librarian removes a book", by_uploader)
     proved require kept_by_uploader
+
+    titled_by_uploader = title_pages.all_changes(before.title_pages, (id, _, _) => {
+      before.books.get(id) is some(book) and access.may_change_book(tx.user_id, tx.role, book)
+    })
+
+    kept_titled_by_uploader = tx.keeps_rule(
+      "only a book's uploader or a librarian changes its title pages",
+      titled_by_uploader,
+    )
+    proved require kept_titled_by_uploader
 
     // Sheets that are already embossed have to match the ones that are still to come.
     is_unchanged = books.all_changes(before.books, (id, _, _) => comes_or_goes(before, after, id))
@@ -134,6 +148,11 @@ pub State is saved_state.Stored {
     })
 
     tx.guard_rule("a book is added and removed whole", is_whole)
+
+    none_left =
+      books.all_changes(before.books, (id, _, _) => books.has(id) or not title_pages.has(id))
+    kept_none_left = tx.keeps_rule("a book's title pages are removed with it", none_left)
+    proved require kept_none_left
 
     same_volumes = jobs.all_changes(before.jobs, (_, old_job, new_job) => match (old_job, new_job) {
       (some(earlier), some(later)) => earlier.has_same_sheets(later)

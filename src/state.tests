@@ -1,5 +1,6 @@
 // The routes never break these rules, so only these tests would notice if one were weakened.
 import ./paper { Format, Sides }
+import ./title_pages { Draft, Template }
 
 const format = Format { cells_per_line: 40, lines_per_page: 25 }
 const limits = Limits { cells_per_line: 40, lines_per_page: 25, sides: :double, max_sheets: 2 }
@@ -14,12 +15,20 @@ fn sample_job(state: State, book_id: Str, branch: Str, sides: Sides = :double) -
   Job(book_id, book, [], branch, Limits { ..limits, sides }, Moment.epoch())
 }
 
-// Returns the rule that this edit would break, in a library that has book "a" and job "j".
+fn sample_title(state: State, braille: Str) -> TitlePages {
+  draft = Draft { braille }
+  book = state.books.get("a") else panic("every test has this book")
+  TitlePages { draft, template: Template(draft, book, []) }
+}
+
+// Returns the rule that this edit would break, in a library that has book "a" and job "j". The
+// book's title pages were set after the job began.
 fn broken_rule(role: Int, make_edit: fn(edit State)) -> Text? {
   var before = State {}
   add_sample(edit before, "a")
   before.branches.put("maadi", limits)
   before.jobs.put("j", sample_job(before, "a", "maadi"))
+  before.title_pages.put("a", sample_title(before, "T"))
   var after = copy before, tx = saved_state.fake_tx("ann", Moment.epoch(), role: role)
   make_edit(edit after)
   saved_state.run_rules(before, after, edit tx)
@@ -51,6 +60,31 @@ test "only its uploader or a librarian removes a book" {
     } else {
       "only its uploader or a librarian removes a book"
     }
+}
+
+test "only a book's uploader or a librarian changes its title pages" {
+  (role, removes) = (each(access.transcriber, access.librarian), each(false, true))
+  broken = broken_rule(role, state => {
+    if removes {
+      state.title_pages.remove("a")
+    } else {
+      state.title_pages.put("a", sample_title(state, "U"))
+    }
+  })
+
+  rule = "only a book's uploader or a librarian changes its title pages"
+  expect broken == if role == access.librarian { none } else { rule }
+}
+
+test "a book's title pages are removed with it" {
+  broken = broken_rule(access.librarian, state => {
+    left = sample_title(state, "T")
+    state.jobs.remove("j")
+    state.remove_book("a")
+    state.title_pages.put("a", left)
+  })
+
+  expect broken == "a book's title pages are removed with it"
 }
 
 test "a stored book never changes" {

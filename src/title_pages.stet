@@ -24,6 +24,9 @@ pub Draft is Json
 pub data Template { pages: List<Page>, print_cells: List<Text> }
   where 1 <= pages.size <= max_title_pages
 
+// A book's title pages. The draft is only kept to be shown.
+pub data TitlePages { draft: Draft, template: Template }
+
 // Fails with a 400 that says where the first fault is.
 pub fn Template.new(draft: Draft, book: Book, listed: [PrintPage]) -> Template {
   pages = read_pages(draft.braille)
