@@ -4,15 +4,20 @@ import format
 import server/http
 import ./book { Book }
 import ./embosser
-import ./paper { Limits, Sides }
+import ./markers
+import ./paper { Limits, Sides, TitleSheets }
 import ./print_pages { PrintNumber }
 import ./sheet_list { are_rising, are_sheets_of, is_list }
 import ./sheets { Span, pages_on, sheets_in }
 import ./state { State }
 import ./volume { Volume }
 
-// The pages that a download is taken from, and the limits that its branch has now.
-pub data Source { book_id: Text, book: Book, span: Span, limits: Limits }
+// The pages that a download is taken from, and the limits that its branch has now. A passage has
+// no `place`.
+pub data Source { book_id: Text, book: Book, span: Span, limits: Limits, place: Place? }
+
+// Which of a job's volumes this is. Its title sheets come before those of its span.
+pub data Place { job_id: Text, number: Size, volumes: Size, title_sheets: TitleSheets }
 
 // `part` says what it is in the file's name, as in "volume 2".
 pub type Download {
@@ -36,7 +41,12 @@ pub fn whole_volume(state: State, job_id: Str, number: Int) -> Download {
 
   (source, _) = find_volume(state, job_id, number)
   embosser.check_binding(source.sheet_count(), source.limits)
-  Download(state, source, source.span.all_sheets(source.limits.sides), "volume {number}")
+  Download(
+    state,
+    source,
+    List.filled_by(source.sheet_count(), index => index + 1),
+    "volume {number}",
+  )
 }
 
 pub fn remaining(state: State, job_id: Str, number: Int) -> Download {
@@ -93,6 +103,7 @@ pub fn passage(state: State, book_id: Str, query: PassageQuery) -> Download {
   claim if succeeds {
     result.is_from(state, result.source)
       and result.source.book_id == book_id
+      and result.source.place is none
       and state.books.row(book_id) == result.source.book
       and state.branches.row(query.branch) == result.source.limits
       and query.suits(result.source.limits.sides)
@@ -159,7 +170,7 @@ pub fn passage(state: State, book_id: Str, query: PassageQuery) -> Download {
     none => span.all_sheets(limits.sides)
   }
 
-  source = Source { book_id, book, span, limits }
+  source = Source { book_id, book, span, limits, place: none }
   Download(state, source, chosen, "print pages {listed[from].number} to {listed[to].number}")
 }
 
@@ -172,7 +183,8 @@ fn no_print_page(field: Str) -> error.Error {
   error.with_field(error.not_found("isn't one of the book's print pages"), field)
 }
 
-fn Source.sheet_count(self) -> Int { @span.sheet_count(@limits.sides) }
+fn Source.title_sheets(self) -> TitleSheets { @place?.title_sheets else 0 }
+fn Source.sheet_count(self) -> Int { @title_sheets() + @span.sheet_count(@limits.sides) }
 
 fn find_volume(state: State, job_id: Str, number: Int) -> (Source, Volume) {
   // Whatever has happened to the branch, the sheets are those that the job began with.
@@ -185,7 +197,8 @@ fn find_volume(state: State, job_id: Str, number: Int) -> (Source, Volume) {
   book = state.books.get(job.book_id) else panic("a job's book is kept")
   limits = state.branches.get(job.branch) else panic("a job's branch is kept")
   embosser.check_sides(job.sides, limits)
-  (Source { book_id: job.book_id, book, span: volume.span, limits }, volume)
+  place = Place { job_id, number, volumes: job.volumes.size, title_sheets: job.title_sheets }
+  (Source { book_id: job.book_id, book, span: volume.span, limits, place }, volume)
 }
 
 fn Download.new(state: State, source: Source, chosen: [Int], part: Str) -> Download {
@@ -198,14 +211,35 @@ fn Download.new(state: State, source: Source, chosen: [Int], part: Str) -> Downl
 }
 
 pub fn file_for_branch(state: State, source: Source, chosen: [Int]) -> List<u8> {
+  proved require are_rising(chosen, source.sheets())
   claim succeeds == source.fits()
   claim if succeeds {
-    result == chosen.flat_map(
-      sheet => stored_sheet(state, source.book_id, source.span, source.limits.sides, sheet)
-    )
+    result == chosen.flat_map(sheet => source.sent_for(state, sheet))
   }
 
   embosser.check_fit(source.book.format, source.limits)
+  place = source.place else return book_file(state, source, chosen)
+  titled = chosen.partition_point(sheet => sheet <= place.title_sheets)
+  rest = book_file(state, source, chosen[titled..].map(sheet => sheet - place.title_sheets))
+  if titled == 0 { rest } else { title_file(state, source, place, chosen[..titled]) + rest }
+}
+
+fn title_file(state: State, source: Source, place: Place, chosen: [Int]) -> List<u8> {
+  claim result == chosen.flat_map(sheet => title_sheet(state, source, place, sheet))
+
+  template = state.job_title_pages.get(place.job_id) else panic("a job's title pages are kept")
+  listed = state.contents_of(source.book_id).print_pages
+  values = template.values(place.number, place.volumes, listed, source.span)
+  pages = template.pages.map(page => markers.fill(page, values))
+  sheets.file_for(template.span(), pages, source.limits.sides, chosen)
+}
+
+// Here the sheets count from the span's first.
+fn book_file(state: State, source: Source, chosen: [Int]) -> List<u8> {
+  claim result == chosen.flat_map(
+    sheet => stored_sheet(state, source.book_id, source.span, source.limits.sides, sheet)
+  )
+
   pages = state.pages_of(source.book_id, source.span)
   file = sheets.file_for(source.span, pages, source.limits.sides, chosen)
   proof flat_map_same(
@@ -223,12 +257,32 @@ spec fn Download.is_from(self, state: State, source: Source) -> Bool {
   @source == source
     and are_rising(@sheets, source.sheets())
     and (@sheets.is_empty() or source.fits())
-    and @file == @sheets.flat_map(
-      sheet => stored_sheet(state, source.book_id, source.span, source.limits.sides, sheet)
-    )
+    and @file == @sheets.flat_map(sheet => source.sent_for(state, sheet))
 }
 
 // What's sent for one sheet. It doesn't depend on the other sheets, or on the branch's limits.
+pub spec fn Source.sent_for(self, state: State, sheet: Int) -> [u8] {
+  if @place is some(place) and sheet <= place.title_sheets {
+    title_sheet(state, self, place, sheet)
+  } else {
+    stored_sheet(state, @book_id, @span, @limits.sides, sheet - @title_sheets())
+  }
+}
+
+// It's made from the job's own title pages, and not from those that its book has now.
+spec fn title_sheet(state: State, source: Source, place: Place, sheet: Int) -> [u8] {
+  template = state.job_title_pages.row(place.job_id) else return []
+  contents = state.contents.row(source.book_id) else return []
+  values = template.values(place.number, place.volumes, contents.print_pages, source.span)
+  pages_on(template.span(), source.limits.sides, sheet).flat_map(side => {
+    (if side is some(number) {
+      markers.fill(template.pages[number - 1], values)
+    } else {
+      ['\r', '\n']
+    }) + [0x0c]
+  })
+}
+
 pub spec fn stored_sheet(state: State, book_id: Str, span: Span, sides: Sides, sheet: Int) -> [u8] {
   pages_on(span, sides, sheet).flat_map(side => {
     (if side is some(number) { state.pages.row((book_id, number)) else [] } else { ['\r', '\n'] })
@@ -244,10 +298,14 @@ spec fn stored_volume(state: State, job_id: Str, number: Int) -> (Source, Volume
   if not (1 <= number <= job.volumes.size) or limits.sides != job.sides { return none }
 
   volume = job.volumes[number - 1]
-  (Source { book_id: job.book_id, book, span: volume.span, limits }, volume)
+  place = Place { job_id, number, volumes: job.volumes.size, title_sheets: job.title_sheets }
+  (Source { book_id: job.book_id, book, span: volume.span, limits, place }, volume)
 }
 
-spec fn Source.sheets(self) -> Int { sheets_in(@span.first, @span.last, @limits.sides) }
+spec fn Source.sheets(self) -> Int {
+  @title_sheets() + sheets_in(@span.first, @span.last, @limits.sides)
+}
+
 spec fn Source.can_be_bound(self) -> Bool { @sheets() <= @limits.max_sheets }
 
 spec fn Source.fits(self) -> Bool { embosser.fits(@book.format, @limits) }

@@ -33,6 +33,17 @@ pub fn check_sides(sides: Sides, limits: Limits) {
   }
 }
 
+pub fn check_room(title_sheets: Int, limits: Limits) {
+  claim succeeds == (title_sheets < limits.max_sheets)
+
+  if title_sheets >= limits.max_sheets {
+    fail error.conflict(
+      "the title pages leave no sheet for the book, since the branch binds {limits.max_sheets}",
+      code: "too_thick",
+    )
+  }
+}
+
 // The branch's limit may have been lowered since the volume was planned.
 pub fn check_binding(sheet_count: Int, limits: Limits) {
   claim succeeds == (sheet_count <= limits.max_sheets)

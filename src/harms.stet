@@ -7,12 +7,14 @@ import ./paper { Sides }
 import ./sheets { Span, pages_on, sheets_in }
 import ./state { State }
 
-// Leafing through a job's volumes, a reader meets every page of the book once, in order.
+// Leafing through a job's volumes, past their title sheets, a reader meets every page of the book
+// once, in order.
 pub proof fn no_page_is_lost_or_repeated(state: State, job_id: Str, job: Job) {
   require state.is_valid() and state.jobs.row(job_id) == job
   claim state.books.row(job.book_id) is some(book)
-    and job.volumes.flat_map(volume => pages_of(volume.span, job.sides, volume.is_good.size))
-      == range_list(1, book.page_count + 1)
+    and job.volumes.flat_map(
+      volume => pages_of(volume.span, job.sides, volume.is_good.size - job.title_sheets)
+    ) == range_list(1, book.page_count + 1)
 
   volumes_run_on(job, job.volumes.size)
 }
@@ -96,10 +98,10 @@ proof fn volumes_run_on(job: Job, count: Int) {
   require 1 <= count <= job.volumes.size
   decreases count
   claim job.volumes[..count].flat_map(
-    volume => pages_of(volume.span, job.sides, volume.is_good.size)
+    volume => pages_of(volume.span, job.sides, volume.is_good.size - job.title_sheets)
   ) == range_list(1, job.volumes[count - 1].span.last + 1)
 
   last = job.volumes[count - 1]
   if count > 1 { volumes_run_on(job, count - 1) }
-  sheets_run_on(last.span, job.sides, last.is_good.size)
+  sheets_run_on(last.span, job.sides, last.is_good.size - job.title_sheets)
 }

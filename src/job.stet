@@ -3,7 +3,7 @@
 import server/store
 import ./book { Book, Chapter }
 import ./division { covers, is_balanced }
-import ./paper { Limits, PageNumber, Sides }
+import ./paper { Limits, PageNumber, Sides, TitleSheets }
 import ./sheets { Span, sheets_in }
 import ./volume { Volume }
 
@@ -13,6 +13,7 @@ pub type Job {
   pub readonly sides: Sides,
   pub readonly volumes: List<Volume>,
   pub readonly created_at: Moment,
+  pub readonly title_sheets: TitleSheets = 0,  // Each volume begins with this many.
 }
   // The volumes run on from page 1. State.rules has them end where the book does.
   claim @volumes.size >= 1 and @volumes[0].span.first == 1
@@ -20,7 +21,7 @@ pub type Job {
 
   // Each sheet has one mark.
   claim every volume in @volumes {
-    volume.is_good.size == sheets_in(volume.span.first, volume.span.last, @sides)
+    volume.is_good.size == @title_sheets + sheets_in(volume.span.first, volume.span.last, @sides)
   }
 
 pub Job is store.Row, Equal
@@ -31,32 +32,37 @@ pub fn Job.new(
   chapters: [Chapter],
   branch: Str,
   limits: Limits,
+  title_sheets: TitleSheets,
   now: Moment,
 ) -> Job {
   require every chapter in chapters { chapter.page <= book.page_count }
-  claim result.book_id == book_id and result.branch == branch
+  require title_sheets < limits.max_sheets
+  claim result.book_id == book_id
+    and result.branch == branch
+    and result.title_sheets == title_sheets
   claim covers(result.spans(), book.page_count) and result.sides == limits.sides
   claim result.spans() == division.divide(
     book.page_count,
     chapters.map(chapter => chapter.page),
     limits.sides,
-    limits.max_sheets,
+    limits.max_sheets - title_sheets,
   )
   claim every volume in result.volumes {
-    volume.is_good.size == sheets_in(volume.span.first, volume.span.last, result.sides)
+    volume.is_good.size
+        == title_sheets + sheets_in(volume.span.first, volume.span.last, result.sides)
       and volume.is_good.size <= limits.max_sheets
       and is_balanced(
-        volume.is_good.size,
+        volume.is_good.size - title_sheets,
         sheets_in(1, book.page_count, limits.sides),
-        limits.max_sheets,
+        limits.max_sheets - title_sheets,
       )
       and not volume.is_good.has(true)
   }
 
   starts = chapters.map(chapter => chapter.page)
-  spans = division.divide(book.page_count, starts, limits.sides, limits.max_sheets)
-  volumes = spans.map(span => Volume(span, limits.sides))
-  Job { book_id, branch, sides: limits.sides, volumes, created_at: now }
+  spans = division.divide(book.page_count, starts, limits.sides, limits.max_sheets - title_sheets)
+  volumes = spans.map(span => Volume(span, limits.sides, title_sheets))
+  Job { book_id, branch, sides: limits.sides, volumes, created_at: now, title_sheets }
 }
 
 fn Job.spans(self) -> List<Span> { @volumes.map(volume => volume.span) }
@@ -106,6 +112,7 @@ pub fn Job.has_same_sheets(self, other: Job) -> Bool {
     == (@book_id == other.book_id
       and @branch == other.branch
       and @sides == other.sides
+      and @title_sheets == other.title_sheets
       and @volumes.size == other.volumes.size
       and every at, volume in @volumes {
         volume.span == other.volumes[at].span
@@ -115,5 +122,6 @@ pub fn Job.has_same_sheets(self, other: Job) -> Bool {
   @book_id == other.book_id
     and @branch == other.branch
     and @sides == other.sides
+    and @title_sheets == other.title_sheets
     and @spans() == other.spans()
 }

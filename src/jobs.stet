@@ -13,6 +13,7 @@ import ./paper { Sides }
 import ./print_pages
 import ./sheet_list { is_list, names }
 import ./state { database, State }
+import ./title_pages
 import ./volume { Volume }
 
 pub fn add_routes(edit router: http.Router<Text>) {
@@ -37,6 +38,7 @@ data VolumeReply is Json { number: Int, first_page: Int, last_page: Int, sheets:
 // A volume, and what goes on its spine's label.
 data VolumeDetails {
   volume: format.Flat<VolumeReply>,
+  title_sheets: Int,
   print_from: Text?,
   print_to: Text?,
   chapters: List<Text>,
@@ -72,6 +74,7 @@ fn volume_details(job: Job, number: Int, contents: Contents) -> VolumeDetails {
   ends = print_pages.ends_on(contents.print_pages, volume.span)
   VolumeDetails {
     volume: format.Flat(volume_reply(number, volume)),
+    title_sheets: job.title_sheets,
     print_from: ends.map(((first, _)) => contents.print_pages[first].number),
     print_to: ends.map(((_, last)) => contents.print_pages[last].number),
     chapters: contents.chapters_in(volume.span).map(chapter => chapter.title),
@@ -95,11 +98,14 @@ fn create(caller: SignedIn<Text>, request: Request, new: NewJob) -> Response {
 }
 
 fn start_job(edit state: State, id: Str, new: NewJob, now: Moment) -> Job {
-  // A job is started if the book fits the branch, with the best division for the branch's limits.
+  // A job is started if the book fits the branch and its title pages leave room, with the best
+  // division for the room that's left.
+  spec titled_with = (old state).title_pages.row(new.book)?.template
   claim succeeds
     == ((old state).books.row(new.book) is some(book)
       and (old state).branches.row(new.branch) is some(limits)
-      and embosser.fits(book.format, limits))
+      and embosser.fits(book.format, limits)
+      and title_pages.title_sheets(titled_with, limits.sides) < limits.max_sheets)
   claim if succeeds {
     state.jobs.row(id) == result
       and result.book_id == new.book
@@ -107,15 +113,29 @@ fn start_job(edit state: State, id: Str, new: NewJob, now: Moment) -> Job {
       and state.books.row(new.book) is some(book)
       and state.branches.row(new.branch) is some(limits)
       and state.contents.row(new.book) is some(contents)
-      and result == Job(new.book, book, contents.chapters, new.branch, limits, now)
+      and result == Job(
+        new.book,
+        book,
+        contents.chapters,
+        new.branch,
+        limits,
+        title_pages.title_sheets(titled_with, limits.sides),
+        now,
+      )
+      and if titled_with is not none { state.job_title_pages.row(id) == titled_with }
   }
 
   book = state.books.get(new.book) else fail error.not_found("there's no such book")
   limits = state.branches.get(new.branch) else fail error.not_found("there's no such branch")
   embosser.check_fit(book.format, limits)
+  template = state.title_pages.get(new.book)?.template
+  title_sheets = title_pages.title_sheets(template, limits.sides)
+  embosser.check_room(title_sheets, limits)
 
-  job = Job(new.book, book, state.contents_of(new.book).chapters, new.branch, limits, now)
+  chapters = state.contents_of(new.book).chapters
+  job = Job(new.book, book, chapters, new.branch, limits, title_sheets, now)
   state.jobs.insert(id, job)
+  if template is some(found) { state.job_title_pages.insert(id, found) }
   job
 }
 
@@ -196,7 +216,7 @@ fn remove(caller: SignedIn<Text>, request: Request, id: Str) -> Response {
       fail error.forbidden("only a librarian may remove a job that has an embossed sheet")
     }
 
-    state.jobs.remove(id)
+    state.remove_job(id)
     http.empty(204)
   })
 }

@@ -1,6 +1,5 @@
 // The markers that a title page may have, and the cells that are sent in their place.
 import ./brf { Page }
-import ./paper { PageNumber }
 
 table Marker | text: Str {
   volume     | `{volume}`
@@ -10,7 +9,7 @@ table Marker | text: Str {
 }
 
 // What one volume's markers stand for. `print_pages` has the cells for its first and its last.
-pub data Values { volume: PageNumber, volumes: PageNumber, print_pages: (Text, Text)? }
+pub data Values { volume: Size, volumes: Size, print_pages: (Text, Text)? }
 
 // Returns the page as it's sent. Cells that stand for a marker are never read as markers again.
 pub fn fill(page: [u8], values: Values) -> Page {

@@ -31,3 +31,6 @@ pub const max_pages = 10_000
 pub type PageNumber = Int where 1 <= it <= max_pages
 
 pub const max_title_pages = 10
+
+// How many sheets a volume's title pages take.
+pub type TitleSheets = Int where 0 <= it <= max_title_pages

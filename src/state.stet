@@ -8,7 +8,7 @@ import ./job { Job }
 import ./manuscript { Manuscript }
 import ./paper { Limits }
 import ./sheets { Span }
-import ./title_pages { TitlePages }
+import ./title_pages { Template, TitlePages, title_sheets }
 
 pub data JobIndexes { book: store.Index<Text> }
 
@@ -16,7 +16,8 @@ pub JobIndexes is store.Indexes<Text, Job> {
   fn add_keys(edit self, _id: Text, job: Job) { @book.add(job.book_id) }
 }
 
-// The catalog is in memory. A book's contents, pages and title pages are on disk, under its id.
+// The catalog is in memory. A book's contents, pages and title pages are on disk, under its id. So
+// is a job's own copy of the title pages that it began with.
 pub type State {
   pub branches: store.Table<Text, Limits> = store.Table(),
   pub books: store.Table<Text, Book> = store.Table(),
@@ -24,6 +25,7 @@ pub type State {
   pub pages: store.Table<(Text, Int), Page, store.OnDisk> = store.Table(),
   pub title_pages: store.Table<Text, TitlePages, store.OnDisk> = store.Table(),
   pub jobs: store.Table<Text, Job, store.InMemory, JobIndexes> = store.Table(),
+  pub job_title_pages: store.Table<Text, Template, store.OnDisk> = store.Table(),
 }
 
 pub State is store.Tables
@@ -88,6 +90,11 @@ pub fn State.remove_book(edit self, id: Str) {
   _ = @pages.remove_range(:under(id))
 }
 
+pub fn State.remove_job(edit self, id: Str) {
+  @jobs.remove(id)
+  @job_title_pages.remove(id)
+}
+
 pub fn State.contents_of(self, book_id: Str) -> Contents {
   @contents.get(book_id) else panic("a book is saved with its contents")
 }
@@ -111,7 +118,7 @@ pub State is saved_state.Stored {
 
   fn rules(before: State, after: State, edit tx: Tx) {
     // A new table has to be listed here.
-    State { branches, books, contents, pages, title_pages, jobs } = after
+    State { branches, books, contents, pages, title_pages, jobs, job_title_pages } = after
 
     // These two aren't proved, since a proof can't see that a route has checked the caller's role.
     by_librarian = branches.all_changes(before.branches, (_, _, _) => tx.role >= access.librarian)
@@ -162,6 +169,29 @@ pub State is saved_state.Stored {
     kept_same_volumes = tx.keeps_rule("a job keeps its volumes", same_volumes)
     proved require kept_same_volumes
 
+    same_title_pages = job_title_pages.all_changes(before.job_title_pages, (id, _, _) => {
+      before.jobs.has(id) != jobs.has(id)
+    })
+
+    kept_same_title_pages = tx.keeps_rule("a job keeps its title pages", same_title_pages)
+    proved require kept_same_title_pages
+
+    // This one is proved at the end too, since it depends on there being no stray copies.
+    has_own_copy = jobs.all_changes(
+      before.jobs,
+      (id, old_job, new_job) => match (old_job, new_job) {
+        (none, some(job)) => {
+          template = job_title_pages.get(id)
+          template == title_pages.get(job.book_id)?.template
+            and job.title_sheets == title_sheets(template, job.sides)
+        }
+        (some(_), none) => not job_title_pages.has(id)
+        else => true
+      },
+    )
+
+    tx.guard_rule("a job comes and goes with a copy of its book's title pages", has_own_copy)
+
     // Only its job says which pages are on an embossed sheet.
     removed_by_librarian = jobs.all_changes(before.jobs, (_, old_job, new_job) => {
       (some(job), none) = (old_job, new_job) else return true
@@ -200,7 +230,7 @@ pub State is saved_state.Stored {
 
     if not tx.skips_proof {
       proved require if before.is_valid() { after.is_valid() }
-      proved require if before.is_valid() { is_whole }
+      proved require if before.is_valid() { is_whole and has_own_copy }
       proved require if before.is_valid() { after.keeps_sheets_of(before) }
     }
   }

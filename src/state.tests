@@ -12,7 +12,7 @@ fn add_sample(edit state: State, id: Str) {
 
 fn sample_job(state: State, book_id: Str, branch: Str, sides: Sides = :double) -> Job {
   book = state.books.get("a") else panic("every test has this book")
-  Job(book_id, book, [], branch, Limits { ..limits, sides }, Moment.epoch())
+  Job(book_id, book, [], branch, Limits { ..limits, sides }, 0, Moment.epoch())
 }
 
 fn sample_title(state: State, braille: Str) -> TitlePages {
@@ -21,14 +21,22 @@ fn sample_title(state: State, braille: Str) -> TitlePages {
   TitlePages { draft, template: Template(draft, book, []) }
 }
 
-// Returns the rule that this edit would break, in a library that has book "a" and job "j". The
-// book's title pages were set after the job began.
+fn add_titled_job(edit state: State, id: Str, braille: Str, title_sheets: Int) {
+  book = state.books.get("t") else panic("every test has this book")
+  state.jobs.put(id, Job("t", book, [], "maadi", limits, title_sheets, Moment.epoch()))
+  state.job_title_pages.put(id, sample_title(state, braille).template)
+}
+
+// Returns the rule that this edit would break, in a library that has book "a" and job "j", and book
+// "t" and its job "u", which have title pages.
 fn broken_rule(role: Int, make_edit: fn(edit State)) -> Text? {
   var before = State {}
   add_sample(edit before, "a")
   before.branches.put("maadi", limits)
   before.jobs.put("j", sample_job(before, "a", "maadi"))
-  before.title_pages.put("a", sample_title(before, "T"))
+  add_sample(edit before, "t")
+  before.title_pages.put("t", sample_title(before, "T"))
+  add_titled_job(edit before, "u", "T", title_sheets: 1)
   var after = copy before, tx = saved_state.fake_tx("ann", Moment.epoch(), role: role)
   make_edit(edit after)
   saved_state.run_rules(before, after, edit tx)
@@ -66,9 +74,9 @@ test "only a book's uploader or a librarian changes its title pages" {
   (role, removes) = (each(access.transcriber, access.librarian), each(false, true))
   broken = broken_rule(role, state => {
     if removes {
-      state.title_pages.remove("a")
+      state.title_pages.remove("t")
     } else {
-      state.title_pages.put("a", sample_title(state, "U"))
+      state.title_pages.put("t", sample_title(state, "U"))
     }
   })
 
@@ -79,9 +87,9 @@ test "only a book's uploader or a librarian changes its title pages" {
 test "a book's title pages are removed with it" {
   broken = broken_rule(access.librarian, state => {
     left = sample_title(state, "T")
-    state.jobs.remove("j")
-    state.remove_book("a")
-    state.title_pages.put("a", left)
+    state.remove_job("u")
+    state.remove_book("t")
+    state.title_pages.put("t", left)
   })
 
   expect broken == "a book's title pages are removed with it"
@@ -123,6 +131,32 @@ test "a job keeps its volumes" {
     access.operator,
     state => state.jobs.put("j", sample_job(state, "a", "maadi", :single)),
   ) == "a job keeps its volumes"
+}
+
+test "a job keeps its title pages" {
+  part = each(0..3)
+  broken = broken_rule(access.librarian, state => match part {
+    0 => state.job_title_pages.remove("u")
+    1 => state.job_title_pages.put("u", sample_title(state, "U").template)
+    else => state.job_title_pages.put("j", sample_title(state, "T").template)
+  })
+
+  expect broken == "a job keeps its title pages"
+}
+
+test "a job comes and goes with a copy of its book's title pages" {
+  expect broken_rule(access.operator, state => add_titled_job(edit state, "k", "T", 1)) is none
+  expect broken_rule(access.operator, state => state.remove_job("u")) is none
+
+  part = each(0..4)
+  broken = broken_rule(access.operator, state => match part {
+    0 => add_titled_job(edit state, "k", "U", 1)
+    1 => add_titled_job(edit state, "k", "T", 0)
+    2 => state.jobs.put("k", sample_job(state, "t", "maadi"))
+    else => state.jobs.remove("u")
+  })
+
+  expect broken == "a job comes and goes with a copy of its book's title pages"
 }
 
 test "only a librarian removes an embossed job" {
@@ -167,7 +201,10 @@ test "a job's volumes end where its book does" {
   page_count = each(1, 2, 3)
   broken = broken_rule(access.operator, state => {
     book = state.books.get("a") else panic("every test has this book")
-    state.jobs.put("k", Job("a", Book { ..book, page_count }, [], "maadi", limits, Moment.epoch()))
+    state.jobs.put(
+      "k",
+      Job("a", Book { ..book, page_count }, [], "maadi", limits, 0, Moment.epoch()),
+    )
   })
 
   expect broken == if page_count == 2 { none } else { "a job's volumes end where its book does" }

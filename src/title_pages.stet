@@ -4,8 +4,9 @@ import ./book { Book }
 import ./brf { Page }
 import ./manuscript { bad_field, describe_fault }
 import ./markers { Values }
-import ./paper { max_title_pages }
+import ./paper { Sides, TitleSheets, max_title_pages }
 import ./print_pages { PrintNumber, PrintPage, key }
+import ./sheets { Span }
 
 pub type LabelCells = Text
   where 1 <= it.size <= 20 and it.bytes.all(b => b is ' '..='~'),
@@ -35,6 +36,29 @@ pub fn Template.new(draft: Draft, book: Book, listed: [PrintPage]) -> Template {
   template = Template { pages, print_cells: if needs_cells { spell(listed, labels) } else { [] } }
   template.check_fit(book)
   template
+}
+
+// They're put on sheets as a book's first pages would be.
+pub fn Template.span(self) -> Span { Span { first: 1, last: @pages.size } }
+
+pub fn title_sheets(template: Template?, sides: Sides) -> TitleSheets {
+  if template is some(found) { found.span().sheet_count(sides) } else { 0 }
+}
+
+// Returns what the markers stand for in the volume that has this span.
+pub fn Template.values(
+  self,
+  volume: Size,
+  volumes: Size,
+  listed: [PrintPage],
+  span: Span,
+) -> Values {
+  ends = if @print_cells.is_empty() { none } else { print_pages.ends_on(listed, span) }
+  Values {
+    volume,
+    volumes,
+    print_pages: ends.map(((from, to)) => (@print_cells[from], @print_cells[to])),
+  }
 }
 
 fn read_pages(braille: Str) -> List<Page> {

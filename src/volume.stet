@@ -1,18 +1,20 @@
 // One volume of a job, and which of its sheets the branch has in hand.
 import server/store
-import ./paper { Sides }
+import ./paper { Sides, TitleSheets }
 import ./sheet_list
 import ./sheets { Span, sheets_in }
 
 // `is_good` has a mark for each sheet, which is true once it's embossed and until it's spoiled.
+// The title sheets come first.
 pub type Volume { pub readonly span: Span, pub readonly is_good: List<Bool> }
 pub Volume is store.Row, Equal
 
-pub fn Volume.new(span: Span, sides: Sides) -> Volume {
-  claim result.span == span and result.is_good.size == sheets_in(span.first, span.last, sides)
+pub fn Volume.new(span: Span, sides: Sides, title_sheets: TitleSheets) -> Volume {
+  claim result.span == span
+    and result.is_good.size == title_sheets + sheets_in(span.first, span.last, sides)
   claim every is_good in result.is_good { not is_good }
 
-  Volume { span, is_good: List.filled(span.sheet_count(sides), false) }
+  Volume { span, is_good: List.filled(title_sheets + span.sheet_count(sides), false) }
 }
 
 pub fn Volume.sheet_count(self) -> Size { @is_good.size }

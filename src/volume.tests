@@ -1,5 +1,5 @@
 test "a sheet is needed until it's embossed, and again if it's spoiled" {
-  var volume = Volume(Span { first: 4, last: 11 }, :double)
+  var volume = Volume(Span { first: 4, last: 11 }, :double, title_sheets: 0)
   expect volume.needed() == [1, 2, 3, 4, 5]
 
   volume.report([1, 2, 3], spoiled: [2])

@@ -1,0 +1,162 @@
+// Jobs whose volumes begin with title pages, from the title's setting to each download.
+import server/scenarios { Reply, TestClient, kill, start }
+import ./scenes {
+  book_json, hire, job_json, librarian, limits_json, set_title, upload_ayam, usual_title,
+  with_server,
+}
+
+with scenarios
+
+const blank = "\r\n\u{c}"
+
+fn title(volumes: Str, print_pages: Str) -> Text {
+  ",AYAM\r\nV {volumes}\r\nP {print_pages}\r\n\u{c}"
+}
+
+fn pages(first: Int, last: Int) -> Text {
+  List.filled_by(last - first + 1, i => "P{first + i}\r\n\u{c}").join("")
+}
+
+fn titled_book(by: TestClient, second_chapter: Int = 7) -> Text {
+  id = upload_ayam(by, second_chapter)
+  expect set_title(by, id, usual_title).status() == 200
+  id
+}
+
+fn start_at(by: TestClient, book_id: Str, max_sheets: Int, sides: Str = "double") -> Reply {
+  _ = by.put("/branches/giza", limits_json(sides, max_sheets))
+  by.post("/jobs", job_json(book_id, "giza"))
+}
+
+fn volume_path(job: Reply, number: Int) -> Text { "/jobs/{job.text_at("id")}/volumes/{number}" }
+
+fn each_volume(job: Reply, field: Str) -> List<Int> {
+  List.filled_by(job.int_at("volumes.size"), i => job.int_at("volumes.{i}.{field}"))
+}
+
+fn is_too_thick(reply: Reply) -> Bool {
+  reply.status() == 409 and reply.text_at("error") == "too_thick"
+}
+
+test "each volume begins with a title sheet that says which it is" {
+  with_server(() => {
+    huda = librarian()
+    job = start_at(huda, titled_book(huda), 4)
+    expect each_volume(job, "first_page") == [1, 7] and each_volume(job, "last_page") == [6, 10]
+    expect each_volume(job, "sheets") == [4, 3] and each_volume(job, "title_sheets") == [1, 1]
+    expect job.int_at("sheets_needed") == 7
+    for i, (from, to, chapters) in [("1", "2", `["One"]`), ("٣", "10", `["Two"]`)] {
+      expect job.text_at("volumes.{i}.print_from") == from
+        and job.text_at("volumes.{i}.print_to") == to
+      expect job.json_at("volumes.{i}.chapters") == chapters
+    }
+
+    file = huda.get(volume_path(job, 2))
+    expect file.header("x-sheets") == "1-3"
+    expect file.body == title("#B OF #B", "#C-#AJ") + blank + pages(7, 10)
+  })
+}
+
+test "the book is divided for the sheets that the title pages leave" {
+  with_server(() => {
+    huda = librarian()
+    id = titled_book(huda)
+    expect each_volume(start_at(huda, id, 5), "last_page") == [6, 10]
+
+    whole = start_at(huda, id, 6)
+    expect each_volume(whole, "sheets") == [6]
+    expect huda.get(volume_path(whole, 1)).body
+      == title("#A OF #A", "#A-#AJ") + blank + pages(1, 10)
+
+    expect is_too_thick(start_at(huda, id, 1)) and huda.get("/jobs").int_at("jobs.size") == 2
+
+    thin = start_at(huda, id, 2, "single")
+    expect each_volume(thin, "sheets") == List.filled(10, 2)
+    expect huda.get(volume_path(thin, 4)).body == title("#D OF #AJ", "#A-#B") + pages(4, 4)
+    expect huda.get(volume_path(thin, 5)).body == title("#E OF #AJ", "#B-#B") + pages(5, 5)
+  })
+}
+
+test "title sheets count in reports, in every download and toward a lower binding limit" {
+  with_server(() => {
+    huda = librarian()
+    job = start_at(huda, titled_book(huda), 4)
+    volume = volume_path(job, 1)
+    title_sheet = title("#A OF #B", "#A-#B") + blank
+    expect huda.post("{volume}/reports", `{"embossed":"1-3","spoiled":"1"}`).text_at("needed")
+      == "1,4"
+    expect huda.get("{volume}/remaining").body == title_sheet + pages(5, 6)
+    expect huda.get("{volume}/sheets/2").body == pages(1, 2)
+    expect huda.get("{volume}/sheets/5").status() == 400
+
+    _ = huda.put("/branches/giza", limits_json("double", 3))
+    expect is_too_thick(huda.get(volume)) and is_too_thick(huda.get("{volume}/remaining"))
+    expect huda.get("{volume}/sheets/1").body == title_sheet
+    expect huda.get(volume_path(job, 2)).body == title("#B OF #B", "#C-#AJ") + blank + pages(7, 10)
+  })
+}
+
+test "a job keeps the title pages that it began with, or none" {
+  with_server(() => {
+    huda = librarian()
+    id = upload_ayam(huda)
+    a = start_at(huda, id, 4)
+    _ = set_title(huda, id, usual_title)
+    b = start_at(huda, id, 4)
+    _ = set_title(huda, id, "X\u{c}Y\u{c}Z \{volume}")
+    c = start_at(huda, id, 5)
+    expect huda.delete("/books/{id}/title-pages").status() == 204
+
+    kill()
+    start([])
+    expect huda.get("/books/{id}").json_at("title_pages") == "null"
+    expect each_volume(huda.get("/jobs/{a.text_at("id")}"), "title_sheets") == [0, 0]
+    expect huda.get("{volume_path(a, 2)}/sheets/1").body == pages(7, 8)
+    expect huda.get("{volume_path(b, 2)}/sheets/1").body == title("#B OF #B", "#C-#AJ") + blank
+    expect huda.get(volume_path(c, 2)).body == "X\u{c}Y\u{c}Z #B\u{c}" + blank + pages(7, 10)
+  })
+}
+
+test "a volume that starts on a back keeps its blank front, and a passage has no title page" {
+  with_server(() => {
+    huda = librarian()
+    id = titled_book(huda, second_chapter: 6)
+    job = start_at(huda, id, 4)
+    expect each_volume(job, "last_page") == [5, 10] and each_volume(job, "sheets") == [4, 4]
+    expect huda.get(volume_path(job, 2)).body
+      == title("#B OF #B", "#B-#AJ") + blank + blank + pages(6, 10)
+    expect huda.get("/books/{id}/passage?branch=giza&from=2").body == blank + pages(4, 6)
+  })
+}
+
+test "a print page is sent as its label, and a volume without any has an empty line" {
+  with_server(() => {
+    huda = librarian()
+    listed = `,"print_pages":[{"number":"xii","page":3,"at_top":true},{"number":"1","page":4}]`
+    id = huda.post("/books", book_json("Miramar", 6, more: listed)).text_at("id")
+    expect set_title(huda, id, usual_title).status() == 400
+    expect set_title(huda, id, usual_title, [("xii", "XII"), ("xiii", "XIII")]).status() == 400
+    expect set_title(huda, id, usual_title, [("XII", "XII")]).status() == 200
+
+    job = start_at(huda, id, 2)
+    expect job.int_at("volumes.size") == 3
+    expect job.json_at("volumes.0.print_from") == "null"
+      and job.json_at("volumes.0.print_to") == "null"
+    expect huda.get(volume_path(job, 1)).body
+      == ",AYAM\r\nV #A OF #C\r\n\r\n\u{c}" + blank + pages(1, 2)
+    expect huda.get(volume_path(job, 2)).body == title("#B OF #C", "XII-#A") + blank + pages(3, 4)
+    expect huda.get(volume_path(job, 3)).body == title("#C OF #C", "#A-#A") + blank + pages(5, 6)
+  })
+}
+
+test "only a librarian removes a job whose title sheet is embossed" {
+  with_server(() => {
+    huda = librarian()
+    (id, omar) = (titled_book(huda), hire(huda, "omar", "operator"))
+    job = start_at(huda, id, 4)
+    expect omar.post("{volume_path(job, 1)}/reports", `{"embossed":"1"}`).status() == 200
+    expect omar.delete("/jobs/{job.text_at("id")}").status() == 403
+    expect huda.delete("/jobs/{job.text_at("id")}").status() == 204
+    expect huda.delete("/books/{id}").status() == 204
+  })
+}
