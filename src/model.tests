@@ -1,20 +1,29 @@
-// Compares the server with a plain model, as a branch's limits change under a job. The claims stop
-// short of the handlers, the headers and the JSON, so this looks at those.
+// Compares the server with a plain model, as a branch's limits and a book's title pages change
+// under a job. The claims stop short of the handlers, the headers and the JSON, so this looks at
+// those.
 import json
 import server/scenarios { Reply, TestClient, kill, start }
 import ./access { Role }
 import ./paper { Sides }
-import ./scenes { book_json, hire, job_json, librarian, limits_json, sides_in, with_server }
+import ./scenes {
+  book_json, hire, job_json, librarian, limits_json, set_title, sides_in, with_server,
+}
 import ./sheet_list
 
 with scenarios
 
 type BookSize = Int where 1 <= it <= 16
 type Binding = Int where 1 <= it <= 5
+type TitleSize = Int where 0 <= it <= 3
 type Choice = Int where 0 <= it <= 7
 type Paper = fitting | too_wide | too_long
 
-data Branch { sides: Sides, max_sheets: Binding, paper: Paper }
+// The limit has room for the thickest volume and its title sheets.
+type Limit = Int where 1 <= it <= 8
+data Branch { sides: Sides, max_sheets: Limit, paper: Paper }
+
+// Where a print page starts. They're numbered from 1.
+data PrintStart { page: BookSize, at_top: Bool }
 
 // Volumes and sheets are chosen by a number that wraps around, so that most of them exist.
 type Step =
@@ -22,6 +31,7 @@ type Step =
   | set_binding(Binding)
   | report(volume: Choice, embossed: List<Choice>, spoiled: List<Choice>)
   | replace(volume: Choice, sheets: List<Choice>)
+  | retitle(TitleSize)
   | restart
 
 // `sheets` has what was on each sheet when the job began, as `sides_in` shows it.
@@ -40,6 +50,59 @@ fn model_sheets(first: Int, last: Int, sides: Sides) -> List<Text> {
     .chunks(sides.per_sheet)
     .map(pages => pages.map(page => if first <= page <= last { "P{page}" } else { "-" }).join(" "))
     .filter(sheet => sheet.contains("P"))
+}
+
+// Puts drawn starts in the book and in order. Only the first on a page can be at its top.
+fn print_starts(drawn: [PrintStart], page_count: BookSize) -> List<PrintStart> {
+  pages = drawn.map(each => min(each.page, page_count)).sorted()
+  List.filled_by(pages.size, at => PrintStart {
+    page: pages[at],
+    at_top: drawn[at].at_top and not pages[..at].has(pages[at]),
+  })
+}
+
+// Returns the print pages that a reader meets on these pages.
+fn print_numbers(starts: [PrintStart], first: Int, last: Int) -> List<Int> {
+  var met = List<Int>(), current = 0
+  for page in 1..=last {
+    is_fresh = starts.any(each => each.page == page and each.at_top)
+    if page >= first and current > 0 and not is_fresh { met.push(current) }
+    for _ in 0..starts.count(each => each.page == page) {
+      current += 1
+      if page >= first { met.push(current) }
+    }
+  }
+
+  met
+}
+
+// These pages begin with the letter. If there are none, the book's are removed.
+fn save_title(client: TestClient, book_id: Str, letter: Str, size: TitleSize) {
+  if size == 0 {
+    expect client.delete("/books/{book_id}/title-pages").status() == 204
+  } else {
+    pages = List.filled_by(size, i => "{letter}{i}\{volume}/\{volumes}\r\n\{from}-\{to}\r\n")
+    expect set_title(client, book_id, pages.join("\u{c}")).status() == 200
+  }
+}
+
+fn in_braille(number: Int) -> Text {
+  "#" + "{number}".bytes.map(digit => "JABCDEFGHI"[digit - '0']).utf8_lossy()
+}
+
+fn model_title(size: TitleSize, number: Int, volumes: Int, met: [Int], sides: Sides) -> List<Text> {
+  line = if met.is_empty() {
+    ""
+  } else {
+    "\r\n{in_braille(met[0])}-{in_braille(met[met.size - 1])}"
+  }
+
+  List
+    .filled_by(size.round_up(sides.per_sheet), i => {
+      if i < size { "T{i}{in_braille(number)}/{in_braille(volumes)}{line}" } else { "-" }
+    })
+    .chunks(sides.per_sheet)
+    .map(pages => pages.join(" "))
 }
 
 fn save_branch(client: TestClient, branch: Branch) {
@@ -83,6 +146,9 @@ test "a job's files and progress agree with a plain model" (
   chapter: BookSize,
   sides: Sides,
   max_sheets: Binding,
+  title_size: TitleSize,
+  first_start: PrintStart,
+  other_starts: List<PrintStart>,
   steps: List<Step>,
   remover: Role,
 ) {
@@ -91,19 +157,53 @@ test "a job's files and progress agree with a plain model" (
     huda = librarian()
     var branch = Branch { sides, max_sheets, paper: :fitting }
     save_branch(huda, branch)
-    book_id = huda.post("/books", book_json("Miramar", page_count, [min(chapter, page_count)]))
-      .text_at("id")
+    starts = print_starts([first_start] + other_starts.first_items(20), page_count)
+    listed = List.filled_by(starts.size, at => {
+      json.object()
+        .put("number", "{at + 1}")
+        .put("page", starts[at].page)
+        .put("at_top", starts[at].at_top)
+        .finish()
+    })
+
+    more = ",\"print_pages\":[{listed.join(",")}]"
+    book_id = huda.post(
+      "/books",
+      book_json("Miramar", page_count, [min(chapter, page_count)], more),
+    ).text_at("id")
+
+    // With title pages, the book is divided as it is without them for a lower limit.
+    untitled = huda.post("/jobs", job_json(book_id, "giza"))
+    save_title(huda, book_id, "T", title_size)
+    title_sheets = title_size.ceil_div(sides.per_sheet)
+    branch.max_sheets += title_sheets
+    save_branch(huda, branch)
     started = huda.post("/jobs", job_json(book_id, "giza"))
     job = "/jobs/{started.text_at("id")}"
     other_copy = huda.post("/jobs", job_json(book_id, "giza"))
 
-    var volumes = List.filled_by(started.int_at("volumes.size"), i => ModelVolume {
-      path: "{job}/volumes/{i + 1}",
-      sheets: model_sheets(
-        started.int_at("volumes.{i}.first_page"),
-        started.int_at("volumes.{i}.last_page"),
-        sides,
-      ),
+    volume_count = untitled.int_at("volumes.size")
+    expect started.int_at("volumes.size") == volume_count
+    var volumes = List.filled_by(volume_count, i => {
+      first = untitled.int_at("volumes.{i}.first_page")
+      last = untitled.int_at("volumes.{i}.last_page")
+      met = print_numbers(starts, first, last)
+      for (field, expected) in [
+        ("first_page", "{first}"),
+        ("last_page", "{last}"),
+        ("title_sheets", "{title_sheets}"),
+        ("print_from", if met.first() is some(number) { "\"{number}\"" } else { "null" }),
+        ("print_to", if met.last() is some(number) { "\"{number}\"" } else { "null" }),
+        ("chapters", if first <= min(chapter, page_count) <= last { `["Chapter"]` } else { "[]" }),
+      ] {
+        expect started.json_at("volumes.{i}.{field}") == expected
+      }
+
+      ModelVolume {
+        path: "{job}/volumes/{i + 1}",
+        sheets: model_title(title_size, i + 1, volume_count, met, sides)
+          + model_sheets(first, last, sides),
+      }
     })
 
     var current = 0
@@ -142,6 +242,7 @@ test "a job's files and progress agree with a plain model" (
             branch,
           )
         }
+        :retitle(size) => save_title(huda, book_id, "U", size)
         :restart => {
           kill()
           start([])

@@ -1,4 +1,5 @@
 // Jobs whose volumes begin with title pages, from the title's setting to each download.
+import tasks
 import server/scenarios { Reply, TestClient, kill, start }
 import ./scenes {
   book_json, hire, job_json, librarian, limits_json, set_title, upload_ayam, usual_title,
@@ -158,5 +159,27 @@ test "only a librarian removes a job whose title sheet is embossed" {
     expect omar.delete("/jobs/{job.text_at("id")}").status() == 403
     expect huda.delete("/jobs/{job.text_at("id")}").status() == 204
     expect huda.delete("/books/{id}").status() == 204
+  })
+}
+
+test "whatever fails, a job that starts as the title pages are replaced has the old or the new" {
+  with_server(() => {
+    huda = librarian()
+    id = titled_book(huda)
+    _ = huda.put("/branches/giza", limits_json("double", 7))
+    (job, replaced) = simulate(() => {
+      tasks.all(
+        () => huda.post("/jobs", job_json(id, "giza")),
+        () => set_title(huda, id, "X\u{c}Y\u{c}Z"),
+      )
+    })
+
+    shown = huda.get("/books/{id}").text_at("title_pages.braille")
+    expect shown == "X\u{c}Y\u{c}Z" or (shown == usual_title and replaced.end is not :status(200))
+    if job.end is :status(201) {
+      is_new = job.int_at("volumes.0.title_sheets") == 2
+      sent = if is_new { "X\u{c}Y\u{c}Z\u{c}" } else { title("#A OF #A", "#A-#AJ") }
+      expect huda.get(volume_path(job, 1)).body == sent + blank + pages(1, 10)
+    }
   })
 }

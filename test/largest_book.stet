@@ -13,6 +13,7 @@ data Job is Json { id: Text, volumes: List<Volume> }
 data Progress is Json { needed: Text }
 data Chapter is Json { title: Text, page: Int }
 data PrintPage is Json { number: Text, page: Int }
+data Label is Json { number: Text, braille: Text }
 
 fn start() -> exec.Child {
   program = settings.program("PROGRAM") else panic("PROGRAM isn't set")
@@ -53,6 +54,22 @@ fn upload(api: web.Client) -> Text {
   api.post_json<Saved>("/books", body).id
 }
 
+// The longest title pages, and the widest label for every print page.
+fn set_title_pages(api: web.Client, book: Str) {
+  labels =
+    List.filled_by(2 * page_count, i => Label { number: "{i + 1}", braille: (i + 1).zero_pad(20) })
+  body = json.object()
+    .put("braille", title_pages(`{volume} {volumes}`, `{from}{to}`))
+    .put("labels", labels)
+    .finish()
+
+  _ = api.request("/books/{book}/title-pages", web.Request { method: "PUT", body: :json(body) })
+}
+
+fn title_pages(volumes: Str, print_pages: Str) -> Text {
+  ("{volumes}\r\n" + "{print_pages}\r\n".repeat(24) + "\u{c}").repeat(10)
+}
+
 fn start_job(api: web.Client, book: Str, branch: Str, sides: Str, max_sheets: Int) -> Job {
   limits = json.object()
     .put("cells_per_line", 40)
@@ -87,6 +104,13 @@ fn main() {
   check(progress.needed == "7,601-1000", "wrong sheets needed")
   _ = api.post_json<Progress>("/jobs/{thin.id}/volumes/{page_count}/reports", `{"embossed":"1"}`)
 
+  set_title_pages(api, book)
+  titled = start_job(api, book, "maadi", "single", 11)
+  check(
+    titled.volumes.map(volume => volume.sheets) == List.filled(page_count, 11),
+    "wrong titled volumes",
+  )
+
   _ = exec.stop(server, :kill, 0s)
   server = start()
 
@@ -104,6 +128,9 @@ fn main() {
   )
   replacement = api.get("/jobs/{thick.id}/volumes/2/sheets/1000").body
   check(replacement == pages(3_999, 4_000).bytes, "wrong replacement")
+  last_title = title_pages("#AJJJJ #AJJJJ", 19_998.zero_pad(20) + 20_000.zero_pad(20))
+  last_volume = api.get("/jobs/{titled.id}/volumes/{page_count}").body
+  check(last_volume == (last_title + pages(page_count, page_count)).bytes, "wrong titled volume")
   passage = api.get("/books/{book}/passage?branch=giza&from=1&to={2 * page_count}").body
   check(passage == whole, "the longest passage isn't the book")
 
@@ -120,7 +147,7 @@ fn main() {
   check(api.get_json<Saved>("/books/{book}").id == book, "the book is lost")
   _ = api.get("/jobs")
 
-  for job in [thick, thin] {
+  for job in [thick, thin, titled] {
     _ = api.request("/jobs/{job.id}", web.Request { method: "DELETE" })
   }
 
