@@ -8,6 +8,9 @@ table Marker | text: Str {
   to         | `{to}`
 }
 
+// No marker has more bytes than this, and each stands for at least one cell.
+pub const max_bytes_per_cell = Marker.volumes.text.size
+
 // What one volume's markers stand for. `print_pages` has the cells for its first and its last.
 pub data Values { volume: Size, volumes: Size, print_pages: (Text, Text)? }
 

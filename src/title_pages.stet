@@ -116,7 +116,14 @@ fn Template.check_fit(self, book: Book) {
     print_pages: @print_cells.max_by(cells => cells.size).map(cells => (cells, cells)),
   }
 
+  // A page with more bytes can't fit, and might take too much memory once it's filled in.
+  max_bytes =
+    book.format.lines_per_page * (book.format.cells_per_line * markers.max_bytes_per_cell + 2)
   for index, page in @pages {
+    if page.size > max_bytes {
+      fail bad_field("braille", "page {index + 1} is too wide or too long")
+    }
+
     if brf.first_fault(markers.fill(page, widest), book.format) is some((line, fault)) {
       fail bad_field("braille", describe_fault(index + 1, line, fault, book.format))
     }

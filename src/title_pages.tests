@@ -59,6 +59,13 @@ test "a volume's number may be as wide as the book's page count" {
   expect template(`{volumes}`, cells: 2, page_count: 9) succeeds
 }
 
+test "a page may have a marker in every cell" {
+  cells = each(1, 200)
+  full = "{`{from}`.repeat(cells)}\r\n".repeat(3)
+  expect template(full, labels: [("1", "A")], cells: cells) succeeds
+  expect fault(() => template(full.repeat(2), labels: [("1", "A")], cells: cells)) == "braille"
+}
+
 test "either print page may be the one with the most cells" {
   (line, numbers) = (`{from}-{to}`, ["1", "100", "7"])
   for (labels, cells) in [([("1", "A")], 9), ([("100", "C")], 5), ([("7", "SEVEN")], 11)] {

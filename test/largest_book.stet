@@ -66,6 +66,17 @@ fn set_title_pages(api: web.Client, book: Str) {
   _ = api.request("/books/{book}/title-pages", web.Request { method: "PUT", body: :json(body) })
 }
 
+// Filled in, these would be five times the size of the largest request.
+fn is_overfull_title_refused(api: web.Client, book: Str) -> Bool {
+  body = json.object()
+    .put("braille", `{to}`.repeat(4_000_000))
+    .put("labels", [Label { number: "1", braille: "A".repeat(20) }])
+    .finish()
+
+  api.send("/books/{book}/title-pages", web.Request { method: "PUT", body: :json(body) }).status()
+    == 400
+}
+
 fn title_pages(volumes: Str, print_pages: Str) -> Text {
   ("{volumes}\r\n" + "{print_pages}\r\n".repeat(24) + "\u{c}").repeat(10)
 }
@@ -105,6 +116,7 @@ fn main() {
   _ = api.post_json<Progress>("/jobs/{thin.id}/volumes/{page_count}/reports", `{"embossed":"1"}`)
 
   set_title_pages(api, book)
+  check(is_overfull_title_refused(api, book), "overfull title pages weren't refused")
   titled = start_job(api, book, "maadi", "single", 11)
   check(
     titled.volumes.map(volume => volume.sheets) == List.filled(page_count, 11),
