@@ -231,7 +231,14 @@ fn title_file(state: State, source: Source, place: Place, chosen: [Int]) -> List
   listed = state.contents_of(source.book_id).print_pages
   values = template.values(place.number, place.volumes, listed, source.span)
   pages = template.pages.map(page => markers.fill(page, values))
-  sheets.file_for(template.span(), pages, source.limits.sides, chosen)
+  file = sheets.file_for(template.span(), pages, source.limits.sides, chosen)
+  proof flat_map_same(
+    chosen,
+    sheet => sheets.sheet_bytes(template.span(), pages, source.limits.sides, sheet),
+    chosen,
+    sheet => title_sheet(state, source, place, sheet),
+  )
+  file
 }
 
 // Here the sheets count from the span's first.
@@ -273,10 +280,10 @@ pub spec fn Source.sent_for(self, state: State, sheet: Int) -> [u8] {
 spec fn title_sheet(state: State, source: Source, place: Place, sheet: Int) -> [u8] {
   template = state.job_title_pages.row(place.job_id) else return []
   contents = state.contents.row(source.book_id) else return []
-  values = template.values(place.number, place.volumes, contents.print_pages, source.span)
+  values = template.values_for(place.number, place.volumes, contents.print_pages, source.span)
   pages_on(template.span(), source.limits.sides, sheet).flat_map(side => {
     (if side is some(number) {
-      markers.fill(template.pages[number - 1], values)
+      markers.filled(template.pages[number - 1], values)
     } else {
       ['\r', '\n']
     }) + [0x0c]

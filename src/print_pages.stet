@@ -1,8 +1,10 @@
 // Matches the pages of the print edition to the braille pages.
+part proofs/print_pages
+
 import json { Json }
 import unicode
 import ./digits
-import ./paper { PageNumber }
+import ./paper { PageNumber, max_pages }
 import ./sheets { Span }
 
 // A page's number as it's printed, such as "12", "xii" or "١٢".
@@ -65,11 +67,20 @@ pub fn passage(print_pages: [PrintPage], page_count: PageNumber, from: Int, to: 
 // Returns the positions of the first and last print pages that are on a span's pages, even in part.
 // A job may have 10,000 volumes, so this doesn't look at every print page.
 pub fn ends_on(print_pages: [PrintPage], span: Span) -> (Int, Int)? {
+  claim never panics
+  claim terminates
+  claim if result is some((first, last)) {
+    0 <= first < print_pages.size and 0 <= last < print_pages.size
+  }
+
+  claim if is_in_order(print_pages, max_pages) { are_ends_on(result, print_pages, span) }
+
   started = print_pages.partition_point(print_page => print_page.page <= span.last)
   if started == 0 { return none }
 
   // A print page is over before the span if the next one says so.
   first = print_pages[1..].partition_point(next => end_before(next) < span.first)
+  proof ends_are_found(print_pages, span, first, started - 1)
   (first, started - 1)
 }
 
@@ -116,6 +127,22 @@ pub spec fn is_passage(
     and has_text_on(print_pages, from, span.first)
     and has_text_on(print_pages, to, span.last)
     and span.last <= page_count
+}
+
+// These two are on the span's pages, and none before or after them is.
+pub spec fn are_ends_on(ends: (Int, Int)?, print_pages: [PrintPage], span: Span) -> Bool {
+  match ends {
+    some((first, last)) => is_on(print_pages, first, span)
+      and is_on(print_pages, last, span)
+      and every index in 0..print_pages.size {
+        if is_on(print_pages, index, span) { first <= index <= last }
+      }
+    none => every index in 0..print_pages.size { not is_on(print_pages, index, span) }
+  }
+}
+
+spec fn is_on(print_pages: [PrintPage], index: Int, span: Span) -> Bool {
+  any page in span.first..=span.last { has_text_on(print_pages, index, page) }
 }
 
 // A print page runs from where it starts to where the next one does, or to the end of the book.

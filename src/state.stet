@@ -237,8 +237,8 @@ pub State is saved_state.Stored {
 }
 
 // Each book has its contents, in order, and just its own pages, which fit its format. Each job has
-// its book and its branch, and its volumes end with the book. This never runs: it's true of a new
-// library, and every change is proved to keep it true.
+// its book and its branch, and its volumes end with the book and have just the sheets for its title
+// pages. This never runs: it's true of a new library, and every change is proved to keep it true.
 pub spec fn State.is_valid(self) -> Bool {
   (every id: Text {
     if @books.row(id) is some(book) {
@@ -259,6 +259,9 @@ pub spec fn State.is_valid(self) -> Bool {
         @books.row(job.book_id) is some(book)
           and job.last_page() == book.page_count
           and @branches.row(job.branch) is not none
+          and job.title_sheets == title_sheets(@job_title_pages.row(id), job.sides)
+      } else {
+        @job_title_pages.row(id) is none
       }
     })
 }
@@ -267,9 +270,12 @@ pub spec fn State.is_valid(self) -> Bool {
 spec fn State.keeps_sheets_of(self, before: State) -> Bool {
   every id: Text {
     if before.jobs.row(id) is some(earlier) and @jobs.row(id) is some(later) {
-      earlier.has_same_sheets(later) and every number: Int {
-        @pages.row((earlier.book_id, number)) == before.pages.row((earlier.book_id, number))
-      }
+      earlier.has_same_sheets(later)
+        and @job_title_pages.row(id) == before.job_title_pages.row(id)
+        and @contents.row(earlier.book_id) == before.contents.row(earlier.book_id)
+        and every number: Int {
+          @pages.row((earlier.book_id, number)) == before.pages.row((earlier.book_id, number))
+        }
     }
   }
 }

@@ -53,6 +53,8 @@ pub fn Template.values(
   listed: [PrintPage],
   span: Span,
 ) -> Values {
+  claim result == @values_for(volume, volumes, listed, span)
+
   ends = if @print_cells.is_empty() { none } else { print_pages.ends_on(listed, span) }
   Values {
     volume,
@@ -127,5 +129,21 @@ fn Template.check_fit(self, book: Book) {
     if brf.first_fault(markers.fill(page, widest), book.format) is some((line, fault)) {
       fail bad_field("braille", describe_fault(index + 1, line, fault, book.format))
     }
+  }
+}
+
+pub spec fn Template.values_for(
+  self,
+  volume: Size,
+  volumes: Size,
+  listed: [PrintPage],
+  span: Span,
+) -> Values {
+  if print_pages.ends_on(listed, span) is some((first, last))
+      and @print_cells.get(first) is some(from)
+      and @print_cells.get(last) is some(to) {
+    Values { volume, volumes, print_pages: (from, to) }
+  } else {
+    Values { volume, volumes, print_pages: none }
   }
 }
