@@ -1,6 +1,6 @@
 // What the library keeps about a book, apart from its pages.
 import json { Json }
-import ./paper { Format, PageNumber }
+import ./paper { Format, PageNumber, max_pages }
 import ./print_pages { PrintPage, is_in_order }
 import ./sheets { Span }
 
@@ -24,6 +24,10 @@ pub Contents is Json
 
 // Returns the chapters that start on a span's pages.
 pub fn Contents.chapters_in(self, span: Span) -> [Chapter] {
+  claim if are_in_order(@chapters, max_pages) {
+    result == @chapters.filter(chapter => span.first <= chapter.page <= span.last)
+  }
+
   start = @chapters.partition_point(chapter => chapter.page < span.first)
   end = @chapters.partition_point(chapter => chapter.page <= span.last)
   @chapters[start..end]

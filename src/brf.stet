@@ -1,4 +1,6 @@
 // BRF files, which hold one ASCII character for each braille cell and a form feed after each page.
+part proofs/brf
+
 import ./paper { Format, max_pages }
 
 const form_feed: u8 = 0x0c
@@ -147,6 +149,10 @@ pub spec fn fits(page: [u8], format: Format) -> Bool {
     })
     and (page.is_empty()
       or page[..page.size - 1].count(byte => byte == '\n') < format.lines_per_page)
+}
+
+pub spec fn is_cells(bytes: [u8]) -> Bool {
+  every byte in bytes { byte is ' '..='~' }
 }
 
 spec fn has_line_end(page: [u8], first: Int, last: Int) -> Bool {

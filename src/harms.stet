@@ -1,9 +1,11 @@
 // What must never happen to a reader's book. download.stet claims what's sent for each sheet, and
 // these say that those sheets add up to the book.
 import ./brf
-import ./download { PassageQuery }
+import ./download { PassageQuery, Source }
 import ./job { Job }
+import ./markers
 import ./paper { Sides }
+import ./print_pages
 import ./sheets { Span, pages_on, sheets_in }
 import ./state { State }
 
@@ -31,6 +33,53 @@ pub proof fn no_page_is_missing_or_too_large(state: State, job_id: Str, job: Job
   prove every at in 0..job.volumes.size {
     job.volumes[job.volumes.size - 1 - at].span.last <= job.last_page()
   }
+}
+
+// No title page runs off paper of the book's format, in any of a job's volumes.
+pub proof fn no_title_page_overflows(state: State, job_id: Str, job: Job) {
+  require state.is_valid() and state.jobs.row(job_id) == job
+  claim if state.job_title_pages.row(job_id) is some(template) {
+    state.books.row(job.book_id) is some(book)
+      and state.contents.row(job.book_id) is some(contents)
+      and every at, volume in job.volumes {
+        values = template.values_for(at + 1, job.volumes.size, contents.print_pages, volume.span)
+        every page in template.pages { brf.fits(markers.filled(page, values), book.format) }
+      }
+  }
+
+  volumes_have_pages(job, job.volumes.size)
+}
+
+// A title page never sends a reader to the wrong volume. It has its own number, and the print pages
+// that are first and last on its pages. It only leaves those out if there are none.
+pub proof fn no_title_page_misleads(state: State, job_id: Str, job: Job) {
+  require state.is_valid() and state.jobs.row(job_id) == job
+  claim if state.job_title_pages.row(job_id) is some(template) {
+    state.contents.row(job.book_id) is some(contents) and every at, volume in job.volumes {
+      values = template.values_for(at + 1, job.volumes.size, contents.print_pages, volume.span)
+      ends = print_pages.ends_on(contents.print_pages, volume.span)
+      values.volume == at + 1
+        and values.volumes == job.volumes.size
+        and print_pages.are_ends_on(ends, contents.print_pages, volume.span)
+        and if template.names_print_pages() {
+          match ends {
+            some((first, last)) => values.print_pages is some((from, to))
+              and from == template.print_cells[first]
+              and to == template.print_cells[last]
+            none => values.print_pages is none
+          }
+        }
+    }
+  }
+}
+
+// Whatever is changed while a job lasts, each of its sheets is sent as it was, title sheets too.
+pub proof fn no_job_sheet_is_swapped(earlier: State, later: State, source: Source, sheet: Int) {
+  require later.keeps_sheets_of(earlier)
+  require source.place is some(place)
+    and earlier.jobs.row(place.job_id)?.book_id == source.book_id
+    and later.jobs.row(place.job_id) is not none
+  claim source.sent_for(later, sheet) == source.sent_for(earlier, sheet)
 }
 
 // No sheet is wholly blank. On double-sided paper, an odd page is a front with the next behind it.
@@ -104,4 +153,12 @@ proof fn volumes_run_on(job: Job, count: Int) {
   last = job.volumes[count - 1]
   if count > 1 { volumes_run_on(job, count - 1) }
   sheets_run_on(last.span, job.sides, last.is_good.size - job.title_sheets)
+}
+
+proof fn volumes_have_pages(job: Job, count: Int) {
+  require 1 <= count <= job.volumes.size
+  decreases count
+  claim count <= job.volumes[count - 1].span.last
+
+  if count > 1 { volumes_have_pages(job, count - 1) }
 }

@@ -1,5 +1,8 @@
 // The markers that a title page may have, and the cells that are sent in their place.
-import ./brf { Page }
+part proofs/markers
+
+import ./brf { Page, fits, is_cells }
+import ./paper { Format }
 
 table Marker | text: Str {
   volume     | `{volume}`
@@ -89,6 +92,8 @@ pub fn number(digits: [u8]) -> Text? {
 }
 
 pub fn has_print_marker(page: [u8]) -> Bool {
+  claim result == (page.contains(`{from}`) or page.contains(`{to}`))
+
   page.contains(Marker.from.text) or page.contains(Marker.to.text)
 }
 
@@ -131,5 +136,22 @@ pub spec fn are_digits(text: [u8]) -> Bool {
 }
 
 pub spec fn in_braille(digits: [u8]) -> [u8] {
+  claim is_cells(result) and result.size == digits.size + 1
+
   "#" + digits.map(digit => "JABCDEFGHI".get(digit - '0') else '?')
+}
+
+// No marker stands for more cells than it does in `widest`.
+pub spec fn Values.are_within(self, widest: Values) -> Bool {
+  @volume <= widest.volume and @volumes <= widest.volumes and match widest.print_pages {
+    some((widest_from, widest_to)) => is_cells(widest_from)
+      and is_cells(widest_to)
+      and if @print_pages is some((from, to)) {
+        is_cells(from)
+          and is_cells(to)
+          and from.size <= widest_from.size
+          and to.size <= widest_to.size
+      }
+    none => @print_pages is none
+  }
 }

@@ -238,7 +238,8 @@ pub State is saved_state.Stored {
 
 // Each book has its contents, in order, and just its own pages, which fit its format. Each job has
 // its book and its branch, and its volumes end with the book and have just the sheets for its title
-// pages. This never runs: it's true of a new library, and every change is proved to keep it true.
+// pages. All title pages suit their book. This never runs: it's true of a new library, and every
+// change is proved to keep it true.
 pub spec fn State.is_valid(self) -> Bool {
   (every id: Text {
     if @books.row(id) is some(book) {
@@ -255,19 +256,29 @@ pub spec fn State.is_valid(self) -> Bool {
       }
     })
     and (every id: Text {
+      if @title_pages.row(id) is some(found) { @suits_book(found.template, id) }
+    })
+    and (every id: Text {
       if @jobs.row(id) is some(job) {
         @books.row(job.book_id) is some(book)
           and job.last_page() == book.page_count
           and @branches.row(job.branch) is not none
           and job.title_sheets == title_sheets(@job_title_pages.row(id), job.sides)
+          and if @job_title_pages.row(id) is some(template) { @suits_book(template, job.book_id) }
       } else {
         @job_title_pages.row(id) is none
       }
     })
 }
 
+spec fn State.suits_book(self, template: Template, book_id: Str) -> Bool {
+  @books.row(book_id) is some(book)
+    and @contents.row(book_id) is some(contents)
+    and template.is_for(book, contents.print_pages)
+}
+
 // While a job lasts, no change alters what's on its sheets. So a replacement matches the original.
-spec fn State.keeps_sheets_of(self, before: State) -> Bool {
+pub spec fn State.keeps_sheets_of(self, before: State) -> Bool {
   every id: Text {
     if before.jobs.row(id) is some(earlier) and @jobs.row(id) is some(later) {
       earlier.has_same_sheets(later)

@@ -1,9 +1,9 @@
 // The pages that begin each volume of a book, and the checks that they pass as they're set.
 import json { Json }
 import ./book { Book }
-import ./brf { Page }
+import ./brf { Page, fits, is_cells }
 import ./manuscript { bad_field, describe_fault }
-import ./markers { Values }
+import ./markers { Values, are_digits, filled, in_braille }
 import ./paper { Sides, TitleSheets, max_title_pages }
 import ./print_pages { PrintNumber, PrintPage, key }
 import ./sheets { Span }
@@ -30,6 +30,14 @@ pub data TitlePages { draft: Draft, template: Template }
 
 // Fails with a 400 that says where the first fault is.
 pub fn Template.new(draft: Draft, book: Book, listed: [PrintPage]) -> Template {
+  claim if succeeds {
+    result.pages == brf.pages_in(brf.without_ending(draft.braille))
+      and result.is_for(book, listed)
+      and every index, cells in result.print_cells {
+        is_spelling(cells, listed[index].number, draft.labels)
+      }
+  }
+
   pages = read_pages(draft.braille)
   labels = index_labels(draft.labels, listed)
   needs_cells = pages.any(page => markers.has_print_marker(page))
@@ -75,10 +83,14 @@ fn read_pages(braille: Str) -> List<Page> {
 }
 
 // Returns each label's cells, under its print page's key.
-fn index_labels(labels: [Label], listed: [PrintPage]) -> Map<Text, Text> {
+fn index_labels(labels: [Label], listed: [PrintPage]) -> Map<Text, LabelCells> {
+  claim if succeeds { is_index_of(result, labels) }
+
   known = Set.of(listed.map(print_page => key(print_page.number)))
-  var found = Map<Text, Text>()
+  var found = Map<Text, LabelCells>()
   for index, label in labels {
+    invariant is_index_of(found, labels[..index])
+
     number = key(label.number)
     if not known.has(number) {
       fail bad_field("labels[{index}].number", "isn't one of the book's print pages")
@@ -92,7 +104,17 @@ fn index_labels(labels: [Label], listed: [PrintPage]) -> Map<Text, Text> {
 }
 
 // Returns the cells for each print page.
-fn spell(listed: [PrintPage], labels: Map<Text, Text>) -> List<Text> {
+fn spell(listed: [PrintPage], labels: Map<Text, LabelCells>) -> List<Text> {
+  claim if succeeds {
+    result.size == listed.size and every index, cells in result {
+      number = key(listed[index].number)
+      is_cells(cells) and match labels.get(number) {
+        some(label) => cells == label
+        none => are_digits(number) and cells == in_braille(number)
+      }
+    }
+  }
+
   if listed.is_empty() {
     fail bad_field("braille", "names print pages, and the book has none")
   }
@@ -112,6 +134,9 @@ fn spell(listed: [PrintPage], labels: Map<Text, Text>) -> List<Text> {
 
 // No volume's markers are wider than these, so no job has to check the pages again.
 fn Template.check_fit(self, book: Book) {
+  proved require every cells in @print_cells { is_cells(cells) }
+  claim if succeeds { @always_fits(book) }
+
   widest = Values {
     volume: book.page_count,
     volumes: book.page_count,
@@ -130,6 +155,16 @@ fn Template.check_fit(self, book: Book) {
       fail bad_field("braille", describe_fault(index + 1, line, fault, book.format))
     }
   }
+
+  prove every values: Values {
+    every page in @pages {
+      if @may_have(values, book) { fits(filled(page, values), book.format) }
+    }
+  } by {
+    if @may_have(values, book) {
+      markers.narrower_values_fit([], page, values, widest, book.format)
+    }
+  }
 }
 
 pub spec fn Template.values_for(
@@ -146,4 +181,48 @@ pub spec fn Template.values_for(
   } else {
     Values { volume, volumes, print_pages: none }
   }
+}
+
+// It has cells for each of the book's print pages if it names any, and it fits in every volume.
+pub spec fn Template.is_for(self, book: Book, listed: [PrintPage]) -> Bool {
+  @print_cells.size == (if @names_print_pages() { listed.size } else { 0 }) and @always_fits(book)
+}
+
+pub spec fn Template.names_print_pages(self) -> Bool {
+  any page in @pages { page.contains(`{from}`) or page.contains(`{to}`) }
+}
+
+spec fn Template.always_fits(self, book: Book) -> Bool {
+  every values: Values {
+    every page in @pages {
+      if @may_have(values, book) { fits(filled(page, values), book.format) }
+    }
+  }
+}
+
+// No volume has less than a page.
+spec fn Template.may_have(self, values: Values, book: Book) -> Bool {
+  values.volume <= book.page_count
+    and values.volumes <= book.page_count
+    and if values.print_pages is some((from, to)) {
+      @print_cells.has(from) and @print_cells.has(to)
+    }
+}
+
+// A print page is sent as its label, or as its digits if it has none.
+spec fn is_spelling(cells: [u8], number: Str, labels: [Label]) -> Bool {
+  if any label in labels { key(label.number) == key(number) } {
+    every label in labels {
+      if key(label.number) == key(number) { cells == label.braille }
+    }
+  } else {
+    are_digits(key(number)) and cells == in_braille(key(number))
+  }
+}
+
+spec fn is_index_of(index: Map<Text, LabelCells>, labels: [Label]) -> Bool {
+  (every label in labels { index.get(key(label.number)) == label.braille })
+    and every number, _ in index {
+      any label in labels { key(label.number) == number }
+    }
 }
