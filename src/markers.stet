@@ -78,9 +78,7 @@ pub fn number(digits: [u8]) -> Text? {
   claim if result is some(written) { written == in_braille(digits) }
 
   var cells = "#"
-  for at, digit in digits {
-    invariant cells == in_braille(digits[..at])
-
+  for digit in digits {
     match digit {
       '0' => cells.push('J')
       '1'..='9' => cells.push(digit - '1' + 'A')

@@ -89,8 +89,6 @@ fn index_labels(labels: [Label], listed: [PrintPage]) -> Map<Text, LabelCells> {
   known = Set.of(listed.map(print_page => key(print_page.number)))
   var found = Map<Text, LabelCells>()
   for index, label in labels {
-    invariant is_index_of(found, labels[..index])
-
     number = key(label.number)
     if not known.has(number) {
       fail bad_field("labels[{index}].number", "isn't one of the book's print pages")

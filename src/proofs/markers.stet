@@ -19,15 +19,11 @@ pub proof fn narrower_values_fit(
   }
 
   spec after = [page[end]] + filled(page[end + 1..], widest)
-  spec wide = replaced(page[..end], widest) else []
   spec narrow = replaced(page[..end], values) else []
-  prove before + filled(page, widest) == before + wide + after
   narrower_line_fits(before, page[..end], after, values, widest, format)
 
   spec done = before + narrow + [page[end]]
-  prove before + narrow + after == done + filled(page[end + 1..], widest)
   narrower_values_fit(done, page[end + 1..], values, widest, format)
-  prove before + filled(page, values) == done + filled(page[end + 1..], values)
 }
 
 proof fn narrower_line_fits(
@@ -48,7 +44,6 @@ proof fn narrower_line_fits(
   claim fits(before + narrow + after, format)
 
   line_is_no_wider(line, values, widest)
-  prove every at in 0..wide.size { wide[at] == (before + wide + after)[before.size + at] }
   brf.fewer_cells_fit(before, wide, narrow, after, format)
 }
 

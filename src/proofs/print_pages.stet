@@ -10,7 +10,8 @@ proof fn ends_are_found(print_pages: [PrintPage], span: Span, first: Int, last: 
   claim if is_in_order(print_pages, max_pages) { are_ends_on((first, last), print_pages, span) }
 
   if not is_in_order(print_pages, max_pages) { return }
-  prove first <= last
+
+  // Each of the two has a page in the span.
   prove has_text_on(print_pages, first, max(span.first, print_pages[first].page))
   prove has_text_on(print_pages, last, span.last)
 }
