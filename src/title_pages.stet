@@ -47,9 +47,15 @@ pub fn Template.new(draft: Draft, book: Book, listed: [PrintPage]) -> Template {
 }
 
 // They're put on sheets as a book's first pages would be.
-pub fn Template.span(self) -> Span { Span { first: 1, last: @pages.size } }
+pub fn Template.span(self) -> Span {
+  claim result.first == 1 and result.last == @pages.size
+
+  Span { first: 1, last: @pages.size }
+}
 
 pub fn title_sheets(template: Template?, sides: Sides) -> TitleSheets {
+  claim result == (template?.pages.size else 0).ceil_div(sides.per_sheet)
+
   if template is some(found) { found.span().sheet_count(sides) } else { 0 }
 }
 
