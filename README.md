@@ -2,8 +2,9 @@
 
 An HTTP braille library. Transcribers upload books with their chapters and print page numbers. For
 each branch's paper and binder, it divides a book into balanced volumes, preferring chapter
-boundaries. Operators download volumes, passages by print page and replacement sheets, and an
-interrupted embosser gets exactly the sheets that it still needs.
+boundaries. Each volume can begin with title pages that give its number and print pages. Operators
+download volumes, passages by print page and replacement sheets, and an interrupted embosser gets
+exactly the sheets that it still needs.
 
 ## Running it
 
@@ -39,6 +40,9 @@ api /jobs/$job/volumes/1/remaining -o rest.brf      # sheets 1 and 3: pages 1, 2
 
 api /jobs/$job/volumes/2/sheets/2 -o sheet.brf      # pages 9 and 10
 api "/books/$book/passage?branch=giza&from=2" -o passage.brf  # a blank front, then pages 4-6
+
+# In later jobs, each volume begins with a title sheet.
+api /books/$book/title-pages -X PUT --json '{"braille":"V {volume} OF {volumes}\r\nP {from}-{to}\r\n"}'
 ```
 
 ## Routes
@@ -55,9 +59,10 @@ A transcriber may do all that an operator may, and a librarian all that a transc
 | `GET /branches` | operator | Lists the branches |
 | `POST /books` | transcriber | Uploads a book |
 | `DELETE /books/:id` | its uploader, or a librarian | Removes a book that has no jobs |
-| `GET /books?title=`, `GET /books/:id` | operator | Searches the catalog, or shows a book's contents |
+| `PUT /books/:id/title-pages`, `DELETE /books/:id/title-pages` | its uploader, or a librarian | Sets a book's title pages, from `braille` and any `labels`, or removes them |
+| `GET /books?title=`, `GET /books/:id` | operator | Searches the catalog, or shows a book's contents and `title_pages` |
 | `GET /books/:id/passage?branch=&from=&to=&sheets=&sides=` | operator | Sends print pages `from` through `to`. The last three are optional |
-| `POST /jobs` | operator | Starts one copy of a `book` at a `branch`, and fixes its volumes |
+| `POST /jobs` | operator | Starts one copy of a `book` at a `branch`, and fixes its volumes and title pages |
 | `GET /jobs?branch=&book=`, `GET /jobs/:id` | operator | Lists jobs, or shows a job's volumes and what each still needs |
 | `DELETE /jobs/:id` | operator, or a librarian while any sheet stands as embossed | Removes a job. Keep it while its volumes may need replacements |
 | `GET /jobs/:id/volumes/:n` | operator | Sends a whole volume |
@@ -69,9 +74,17 @@ A transcriber may do all that an operator may, and a librarian all that a transc
 - **Books** are BRF files, with a form feed after each page. A chapter's or a print page's `page` is
   the braille page on which it starts, counting from 1. Set `at_top` if a print page starts a fresh
   braille page. Otherwise a passage that ends with the one before includes that braille page too.
-- **Sheets** count from 1 in each volume or passage, and are listed as in `3,7-9,20-`. A download's
-  `x-sheets` header says which ones it has, and those are the numbers to report. `x-sides` says how
-  to set the embosser. To get some of a passage's `sheets` again, give its `x-sides` as `sides`.
+- **Title pages** are 1 to 10 pages of BRF. `{volume}` and `{volumes}` in them are sent as the
+  volume's number and how many there are, and `{from}` and `{to}` as its first and last print pages.
+  Any other brace is refused. A number is `#` and then A to J for the digits 1 to 9 and 0, so 10 is
+  `#AJ`. To use `{from}` or `{to}`, give each print page that isn't all digits a label of 1 to 20
+  cells, as in `"labels":[{"number":"xii","braille":"XII"}]`.
+- **For a spine's label,** each volume of a job that's started or shown has its `title_sheets`, its
+  `print_from` and `print_to` as they were uploaded, or null, and the `chapters` that start in it.
+- **Sheets** count from 1 in each volume or passage, and are listed as in `3,7-9,20-`. A volume's
+  title sheets are its first, and count as any other does. A download's `x-sheets` header says which
+  ones it has, and those are the numbers to report. `x-sides` says how to set the embosser. To get
+  some of a passage's `sheets` again, give its `x-sides` as `sides`.
 - **Downloads** refuse a query name that they don't take, with 400 `unknown_name` and that name as
   the `field`. A passage takes the five above, in lower case, and a job's downloads take none. Other
   routes ignore such a name.
@@ -79,7 +92,8 @@ A transcriber may do all that an operator may, and a librarian all that a transc
   vowel marks. So الف ليله finds ألف ليلة وليلة. NOTES.md says which letters count as the same.
 - **Lists** take `limit`, and `from`, which is the `next` of the reply before.
 - **Retries** of a write are safe for a day with an `idempotency-key` header. Without one, a late
-  repeat of a report can mark a sheet as good after it was spoiled.
+  repeat of a report can mark a sheet as good after it was spoiled. A reply of over 1 MiB, as for a
+  job of thousands of volumes, isn't kept, so its repeat gets 409 `already_done`.
 - **Refusals** are JSON, with an `error` and a `message`. A book that doesn't suit the branch gets
   409, with `too_wide`, `too_long`, `too_thick` or `sides_changed`.
 
@@ -91,22 +105,32 @@ A transcriber may do all that an operator may, and a librarian all that a transc
   with no print page twice. Its pages are stored byte for byte, apart from the form feeds and the
   file's ending.
 
+**Title pages**
+- Title pages that are accepted fit the book's format in every volume of every job. Which ones are
+  refused, and with which field, is only tested.
+- They're sent as they were set, apart from their markers. Those give the volume's own number, how
+  many its job has, and the first and last print pages on its pages, each as its label or else its
+  digits. If it has none, a line with `{from}` or `{to}` has no cells.
+- A passage has none.
+
 **Volumes**
 - Every book can be divided, at any limits. It gets the fewest volumes that can be bound, each
   within a quarter of the average, rounded outward to a sheet. No other allowed division ends fewer
   volumes inside a chapter, or as few and is more even.
-- A job starts exactly if its book and branch exist and the book fits the branch's paper. It's saved
-  with that division, and with every sheet still needed.
-- A job's sheets have every page of its book once, in order, and are otherwise blank. On
-  double-sided paper, odd pages are fronts.
+- A job starts exactly if its book and branch exist, the book fits the branch's paper, and its title
+  pages leave a sheet. It's saved with that division for the limit less its title sheets, and with
+  every sheet still needed.
+- After their title sheets, a job's volumes have every page of its book once, in order, and are
+  otherwise blank. On double-sided paper, odd pages are fronts.
 
 **Downloads and reports**
 - No download is sent if its query has a name that isn't one of its options. The rest of this list
   is about requests that have no such name.
-- A download's body is the stored pages of its sheets, unchanged, and nothing else. Those sheets are
-  all of the volume's, exactly the ones still needed, or exactly the ones listed.
+- A download's body is the stored pages of its sheets, unchanged but for a title page's markers, and
+  nothing else. Those sheets are all of the volume's, exactly the ones still needed, or exactly the
+  ones listed.
 - A sheet has the same front and back whichever others are sent with it, for as long as its job
-  lasts, and whatever happens to its branch's limits.
+  lasts, and whatever happens to its branch's limits or its book's title pages.
 - No file is made for a branch whose lines or pages are smaller than the book's format, or from a
   job whose branch now embosses a different number of sides. A volume that's now too thick is only
   sent as replacements, though those may list all of its sheets. Nothing else refuses a volume that
@@ -126,10 +150,12 @@ A transcriber may do all that an operator may, and a librarian all that a transc
   and whether a letter was one character or two. Listing the books that match is only tested.
 
 **Saved data, for every route**
-- A book is added and removed whole, never changes, and is removed only by its uploader or a
-  librarian. Its pages fit its format, and its chapters and print pages are in order.
-- A job keeps its book, its branch and its volumes. They cover the book, have one mark for each
-  sheet, and were within the branch's binding limit when the job began.
+- A book is added and removed whole, and only its title pages ever change. Only its uploader or a
+  librarian changes those, or removes it. Its pages fit its format, and its chapters and print pages
+  are in order.
+- A job keeps its book, its branch, its volumes, and the title pages that its book had when it
+  began, or none. The volumes cover the book, have one mark for each sheet, and with their title
+  sheets were within the branch's binding limit when the job began.
 - While any of a job's sheets stands as embossed, nobody but a librarian removes it.
 
 ## Where the proofs stop
@@ -150,8 +176,10 @@ That only a librarian changes a branch, and that an operator can't add or remove
 
 ## What's only tested
 
-- The whole server, against a model of a job whose branch's limits change, and against an embosser
-  that's interrupted at random.
+- The whole server, against a model of a job whose branch's limits and book's title pages change,
+  and against an embosser that's interrupted at random.
+- The fields for a spine's label, and that a book's title pages are shown as they were set.
 - That any of the staff may remove a job that needs all of its sheets, and a librarian any job.
 - Accounts and each route's roles, and the lists of books, jobs and branches.
-- Requests made at the same time, retries, crashes and disk faults, and a book of 10,000 pages.
+- Requests made at the same time, retries, crashes and disk faults, and a book of 10,000 pages with
+  ten title pages and 20,000 labels.
