@@ -1,7 +1,12 @@
 # Notes
 
 ## Open questions
-None.
+- Should a job be able to move to a branch that can't emboss or bind it? The ticket on moving gives
+  no such refusal. But a job keeps its volumes, so one of 60 sheets at a branch that binds 50 would
+  break rule 3, and a branch with smaller paper or other sides could be sent none of the sheets that
+  rule 5 promises. So for now such a move gets 409, and the job stays where it is.
+- Should a volume that's all embossed count against the new branch's binding limit? For now it does,
+  since the library isn't told whether it has been bound.
 
 ## Rules that must always hold
 1. A book's volumes have every page once, in order.
@@ -9,7 +14,7 @@ None.
    markers.
 3. No volume has more sheets than my branch can bind, counting its title sheets.
 4. A replacement sheet has the same front and back as the sheet that it replaces, even if the
-   branch's limits or the book's title pages have changed since.
+   branch's limits or the book's title pages have changed since, or the job has moved.
 5. After an interruption I get exactly the sheets that I still need.
 6. I'm never sent a book that's too wide or too long for my embosser's paper, or a title page that
    overflows it.
@@ -19,6 +24,8 @@ None.
 10. A search finds every title that has my words as I typed them, whatever else it allows for.
 11. A title page tells the truth about its volume's number, how many volumes there are, and its
     print pages.
+12. Moving a job never loses work that's been reported, or counts work that hasn't.
+13. A job is at exactly one branch, and moving it changes no other job.
 
 ## Other rules
 - Only the staff may use the library. They share every job, apart from rule 9, and no operator is
@@ -69,6 +76,13 @@ None.
   book doesn't fit, or the branch embosses a different number of sides. A volume that's now too
   thick is refused whole or as remaining sheets, but its replacements are still sent, since it may
   already be bound. They may list all of its sheets, as `sheets/1-` does.
+- A job that's moved keeps its volumes, its sides and its title pages. From then on, only its new
+  branch's limits affect it.
+- A move is refused if the book is too wide or too long for the new branch, if that embosses a
+  different number of sides (`sides_changed`), or if it can't bind one of the volumes. The first of
+  those is said. A move back is checked as any other is.
+- Moving a job to the branch that it's already at changes nothing, and gets 200 even if that branch
+  no longer suits it.
 - A passage isn't bound, so the binding limit doesn't apply. A whole one is laid out for the branch
   as it is at the time. Its `sheets` are refused without `sides`, and so is any request whose `sides`
   isn't the branch's. The last print page runs to the end of the book.
