@@ -1,5 +1,5 @@
-// A job is one copy of a book, embossed at one branch. It keeps the volumes that it began with, so
-// a sheet's number goes on meaning the same pages when the branch's limits change.
+// A job is one copy of a book, at one branch at a time. It keeps the volumes that it began with, so
+// a sheet's number goes on meaning the same pages when it moves, or its branch's limits change.
 import server/store
 import ./book { Book, Chapter }
 import ./division { covers, is_balanced }
@@ -106,11 +106,12 @@ pub fn Job.report(edit self, number: Int, embossed: [Int], spoiled: [Int]) {
   @volumes[number - 1].report(embossed, spoiled)
 }
 
+pub fn Job.move_to(edit self, branch: Str) { @branch = branch }
+
 pub fn Job.has_same_sheets(self, other: Job) -> Bool {
-  // Only the marks may differ, and there are as many of those.
+  // The branch may differ. So may the marks, but there are as many of those.
   claim result
     == (@book_id == other.book_id
-      and @branch == other.branch
       and @sides == other.sides
       and @title_sheets == other.title_sheets
       and @volumes.size == other.volumes.size
@@ -120,7 +121,6 @@ pub fn Job.has_same_sheets(self, other: Job) -> Bool {
       })
 
   @book_id == other.book_id
-    and @branch == other.branch
     and @sides == other.sides
     and @title_sheets == other.title_sheets
     and @spans() == other.spans()

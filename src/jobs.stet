@@ -169,6 +169,7 @@ fn save_report(edit state: State, id: Str, number: Int, sent: Report) -> Volume 
     (old state).jobs.row(id) is some(earlier)
       and state.jobs.row(id) is some(later)
       and later.has_same_sheets(earlier)
+      and later.branch == earlier.branch
       and later.volume(number) == result
       and every at, volume in earlier.volumes {
         every index, was_good in volume.is_good {

@@ -169,6 +169,14 @@ pub State is saved_state.Stored {
     kept_same_volumes = tx.keeps_rule("a job keeps its volumes", same_volumes)
     proved require kept_same_volumes
 
+    same_work = jobs.all_changes(before.jobs, (_, old_job, new_job) => {
+      (some(earlier), some(later)) = (old_job, new_job) else return true
+      earlier.branch == later.branch or earlier.volumes == later.volumes
+    })
+
+    kept_same_work = tx.keeps_rule("a job moves with just the work that was reported", same_work)
+    proved require kept_same_work
+
     same_title_pages = job_title_pages.all_changes(before.job_title_pages, (id, _, _) => {
       before.jobs.has(id) != jobs.has(id)
     })
@@ -219,13 +227,14 @@ pub State is saved_state.Stored {
 
     // The branch's limits may change afterward, so a download checks them again.
     suits_branch = jobs.all_changes(before.jobs, (_, old_job, new_job) => {
-      (none, some(job)) = (old_job, new_job) else return true
+      job = new_job else return true
+      if old_job is some(earlier) and earlier.branch == job.branch { return true }
       branches.get(job.branch) is some(limits)
         and job.sides == limits.sides
         and job.volumes.all(volume => volume.sheet_count() <= limits.max_sheets)
     })
 
-    kept_suits_branch = tx.keeps_rule("a new job's volumes suit its branch", suits_branch)
+    kept_suits_branch = tx.keeps_rule("a new or moved job's volumes suit its branch", suits_branch)
     proved require kept_suits_branch
 
     if not tx.skips_proof {

@@ -174,23 +174,42 @@ test "only a librarian removes an embossed job" {
     == if role == access.librarian { none } else { "only a librarian removes an embossed job" }
 }
 
-test "a job can't be moved to another branch, or to another book" {
-  (book_id, branch) = each(("a", "giza"), ("b", "maadi"))
+test "a job can be moved to another branch, but not to another book" {
+  (book_id, branch) = (each("a", "b"), each("giza", "maadi"))
   broken = broken_rule(access.librarian, state => {
     add_sample(edit state, "b")
     state.branches.put("giza", limits)
     state.jobs.put("j", sample_job(state, book_id, branch))
   })
 
-  expect broken == "a job keeps its volumes"
+  expect broken == if book_id == "a" { none } else { "a job keeps its volumes" }
+}
+
+test "a job moves with just the work that was reported" {
+  (was_good, is_good) = (each(false, true), each(false, true))
+  var before = State {}
+  add_sample(edit before, "a")
+  before.branches.put("giza", limits)
+  var job = sample_job(before, "a", "maadi")
+  if was_good { job.report(1, [1], []) }
+  before.jobs.put("j", job)
+
+  var after = copy before, tx = saved_state.fake_tx("ann", Moment.epoch(), role: access.operator)
+  job.move_to("giza")
+  if is_good { job.report(1, [1], []) } else { job.report(1, [], [1]) }
+  after.jobs.put("j", job)
+  saved_state.run_rules(before, after, edit tx)
+  expect tx.broken_rule.map(rule => "{rule}")
+    == if is_good == was_good { none } else { "a job moves with just the work that was reported" }
 }
 
 test "a job's book and branch are kept" {
-  part = each(0..4)
+  part = each(0..5)
   broken = broken_rule(access.librarian, state => match part {
     0 => state.jobs.put("k", sample_job(state, "b", "maadi"))
     1 => state.jobs.put("k", sample_job(state, "a", "giza"))
     2 => state.branches.remove("maadi")
+    3 => state.jobs.put("j", sample_job(state, "a", "giza"))
     else => state.remove_book("a")
   })
 
@@ -218,5 +237,17 @@ test "a new job's volumes suit its branch" {
   })
 
   is_suited = sides is :single and max_sheets == 2
-  expect broken == if is_suited { none } else { "a new job's volumes suit its branch" }
+  expect broken == if is_suited { none } else { "a new or moved job's volumes suit its branch" }
+}
+
+// Job "u" has a title sheet, and one sheet of its book.
+test "a moved job's volumes suit its branch" {
+  (sides, max_sheets) = (each(Sides.all), each(1, 2))
+  broken = broken_rule(access.librarian, state => {
+    state.branches.put("giza", Limits { ..limits, sides, max_sheets })
+    _ = state.jobs.update("u", job => job.move_to("giza"))
+  })
+
+  is_suited = sides is :double and max_sheets == 2
+  expect broken == if is_suited { none } else { "a new or moved job's volumes suit its branch" }
 }
