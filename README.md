@@ -64,6 +64,7 @@ A transcriber may do all that an operator may, and a librarian all that a transc
 | `GET /books/:id/passage?branch=&from=&to=&sheets=&sides=` | operator | Sends print pages `from` through `to`. The last three are optional |
 | `POST /jobs` | operator | Starts one copy of a `book` at a `branch`, and fixes its volumes and title pages |
 | `GET /jobs?branch=&book=`, `GET /jobs/:id` | operator | Lists jobs, or shows a job's volumes and what each still needs |
+| `POST /jobs/:id/move` | operator | Hands a job to another `branch`, with its volumes and all that's been reported |
 | `DELETE /jobs/:id` | operator, or a librarian while any sheet stands as embossed | Removes a job. Keep it while its volumes may need replacements |
 | `GET /jobs/:id/volumes/:n` | operator | Sends a whole volume |
 | `POST /jobs/:id/volumes/:n/reports` | operator | Records the sheets that were `embossed` or `spoiled` |

@@ -21,6 +21,7 @@ pub fn add_routes(edit router: http.Router<Text>) {
   router.read("GET /jobs/:id", show)
   router.write("POST /jobs", create)
   router.write("DELETE /jobs/:id", remove)
+  router.write("POST /jobs/:id/move", move)
   router.write("POST /jobs/:id/volumes/:number/reports", report)
 }
 
@@ -136,6 +137,32 @@ fn start_job(edit state: State, id: Str, new: NewJob, now: Moment) -> Job {
   job = Job(new.book, book, chapters, new.branch, limits, title_sheets, now)
   state.jobs.insert(id, job)
   if template is some(found) { state.job_title_pages.insert(id, found) }
+  job
+}
+
+data Move is Json { branch: Text }
+
+fn move(caller: SignedIn<Text>, request: Request, id: Str, sent: Move) -> Response {
+  database.write(request, caller, (state, _) => {
+    job = move_job(edit state, id, sent.branch)
+    http.json_of(200, details(state, id, job))
+  })
+}
+
+// Returns the job as it's saved.
+fn move_job(edit state: State, id: Str, branch: Str) -> Job {
+  var job = error.found(state.jobs.get(id))
+  if job.branch == branch { return job }
+
+  // The volumes can't be divided again, so the new branch has to take them as they are.
+  limits = state.branches.get(branch) else fail error.not_found("there's no such branch")
+  book = state.books.get(job.book_id) else panic("a job's book is kept")
+  embosser.check_fit(book.format, limits)
+  embosser.check_sides(job.sides, limits)
+  for volume in job.volumes { embosser.check_binding(volume.sheet_count(), limits) }
+
+  job.move_to(branch)
+  state.jobs.put(id, job)
   job
 }
 

@@ -95,6 +95,9 @@ fn set_up_staff(name: Str) -> Customer {
   _ = operator.post("{job}/volumes/1/reports", `{"embossed":"1-2","spoiled":"1"}`)
   for part in ["", "/remaining", "/sheets/1"] { _ = operator.get("{job}/volumes/1{part}") }
 
+  _ = huda.put("/branches/maadi", limits_json("double", 6))
+  _ = operator.post("{job}/move", `{"branch":"maadi"}`)
+
   print_pages = `,"print_pages":[{"number":"1","page":1},{"number":"2","page":2}]`
   book_id = transcriber.post("/books", book_json(name, 3, [2], print_pages)).text_at("id")
 
