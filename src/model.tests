@@ -1,6 +1,6 @@
-// Compares the server with a plain model, as a branch's limits and a book's title pages change
-// under a job. The claims stop short of the handlers, the headers and the JSON, so this looks at
-// those.
+// Compares the server with a plain model, as a job moves, and its branch's limits and its book's
+// title pages change. The claims stop short of the handlers, the headers and the JSON, so this
+// looks at those.
 import json
 import server/scenarios { Reply, TestClient, kill, start }
 import ./access { Role }
@@ -32,6 +32,9 @@ type Step =
   | report(volume: Choice, embossed: List<Choice>, spoiled: List<Choice>)
   | replace(volume: Choice, sheets: List<Choice>)
   | retitle(TitleSize)
+  | move(Branch)
+  | move_to_binder(Limit)  // The other branch has the job's paper and sides, and this limit.
+  | stay
   | restart
 
 // `sheets` has what was on each sheet when the job began, as `sides_in` shows it.
@@ -105,13 +108,39 @@ fn model_title(size: TitleSize, number: Int, volumes: Int, met: [Int], sides: Si
     .map(pages => pages.join(" "))
 }
 
-fn save_branch(client: TestClient, branch: Branch) {
+fn save_branch(client: TestClient, name: Str, branch: Branch) {
   cells = if branch.paper is :too_wide { 39 } else { 40 }
   lines = if branch.paper is :too_long { 24 } else { 25 }
   expect client.put(
-    "/branches/giza",
+    "/branches/{name}",
     limits_json(branch.sides.name, branch.max_sheets, cells, lines),
   ).status() is 200 | 201
+}
+
+// Gives the other branch these limits, and returns whether it took the job.
+fn try_move(
+  client: TestClient,
+  job: Str,
+  volumes: [ModelVolume],
+  sides: Sides,
+  name: Str,
+  branch: Branch,
+) -> Bool {
+  save_branch(client, name, branch)
+  reply = client.post("{job}/move", json.object().put("branch", name).finish())
+  code = if branch.paper is not :fitting {
+    branch.paper.name
+  } else if branch.sides != sides {
+    "sides_changed"
+  } else if volumes.any(volume => volume.sheets.size > branch.max_sheets) {
+    "too_thick"
+  } else {
+    expect reply.status() == 200 and reply.body == client.get(job).body
+    return true
+  }
+
+  expect reply.status() == 409 and reply.text_at("error") == code
+  false
 }
 
 fn written(sheets: [Int]) -> Text { sheets.map(sheet => "{sheet}").join(",") }
@@ -155,8 +184,8 @@ test "a job's files and progress agree with a plain model" (
   set_time_limit(2m)
   with_server(() => {
     huda = librarian()
-    var branch = Branch { sides, max_sheets, paper: :fitting }
-    save_branch(huda, branch)
+    var here = "giza", there = "maadi", branch = Branch { sides, max_sheets, paper: :fitting }
+    save_branch(huda, here, branch)
     starts = print_starts([first_start] + other_starts.first_items(20), page_count)
     listed = List.filled_by(starts.size, at => {
       json.object()
@@ -177,7 +206,7 @@ test "a job's files and progress agree with a plain model" (
     save_title(huda, book_id, "T", title_size)
     title_sheets = title_size.ceil_div(sides.per_sheet)
     branch.max_sheets += title_sheets
-    save_branch(huda, branch)
+    save_branch(huda, here, branch)
     started = huda.post("/jobs", job_json(book_id, "giza"))
     job = "/jobs/{started.text_at("id")}"
     other_copy = huda.post("/jobs", job_json(book_id, "giza"))
@@ -211,11 +240,11 @@ test "a job's files and progress agree with a plain model" (
       match step {
         :set_limits(limits) => {
           branch = limits
-          save_branch(huda, branch)
+          save_branch(huda, here, branch)
         }
         :set_binding(binding) => {
           branch = Branch { sides, max_sheets: binding, paper: :fitting }
-          save_branch(huda, branch)
+          save_branch(huda, here, branch)
         }
         :report(choice, embossed, spoiled) => {
           current = choice % volumes.size
@@ -243,6 +272,21 @@ test "a job's files and progress agree with a plain model" (
           )
         }
         :retitle(size) => save_title(huda, book_id, "U", size)
+        :move(limits) => if try_move(huda, job, volumes, sides, there, limits) {
+          swap(edit here, edit there)
+          branch = limits
+        }
+        :move_to_binder(limit) => {
+          limits = Branch { sides, max_sheets: limit, paper: :fitting }
+          if try_move(huda, job, volumes, sides, there, limits) {
+            swap(edit here, edit there)
+            branch = copy limits
+          }
+        }
+        :stay => {
+          stayed = huda.post("{job}/move", json.object().put("branch", here).finish())
+          expect stayed.status() == 200 and stayed.text_at("branch") == here
+        }
         :restart => {
           kill()
           start([])
@@ -255,6 +299,11 @@ test "a job's files and progress agree with a plain model" (
     }
 
     shown = huda.get(job)
+    expect shown.text_at("branch") == here
+    for name in [here, there] {
+      expect huda.get("/jobs?branch={name}").contains(started.text_at("id")) == (name == here)
+    }
+
     expect shown.int_at("sheets_needed") == volumes.sum(volume => volume.needed().size)
     for i, volume in volumes {
       expect shown.int_at("volumes.{i}.number") == i + 1

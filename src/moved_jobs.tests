@@ -1,5 +1,6 @@
 // Jobs that are handed from one branch to another.
 import json
+import tasks
 import server/scenarios { Reply, TestClient, anonymous, kill, start }
 import ./scenes {
   book_json, hire, job_json, librarian, limits_json, set_title, sides_in, with_server,
@@ -165,5 +166,38 @@ test "the new branch has to bind the thickest volume, even if that's all embosse
     finished = huda.post("{job}/volumes/2/reports", `{"embossed":"1-"}`)
     expect finished.int_at("sheets") == 5 and finished.text_at("needed") == ""
     expect move(huda, job, "maadi").text_at("error") == "too_thick"
+  })
+}
+
+test "whatever fails, moves and a report that are made at once leave one job with all its work" {
+  with_server(() => {
+    huda = librarian()
+    job = interrupted_job(huda)
+    _ = huda.put("/branches/shubra", limits_json("double", 4))
+    replies = simulate(() => tasks.map_index(3, i => match i {
+      0 => move(huda, job, "maadi")
+      1 => huda.post("{job}/volumes/1/reports", `{"embossed":"2"}`)
+      else => move(huda, job, "shubra")
+    }))
+
+    shown = huda.get(job)
+    (branch, needed) = (shown.text_at("branch"), shown.text_at("volumes.0.needed"))
+    expect needed == "4" or (needed == "2,4" and replies[1].end is not :status(200))
+    expect shown.text_at("volumes.1.needed") == "1-3"
+    if replies[0].end is :status(200) or replies[2].end is :status(200) { expect branch != "giza" }
+    expect ["giza", "maadi", "shubra"].flat_map(name => listed(huda, "branch={name}")) == [job]
+  })
+}
+
+test "if a job is moved just as it's removed, it doesn't come back" {
+  with_server(() => {
+    huda = librarian()
+    job = interrupted_job(huda)
+    statuses = simulate(only: [], () => {
+      tasks.all(() => huda.delete(job).status(), () => move(huda, job, "maadi").status())
+    })
+
+    expect statuses == (204, 404) or statuses == (204, 200)
+    expect listed(huda, "").is_empty()
   })
 }

@@ -9,7 +9,7 @@ const page_count = 10_000
 data Session is Json { token: Text }
 data Saved is Json { id: Text }
 data Volume is Json { number: Int, sheets: Int }
-data Job is Json { id: Text, volumes: List<Volume> }
+data Job is Json { id: Text, branch: Text, volumes: List<Volume> }
 data Progress is Json { needed: Text }
 data Chapter is Json { title: Text, page: Int }
 data PrintPage is Json { number: Text, page: Int }
@@ -81,7 +81,7 @@ fn title_pages(volumes: Str, print_pages: Str) -> Text {
   ("{volumes}\r\n" + "{print_pages}\r\n".repeat(24) + "\u{c}").repeat(10)
 }
 
-fn start_job(api: web.Client, book: Str, branch: Str, sides: Str, max_sheets: Int) -> Job {
+fn set_limits(api: web.Client, branch: Str, sides: Str, max_sheets: Int) {
   limits = json.object()
     .put("cells_per_line", 40)
     .put("lines_per_page", 25)
@@ -90,7 +90,17 @@ fn start_job(api: web.Client, book: Str, branch: Str, sides: Str, max_sheets: In
     .finish()
 
   _ = api.request("/branches/{branch}", web.Request { method: "PUT", body: :json(limits) })
+}
+
+fn start_job(api: web.Client, book: Str, branch: Str, sides: Str, max_sheets: Int) -> Job {
+  set_limits(api, branch, sides, max_sheets)
   api.post_json<Job>("/jobs", json.object().put("book", book).put("branch", branch).finish())
+}
+
+fn move(api: web.Client, job: Job, branch: Str, sides: Str) {
+  set_limits(api, branch, sides, 1_000)
+  moved = api.post_json<Job>("/jobs/{job.id}/move", json.object().put("branch", branch).finish())
+  check(moved == Job { ..job, branch }, "wrong moved job")
 }
 
 fn check(is_true: Bool, what: Literal) {
@@ -122,6 +132,9 @@ fn main() {
     titled.volumes.map(volume => volume.sheets) == List.filled(page_count, 11),
     "wrong titled volumes",
   )
+
+  move(api, thick, "helwan", "double")
+  move(api, titled, "zamalek", "single")
 
   _ = exec.stop(server, :kill, 0s)
   server = start()
@@ -156,6 +169,7 @@ fn main() {
   check(scattered.header("x-sheets") == odd_sheets, "wrong list of scattered sheets")
 
   check(api.get_json<Job>("/jobs/{thin.id}").volumes == thin.volumes, "the job has changed")
+  check(api.get_json<Job>("/jobs/{titled.id}").branch == "zamalek", "the move is lost")
   check(api.get_json<Saved>("/books/{book}").id == book, "the book is lost")
   _ = api.get("/jobs")
 
