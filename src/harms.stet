@@ -3,6 +3,7 @@
 import ./brf
 import ./download { PassageQuery, Source }
 import ./job { Job }
+import ./jobs
 import ./markers
 import ./paper { Sides }
 import ./print_pages
@@ -118,6 +119,29 @@ pub fn no_passage_sheet_is_swapped(
         == pages_on(second.span, second.limits.sides, sheet)
     }
   )
+}
+
+// A branch that has just taken a job over can always get the sheets that a volume still needs, and
+// gets none that the old branch finished. This is never called either.
+pub fn no_move_strands_a_job(
+  earlier: State,
+  job_id: Str,
+  branch: Str,
+  number: Int,
+) -> ProofOnly<Bool> {
+  claim result
+
+  var later = copy earlier
+  job = earlier.jobs.get(job_id) else return proof_only(true)
+  volume = job.volume(number) else return proof_only(true)
+
+  // allow(lost-edit): the move is only tried, to see what would be sent after it.
+  _ = jobs.move_job(edit later, job_id, branch) catch _ { return proof_only(true) }
+  rest = download.remaining(later, job_id, number) catch _ {
+    return proof_only(job.branch == branch)
+  }
+
+  proof_only(every index, is_good in volume.is_good { rest.sheets.has(index + 1) != is_good })
 }
 
 // The pages on a span's first sheets, without the blank sides.

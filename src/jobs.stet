@@ -150,7 +150,30 @@ fn move(caller: SignedIn<Text>, request: Request, id: Str, sent: Move) -> Respon
 }
 
 // Returns the job as it's saved.
-fn move_job(edit state: State, id: Str, branch: Str) -> Job {
+pub fn move_job(edit state: State, id: Str, branch: Str) -> Job {
+  // A job may always stay where it is, and may go to any branch that can emboss and bind it.
+  claim succeeds
+    == ((old state).jobs.row(id) is some(job)
+      and (job.branch == branch
+        or ((old state).branches.row(branch) is some(limits)
+          and (old state).books.row(job.book_id) is some(book)
+          and embosser.fits(book.format, limits)
+          and job.sides == limits.sides
+          and every volume in job.volumes { volume.is_good.size <= limits.max_sheets })))
+
+  // Only this job's branch changes. Its volumes, with their marks, are as they were.
+  claim identical(state, State { ..old state, jobs: state.jobs })
+  claim state.jobs.differs_only_at((old state).jobs, id)
+  claim if fails or (old state).jobs.row(id)?.branch == branch { identical(state, old state) }
+  claim if succeeds {
+    (old state).jobs.row(id) is some(earlier)
+      and state.jobs.row(id) == result
+      and result.branch == branch
+      and result.has_same_sheets(earlier)
+      and result.volumes == earlier.volumes
+      and result.created_at == earlier.created_at
+  }
+
   var job = error.found(state.jobs.get(id))
   if job.branch == branch { return job }
 

@@ -15,6 +15,7 @@ import ./books
 import ./branches
 import ./download
 import ./downloads
+import ./job
 import ./jobs
 import ./query_names
 import ./sheets
@@ -37,6 +38,9 @@ claim before downloads.reply(_) inside http.run_route {
 
 // Only an operator's report marks a sheet.
 claim never uses volume.Volume.report except [jobs.save_report]
+
+// Only a request to move a job changes its branch.
+claim never uses job.Job.move_to except [jobs.move]
 
 fn add_routes(edit router: http.Router<Text>) {
   accounts.add_routes(edit router)
