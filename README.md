@@ -4,7 +4,7 @@ An HTTP braille library. Transcribers upload books with their chapters and print
 each branch's paper and binder, it divides a book into balanced volumes, preferring chapter
 boundaries. Each volume can begin with title pages that give its number and print pages. Operators
 download volumes, passages by print page and replacement sheets, and an interrupted embosser gets
-exactly the sheets that it still needs.
+exactly the sheets that it still needs. If it has broken down, another branch can take the job over.
 
 ## Running it
 
@@ -40,6 +40,10 @@ api /jobs/$job/volumes/1/remaining -o rest.brf      # sheets 1 and 3: pages 1, 2
 
 api /jobs/$job/volumes/2/sheets/2 -o sheet.brf      # pages 9 and 10
 api "/books/$book/passage?branch=giza&from=2" -o passage.brf  # a blank front, then pages 4-6
+
+# The embosser breaks down, and another branch finishes the book.
+api /branches/maadi -X PUT --json '{"cells_per_line":42,"lines_per_page":27,"sides":"double","max_sheets":6}'
+api /jobs/$job/move --json '{"branch":"maadi"}'     # volume 1 still needs sheets 1 and 3
 
 # In later jobs, each volume begins with a title sheet.
 api /books/$book/title-pages -X PUT --json '{"braille":"V {volume} OF {volumes}\r\nP {from}-{to}\r\n"}'
@@ -89,6 +93,8 @@ A transcriber may do all that an operator may, and a librarian all that a transc
 - **Downloads** refuse a query name that they don't take, with 400 `unknown_name` and that name as
   the `field`. A passage takes the five above, in lower case, and a job's downloads take none. Other
   routes ignore such a name.
+- **A move** doesn't divide the book again. So the new branch has to fit the book's format, emboss
+  the same number of sides and bind the job's thickest volume, or the move gets 409.
 - **Searches** find any part of a title, in any case and any digits, with or without its hamzas and
   vowel marks. So الف ليله finds ألف ليلة وليلة. NOTES.md says which letters count as the same.
 - **Lists** take `limit`, and `from`, which is the `next` of the reply before.
@@ -131,7 +137,7 @@ A transcriber may do all that an operator may, and a librarian all that a transc
   nothing else. Those sheets are all of the volume's, exactly the ones still needed, or exactly the
   ones listed.
 - A sheet has the same front and back whichever others are sent with it, for as long as its job
-  lasts, and whatever happens to its branch's limits or its book's title pages.
+  lasts, wherever it's moved, and whatever happens to its branch's limits or its book's title pages.
 - No file is made for a branch whose lines or pages are smaller than the book's format, or from a
   job whose branch now embosses a different number of sides. A volume that's now too thick is only
   sent as replacements, though those may list all of its sheets. Nothing else refuses a volume that
@@ -146,6 +152,14 @@ A transcriber may do all that an operator may, and a librarian all that a transc
 - A list such as `3,7-9,20-` is read as exactly the sheets that it names, and a list that the
   library writes reads back as the same sheets.
 
+**Moves**
+- A job is moved exactly if it and the branch exist, and that branch fits its book, embosses the
+  same number of sides and can bind each volume. It may always stay where it is.
+- A move changes that job's branch, and nothing else in it or in any other job. One that's refused,
+  or is to the same branch, changes nothing.
+- Straight after a move to another branch, each volume's remaining sheets can be downloaded, and
+  they're exactly the ones that it needed before.
+
 **Searches**
 - A title matches if it has the words as they were typed, apart from case, the spaces around them,
   and whether a letter was one character or two. Listing the books that match is only tested.
@@ -154,9 +168,10 @@ A transcriber may do all that an operator may, and a librarian all that a transc
 - A book is added and removed whole, and only its title pages ever change. Only its uploader or a
   librarian changes those, or removes it. Its pages fit its format, and its chapters and print pages
   are in order.
-- A job keeps its book, its branch, its volumes, and the title pages that its book had when it
-  began, or none. The volumes cover the book, have one mark for each sheet, and with their title
-  sheets were within the branch's binding limit when the job began.
+- A job keeps its book, its volumes, and the title pages that its book had when it began, or none.
+  The volumes cover the book, have one mark for each sheet, and with their title sheets were within
+  the branch's binding limit when the job began there or was moved there.
+- A job is at one branch, which exists. No change both moves a job and alters its marks.
 - While any of a job's sheets stands as embossed, nobody but a librarian removes it.
 
 ## Where the proofs stop
@@ -177,10 +192,11 @@ That only a librarian changes a branch, and that an operator can't add or remove
 
 ## What's only tested
 
-- The whole server, against a model of a job whose branch's limits and book's title pages change,
-  and against an embosser that's interrupted at random.
+- The whole server, against a model of a job that moves and whose branch's limits and book's title
+  pages change, and against an embosser that's interrupted at random.
 - The fields for a spine's label, and that a book's title pages are shown as they were set.
 - That any of the staff may remove a job that needs all of its sheets, and a librarian any job.
-- Accounts and each route's roles, and the lists of books, jobs and branches.
+- Accounts and each route's roles, and the lists of books, jobs and branches. That includes where a
+  moved job is listed.
 - Requests made at the same time, retries, crashes and disk faults, and a book of 10,000 pages with
   ten title pages and 20,000 labels.
