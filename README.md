@@ -107,35 +107,40 @@ A transcriber may do all that an operator may, and a librarian all that a transc
 ## What's proved
 
 **Uploads**
-- A file is accepted exactly if it has 1 to 10,000 pages of ASCII braille that fit its format, with
-  no carriage return inside a line, and its chapters and print pages are in the book and in order,
-  with no print page twice. Its pages are stored byte for byte, apart from the form feeds and the
-  file's ending.
+- Within the sizes that NOTES.md gives, an upload is accepted exactly if both of these hold:
+  - It has 1 to 10,000 pages of ASCII braille that fit its format, with no carriage return inside a
+    line.
+  - Its chapters and print pages are in the book and in order, with no print page twice.
+- Its pages are stored byte for byte, apart from the form feeds and the file's ending.
 
 **Title pages**
 - Title pages that are accepted fit the book's format in every volume of every job. Which ones are
   refused, and with which field, is only tested.
 - They're sent as they were set, apart from their markers. Those give the volume's own number, how
-  many its job has, and the first and last print pages on its pages, each as its label or else its
-  digits. If it has none, a line with `{from}` or `{to}` has no cells.
-- A passage has none.
+  many volumes there are, and its first and last print pages.
+- A print page is sent as its label, or else as its digits. In a volume with no print pages, a line
+  with `{from}` or `{to}` has no cells.
+- A passage has no title pages.
 
 **Volumes**
-- Every book can be divided, at any limits. It gets the fewest volumes that can be bound, each
-  within a quarter of the average, rounded outward to a sheet. No other allowed division ends fewer
-  volumes inside a chapter, or as few and is more even.
-- A job starts exactly if its book and branch exist, the book fits the branch's paper, and its title
-  pages leave a sheet. It's saved with that division for the limit less its title sheets, and with
-  every sheet still needed.
+- A job starts exactly if its book and branch exist, the book fits the branch's paper, and the
+  binding limit leaves a sheet for the book after its title sheets. It starts with every sheet still
+  needed.
+- It gets the fewest volumes that can be bound with their title sheets. Not counting those sheets,
+  each volume is within a quarter of the average, rounded outward to a sheet. Only a chapter may
+  start a volume on the back of a sheet.
+- Of the divisions that keep those rules, it gets one that ends the fewest volumes inside a chapter,
+  and of those, the most even.
 - After their title sheets, a job's volumes have every page of its book once, in order, and are
   otherwise blank. On double-sided paper, odd pages are fronts.
 
 **Downloads and reports**
 - No download is sent if its query has a name that isn't one of its options. The rest of this list
   is about requests that have no such name.
-- A download's body is the stored pages of its sheets, unchanged but for a title page's markers, and
-  nothing else. Those sheets are all of the volume's, exactly the ones still needed, or exactly the
-  ones listed.
+- A download has exactly the sheets that were asked for: the whole volume, the ones still needed, or
+  the ones listed.
+- Its pages are the stored ones, unchanged but for a title page's markers. All that's added is a
+  form feed after each side, and an empty line on a blank side.
 - A sheet has the same front and back whichever others are sent with it, for as long as its job
   lasts, wherever it's moved, and whatever happens to its branch's limits or its book's title pages.
 - No file is made for a branch whose lines or pages are smaller than the book's format, or from a
@@ -148,7 +153,7 @@ A transcriber may do all that an operator may, and a librarian all that a transc
 - Asking again for some of a passage's sheets gets the same pages or a refusal, whatever happens to
   the branch.
 - A report is accepted exactly if its lists are of that volume's sheets. It marks those sheets and
-  no others, and no other route marks one as embossed.
+  no others.
 - A list such as `3,7-9,20-` is read as exactly the sheets that it names, and a list that the
   library writes reads back as the same sheets.
 
@@ -165,13 +170,15 @@ A transcriber may do all that an operator may, and a librarian all that a transc
   and whether a letter was one character or two. Listing the books that match is only tested.
 
 **Saved data, for every route**
-- A book is added and removed whole, and only its title pages ever change. Only its uploader or a
-  librarian changes those, or removes it. Its pages fit its format, and its chapters and print pages
-  are in order.
+- A book is added and removed whole, and only its title pages ever change. Its pages fit its format,
+  and its chapters and print pages are in order.
+- Only a book's uploader or a librarian changes its title pages or removes it. What's proved is that
+  no route skips the check for this. That the check lets just those people through is only tested.
 - A job keeps its book, its volumes, and the title pages that its book had when it began, or none.
-  The volumes cover the book, have one mark for each sheet, and with their title sheets were within
-  the branch's binding limit when the job began there or was moved there.
-- A job is at one branch, which exists. No change both moves a job and alters its marks.
+- Its volumes cover the book, and each sheet is marked as either embossed or needed.
+- A job is at one branch, which exists. When it began there or was moved there, the branch could
+  bind each volume with its title sheets.
+- No change both moves a job and alters its marks.
 - While any of a job's sheets stands as embossed, nobody but a librarian removes it.
 
 ## Where the proofs stop
@@ -179,12 +186,16 @@ A transcriber may do all that an operator may, and a librarian all that a transc
 - Apart from a download's query names, they begin after a request's fields are read. They end at a
   download's body. Each handler's few lines that pass the fields on are only tested, as are headers
   such as `x-sheets`, JSON replies, and which error a refusal gives.
-- Apart from the division's, they're about calls that don't panic or run past a request's limits.
-- That nothing but a report turns an embossed sheet back into a needed one is only tested.
-- Which print page numbers count as the same, however they were typed, is only tested. So is which
-  other spellings a search finds, and that it finds no more.
-- They take Stet's store on trust, and start from an empty library. A job's volumes and marks are
-  checked against each other as it's loaded, but nothing else checks the rows that are already saved.
+- They're about requests that don't panic or run past the server's limits. Dividing a book is proved
+  never to panic, and always to find a division.
+- That no route but a report marks a sheet, as embossed or as needed again, is only tested.
+- Reading a print page's number is only tested: which numbers count as the same, and which digit a
+  title page gives for an Arabic or Persian one.
+- Which other spellings a search finds, and that it finds no more, is only tested.
+- They take Stet's store on trust. They also trust Stet to say when two texts differ only in case,
+  or in how a letter was typed.
+- They start from an empty library. A job's volumes and marks are checked against each other as it's
+  loaded, but nothing else checks the rows that are already saved.
 
 ## What's only checked on every change
 
