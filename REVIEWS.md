@@ -44,3 +44,53 @@ So README.md now says that these are only tested:
 - Who may change a book. The slip let any transcriber but its uploader do so.
 - That no route but a report marks a sheet. The slip marked one on a move to the same branch.
 - The value of an Arabic digit on a title page. The slip read ٣ as 6.
+
+## 2027-01-09, at bcd6ea0: no bug found
+
+A second review, of what the one above didn't try. Its seven cases are still open.
+
+### For the owner to decide
+Each of these was seen in the built server. An owner could fairly accept them, so none counts as a
+bug.
+
+1. **A spoiled sheet that's given in a report's query is lost.** For a volume of three sheets,
+   `POST …/reports?spoiled=2` with the body `{"embossed":"1-3"}` gets 200. Nothing is then needed,
+   and `remaining` gets 204. README.md says that only downloads refuse such a name. A wrong name in
+   the body, such as `spoilt`, is refused.
+2. **A download's options are ignored if they're sent as its body.** `curl -X GET -d to=6` on
+   `passage?branch=giza&from=1` sends only print page 1, and `-d sheets=2` on a volume sends all of
+   it. Both get 200. README.md puts options in the query, but rule 8 could be read to cover these.
+3. **Copying the data folder of a busy server doesn't make a backup.** I took nine copies with
+   `cp -a` during heavy uploads and removals, and the server refused to start from any of them. Its
+   log says at startup to use `stet deploy backup`, but README.md says nothing about backups.
+4. **Arabic titles of the same length get the same file name in curl.** With `curl -OJ`, the first
+   volumes of الأيام and اللصوص are both `______ - volume 1.brf`, and curl refuses to save the
+   second. The header's `filename*` has the right title, for clients that read it.
+5. **A stray byte at either end of a book becomes a page.** A form feed before the first page makes
+   an empty page 1, so the transcriber's fronts become backs, and each chapter's `page` is one out
+   unless they counted it. A space after the last form feed adds a last page. Only `pages` shows it.
+6. **A forgotten password costs a transcriber their books.** No route resets a password or changes a
+   role, so a librarian has to remove the person and add them again. They then get 403 for removing
+   a book that they uploaded.
+7. **A list of sheets can't be in Arabic digits.** `sheets/٢` gets 400, though `from=٢` works.
+8. **A retry of `POST /staff` with its key gets 409 `already_done`,** and not the first reply.
+   README.md gives that answer only for replies of over 1 MiB. The person is added once.
+
+### What I tried
+- A library of 3,000 books and 1.8 million pages, killed and restarted before and after removing 441
+  of them. Every book came back byte for byte. The same with 1,000 books in 256 MB of memory.
+- 25 kills during about 10,000 uploads and removals, with the books' pages going to disk. No book
+  that had been confirmed was lost or changed, and none that had been removed came back.
+- 60,000 books and 100,000 jobs, walking their lists with and without filters, and removing jobs
+  between two pages. Nothing was missed or repeated, and the slowest search took 0.11 s.
+- Flipped bits in the journal and the files of pages, and files that were removed, swapped or cut
+  short, some while in use. The server refused to start, gave 500 or 503, or sent the right bytes.
+- A limit on file size, in place of a full disk. Uploads got 507, and the earlier ones were kept.
+- 24 uploads of 10,000 pages at once in 256 MB. Most got 500, 503 or 507, and the server stayed up
+  with just the ones that it had confirmed.
+- An upload that took a minute to arrive, reports that were cut off, and a download uploaded again.
+- BRF files with a byte order mark, tabs, NULs, odd line ends, two Ctrl-Zs or no form feeds.
+- Titles and print pages with quotes, slashes and line ends, in a download's file name. `Range`,
+  `HEAD`, repeated JSON keys, and Arabic names and passwords. No password is in the log or the data.
+
+I didn't try setting the clock back, or check what README.md calls proved.
