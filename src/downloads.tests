@@ -1,9 +1,9 @@
 import json
 import sim
 import tasks
-import server/scenarios { Reply, anonymous, kill, start }
+import server/scenarios { anonymous, kill, start }
 import ./scenes {
-  book_json, job_json, librarian, limits_json, sample_job, sides_in, ten_page_job, with_server,
+  book_json, job_json, librarian, limits_json, sample_job, sides_in, ten_page_job, unknown_name, with_server,
 }
 
 with scenarios
@@ -204,12 +204,6 @@ test "a title or a print page's number can't spoil a download's headers" {
     file = huda.get("/books/{id}/passage?branch=giza&from={odd.percent_encode()}")
     expect sides_in(file) == "P1 P2" and file.header("x-sheets") == "1"
   })
-}
-
-// Returns the name for which a download was refused.
-fn unknown_name(refusal: Reply) -> Text {
-  expect refusal.status() == 400 and refusal.text_at("error") == "unknown_name"
-  refusal.text_at("field")
 }
 
 test "a passage refuses a query name that it doesn't take" {

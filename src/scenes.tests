@@ -64,13 +64,23 @@ pub fn sample_job(by: TestClient) -> Text {
 // braille page starts the print page of its number.
 pub fn ten_page_job(by: TestClient) -> Text {
   _ = by.put("/branches/giza", limits_json("double", 3))
-  listed = List.filled_by(10, i => {
+  book_id = by.post("/books", book_json("Miramar", 10, [1, 7], one_to_a_page(10))).text_at("id")
+  "/jobs/{by.post("/jobs", job_json(book_id, "giza")).text_at("id")}"
+}
+
+// Like `ten_page_job`, but there's one volume, of pages 1 to 6, at a limit of 4 sheets.
+pub fn six_page_job(by: TestClient) -> Text {
+  _ = by.put("/branches/giza", limits_json("double", 4))
+  book_id = by.post("/books", book_json("Miramar", 6, [], one_to_a_page(6))).text_at("id")
+  "/jobs/{by.post("/jobs", job_json(book_id, "giza")).text_at("id")}"
+}
+
+fn one_to_a_page(page_count: Int) -> Text {
+  listed = List.filled_by(page_count, i => {
     json.object().put("number", "{i + 1}").put("page", i + 1).put("at_top", true).finish()
   })
 
-  upload = book_json("Miramar", 10, [1, 7], ",\"print_pages\":[{listed.join(",")}]")
-  book_id = by.post("/books", upload).text_at("id")
-  "/jobs/{by.post("/jobs", job_json(book_id, "giza")).text_at("id")}"
+  ",\"print_pages\":[{listed.join(",")}]"
 }
 
 // Uploads a book of ten pages, with the chapters One at page 1 and Two at `second_chapter`, and
@@ -108,4 +118,10 @@ pub fn sides_in(file: Reply) -> Text {
     .split('\u{c}')
     .map(side => if side == "\r\n" { "-" } else { side.trim() })
     .join(" ")
+}
+
+// Returns the name for which a request was refused.
+pub fn unknown_name(refusal: Reply) -> Text {
+  expect refusal.status() == 400 and refusal.text_at("error") == "unknown_name"
+  refusal.text_at("field")
 }
