@@ -42,13 +42,26 @@ claim never uses volume.Volume.report except [jobs.save_report]
 // Only a request to move a job changes its branch.
 claim never uses job.Job.move_to except [jobs.move]
 
+// A new route that saves anything has to keep add_library_routes' claims, unless it's for accounts.
+claim never uses saved_state.Database.write except [accounts.add_routes, add_library_routes]
+
 fn add_routes(edit router: http.Router<Text>) {
   accounts.add_routes(edit router)
+  add_library_routes(edit router)
+  router.health("/healthz", () => true)
+}
+
+fn add_library_routes(edit router: http.Router<Text>) {
+  // No change is made until its query is known to have no names.
+  claim never uses saved_state.Database.change except [saved_state.Database.write]
+  claim before saved_state.Database.write {
+    any query_names.check(_, known) returned _ { known.is_empty() }
+  }
+
   books.add_routes(edit router)
   branches.add_routes(edit router)
   downloads.add_routes(edit router)
   jobs.add_routes(edit router)
-  router.health("/healthz", () => true)
 }
 
 fn sign_in(request: http.SignInRequest) -> auth.SignIn<Text> {

@@ -1,7 +1,8 @@
 // No download or change is carried out with an option ignored.
-import server/scenarios { anonymous }
+import server/scenarios { TestClient, anonymous }
 import ./scenes {
-  job_json, librarian, limits_json, sides_in, six_page_job, unknown_name, with_server,
+  book_json, job_json, librarian, limits_json, person_json, set_title, sides_in, six_page_job,
+  unknown_name, upload_ayam, with_server,
 }
 
 with scenarios
@@ -34,5 +35,72 @@ test "a job or a branch isn't changed by a request with a query" {
     another = job_json(huda.get(job).text_at("book"), "giza")
     expect unknown_name(huda.post("/jobs?copies=2", another)) == "copies"
     expect huda.get("/jobs?sort=old").int_at("jobs.size") == 1
+  })
+}
+
+// A request that succeeds as it is.
+data Change { method: Text, path: Text, body: Text = "" }
+
+// Returns one for each route that changes a book, a branch or a job, to be sent in this order.
+fn every_change(by: TestClient) -> List<Change> {
+  job = six_page_job(by)
+  book_id = by.get(job).text_at("book")
+  _ = set_title(by, book_id, "T")
+  [
+    Change { method: "PUT", path: "/branches/maadi", body: limits_json("double", 9) },
+    Change { method: "POST", path: "{job}/volumes/1/reports", body: `{"embossed":"1"}` },
+    Change { method: "POST", path: "{job}/move", body: `{"branch":"maadi"}` },
+    Change { method: "DELETE", path: job },
+    Change { method: "PUT", path: "/books/{book_id}/title-pages", body: `{"braille":"U"}` },
+    Change { method: "DELETE", path: "/books/{book_id}/title-pages" },
+    Change { method: "POST", path: "/books", body: book_json("Adrift on the Nile", 1) },
+    Change { method: "DELETE", path: "/books/{book_id}" },
+    Change { method: "POST", path: "/jobs", body: job_json(upload_ayam(by), "giza") },
+  ]
+}
+
+// What the library shows of its branches, books and jobs.
+fn snapshot(client: TestClient) -> List<Text> {
+  first_book = "/books/{client.get("/books").text_at("books.0.id")}"
+  ["/branches", "/books", "/jobs", first_book].map(path => client.get(path).body)
+}
+
+type Name = Text where 1 <= it.size <= 40
+
+test "a change with any query name is refused for the first, whatever its body" (
+  name: Name,
+  value: Name?,
+) {
+  set_time_limit(2m)
+  query = name.percent_encode() + if value is some(text) { "={text.percent_encode()}" } else { "" }
+  with_server(() => {
+    huda = librarian()
+    for change in every_change(huda) {
+      (method, path, earlier) = (change.method, change.path, snapshot(huda))
+      for body in [change.body[..], "", `{"other":1}`] {
+        expect unknown_name(huda.call(method, "{path}?{query}", body)) == name
+      }
+
+      expect unknown_name(huda.call(method, "{path}?&{query}&id=1", change.body)) == name
+      expect anonymous().call(method, "{path}?{query}", change.body).status() == 401
+      expect snapshot(huda) == earlier
+
+      expect huda.call(method, "{path}?", change.body).status() is 200 | 201 | 204
+      expect snapshot(huda) != earlier
+    }
+  })
+}
+
+test "lookups and accounts ignore a query name that they don't take" {
+  with_server(() => {
+    huda = librarian()
+    job = six_page_job(huda)
+    book = "/books/{huda.get(job).text_at("book")}"
+    for path in ["/branches", "/books", book[..], "/jobs", job[..], "/staff"] {
+      expect huda.get("{path}?x=1").body == huda.get(path).body
+    }
+
+    omar = huda.post("/staff?x=1", person_json("omar", "operator")).text_at("id")
+    expect huda.delete("/staff/{omar}?x=1").status() == 204
   })
 }
