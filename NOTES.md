@@ -19,7 +19,8 @@
 6. I'm never sent a book that's too wide or too long for my embosser's paper, or a title page that
    overflows it.
 7. A passage has all of the print pages that I asked for.
-8. A download is never sent with one of my options ignored.
+8. A download, or a change to a book, a branch or a job, is never carried out with one of my options
+   ignored.
 9. Only a librarian can remove a job that has an embossed sheet.
 10. A search finds every title that has my words as I typed them, whatever else it allows for.
 11. A title page tells the truth about its volume's number, how many volumes there are, and its
@@ -70,8 +71,11 @@
   again, and one that was spoiled in between is left out of the remaining sheets.
 - Sheets are sent in order and once each, however they were listed. A download's path may have
   4,096 bytes, and its query and headers 32 KiB, so a longer list of sheets takes two downloads.
-- A download's query names are checked before their values, and before its job or book is looked up.
-  An option that's given twice is refused.
+- The query names of a download or a change are checked before their values and its body, and before
+  its job or book is looked up. An option that's given twice is refused.
+- Some refusals come before those checks: 401, 403 for a role that can't use the route, 404 for a
+  path that can't be one of the route's, and 413 for a body of over 64 KiB (16 MiB for an upload or
+  title pages).
 - If a branch's limits change, its jobs keep their volumes. Their downloads are refused while the
   book doesn't fit, or the branch embosses a different number of sides. A volume that's now too
   thick is refused whole or as remaining sheets, but its replacements are still sent, since it may

@@ -90,9 +90,10 @@ A transcriber may do all that an operator may, and a librarian all that a transc
   title sheets are its first, and count as any other does. A download's `x-sheets` header says which
   ones it has, and those are the numbers to report. `x-sides` says how to set the embosser. To get
   some of a passage's `sheets` again, give its `x-sides` as `sides`.
-- **Downloads** refuse a query name that they don't take, with 400 `unknown_name` and that name as
-  the `field`. A passage takes the five above, in lower case, and a job's downloads take none. Other
-  routes ignore such a name.
+- **Downloads and changes** refuse a query name that they don't take, with 400 `unknown_name` and
+  the first such name as the `field`. A change is any request to add, change or remove a book, its
+  title pages, a branch or a job, including a report or a move. A passage takes the five names
+  above, in lower case, and the rest take none. Other routes ignore such a name.
 - **A move** doesn't divide the book again. So the new branch has to fit the book's format, emboss
   the same number of sides and bind the job's thickest volume, or the move gets 409.
 - **Searches** find any part of a title, in any case and any digits, with or without its hamzas and
@@ -105,6 +106,10 @@ A transcriber may do all that an operator may, and a librarian all that a transc
   409, with `too_wide`, `too_long`, `too_thick` or `sides_changed`.
 
 ## What's proved
+
+**Options**
+- No download is sent, and no book, branch or job is changed, if the request's query has a name that
+  isn't one of its options. The lists below are about requests that have no such name.
 
 **Uploads**
 - Within the sizes that NOTES.md gives, an upload is accepted exactly if both of these hold:
@@ -135,8 +140,6 @@ A transcriber may do all that an operator may, and a librarian all that a transc
   otherwise blank. On double-sided paper, odd pages are fronts.
 
 **Downloads and reports**
-- No download is sent if its query has a name that isn't one of its options. The rest of this list
-  is about requests that have no such name.
 - A download has exactly the sheets that were asked for: the whole volume, the ones still needed, or
   the ones listed.
 - Its pages are the stored ones, unchanged but for a title page's markers. All that's added is a
@@ -183,7 +186,7 @@ A transcriber may do all that an operator may, and a librarian all that a transc
 
 ## Where the proofs stop
 
-- Apart from a download's query names, they begin after a request's fields are read. They end at a
+- Apart from a query's names, they begin after a request's fields are read. They end at a
   download's body. Each handler's few lines that pass the fields on are only tested, as are headers
   such as `x-sheets`, JSON replies, and which error a refusal gives.
 - They're about requests that don't panic or run past the server's limits. Dividing a book is proved

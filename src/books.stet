@@ -11,6 +11,7 @@ import ./manuscript { Manuscript }
 import ./paging { Paging }
 import ./paper { Format, max_pages }
 import ./print_pages { PrintPage }
+import ./query_names
 import ./state { State, database }
 import ./title_pages { Draft, Template, TitlePages }
 import ./title_search { TitleSearch }
@@ -52,7 +53,9 @@ data Upload is Json {
   print_pages: PrintPages = [],
 }
 
-fn upload(by: Transcriber, request: Request, new: Upload) -> Response {
+fn upload(by: Transcriber, request: Request, sent: http.Later<Upload>) -> Response {
+  query_names.check(request, [])
+  new = sent.read()
   contents = Contents { chapters: new.chapters, print_pages: new.print_pages }
   manuscript = request.compute(() => Frozen.of(Manuscript(new.braille, new.format, contents)))
 
@@ -93,6 +96,7 @@ fn show(_: SignedIn<Text>, request: Request, id: Str) -> Details {
 
 // A job needs its book for as long as it may need a replacement sheet.
 fn remove(by: Transcriber, request: Request, id: Str) -> Response {
+  query_names.check(request, [])
   database.write(request, by.caller, (state, tx) => {
     _ = book_to_change(state, tx, id)
     if state.has_jobs(id) {
@@ -104,7 +108,14 @@ fn remove(by: Transcriber, request: Request, id: Str) -> Response {
   })
 }
 
-fn set_title_pages(by: Transcriber, request: Request, id: Str, draft: Draft) -> Response {
+fn set_title_pages(
+  by: Transcriber,
+  request: Request,
+  id: Str,
+  sent: http.Later<Draft>,
+) -> Response {
+  query_names.check(request, [])
+  draft = sent.read()
   database.write(request, by.caller, (state, tx) => {
     book = book_to_change(state, tx, id)
     template = Template(draft, book, state.contents_of(id).print_pages)
@@ -114,6 +125,7 @@ fn set_title_pages(by: Transcriber, request: Request, id: Str, draft: Draft) -> 
 }
 
 fn remove_title_pages(by: Transcriber, request: Request, id: Str) -> Response {
+  query_names.check(request, [])
   database.write(request, by.caller, (state, tx) => {
     _ = book_to_change(state, tx, id)
     state.title_pages.remove(id)

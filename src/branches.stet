@@ -5,12 +5,11 @@ import server/verbs { Verbs }
 import ./access { Librarian }
 import ./paging { Paging }
 import ./paper { Limits }
+import ./query_names
 import ./state { database }
 
 pub fn add_routes(edit router: http.Router<Text>) {
   router.read("GET /branches", list)
-
-  // allow(mass-assignment): a librarian sets all of the limits.
   router.write("PUT /branches/:name", save)
 }
 
@@ -20,7 +19,11 @@ pub type BranchName = Text where 1 <= it.size <= 60 and it.bytes.all(b => name_c
 
 data BranchReply is Json { name: Text, limits: Limits }
 
-fn save(by: Librarian, request: Request, name: BranchName, limits: Limits) -> Response {
+fn save(by: Librarian, request: Request, name: BranchName, sent: http.Later<Limits>) -> Response {
+  query_names.check(request, [])
+
+  // allow(mass-assignment): a librarian sets all of the limits.
+  limits = sent.read()
   database.write(request, by.caller, (state, _) => {
     status: u16 = if state.branches.has(name) { 200 } else { 201 }
     state.branches.put(name, limits)

@@ -3,7 +3,8 @@ import sim
 import tasks
 import server/scenarios { anonymous, kill, start }
 import ./scenes {
-  book_json, job_json, librarian, limits_json, sample_job, sides_in, ten_page_job, unknown_name, with_server,
+  book_json, job_json, librarian, limits_json, sample_job, sides_in, ten_page_job, unknown_name,
+  with_server,
 }
 
 with scenarios
@@ -234,11 +235,11 @@ test "a job's downloads refuse every query name" {
     expect unknown_name(huda.get("{volume}/sheets/2?sides=single")) == "sides"
     expect sides_in(huda.get("{volume}?")) == "P1 P2 P3 P4 P5 P6"
 
-    // Other routes ignore one.
-    expect huda.post("{volume}/reports?sheets=2", `{"embossed":"1-3"}`).status() == 200
+    // Lists ignore one.
     expect huda.get("/books?too=6").status() == 200 and huda.get("/jobs?too=6").status() == 200
 
     // It's refused even if there's nothing left to send.
+    expect huda.post("{volume}/reports", `{"embossed":"1-3"}`).status() == 200
     expect unknown_name(huda.get("{volume}/remaining?sheets=2")) == "sheets"
   })
 }

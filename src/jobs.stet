@@ -11,6 +11,7 @@ import ./job { Job }
 import ./paging { Paging }
 import ./paper { Sides }
 import ./print_pages
+import ./query_names
 import ./sheet_list { is_list, names }
 import ./state { database, State }
 import ./title_pages
@@ -90,7 +91,9 @@ fn details(state: State, id: Str, job: Job) -> Details {
 
 data NewJob is Json { book: Text, branch: Text }
 
-fn create(caller: SignedIn<Text>, request: Request, new: NewJob) -> Response {
+fn create(caller: SignedIn<Text>, request: Request, sent: http.Later<NewJob>) -> Response {
+  query_names.check(request, [])
+  new = sent.read()
   database.write(request, caller, (state, tx) => {
     id = tx.new_id()
     job = start_job(edit state, id, new, tx.now)
@@ -142,9 +145,11 @@ fn start_job(edit state: State, id: Str, new: NewJob, now: Moment) -> Job {
 
 data Move is Json { branch: Text }
 
-fn move(caller: SignedIn<Text>, request: Request, id: Str, sent: Move) -> Response {
+fn move(caller: SignedIn<Text>, request: Request, id: Str, sent: http.Later<Move>) -> Response {
+  query_names.check(request, [])
+  branch = sent.read().branch
   database.write(request, caller, (state, _) => {
-    job = move_job(edit state, id, sent.branch)
+    job = move_job(edit state, id, branch)
     http.json_of(200, details(state, id, job))
   })
 }
@@ -197,10 +202,12 @@ fn report(
   request: Request,
   id: Str,
   number: Int,
-  sent: Report,
+  sent: http.Later<Report>,
 ) -> Response {
+  query_names.check(request, [])
+  lists = sent.read()
   database.write(request, caller, (state, _) => {
-    http.json_of(200, volume_reply(number, save_report(edit state, id, number, sent)))
+    http.json_of(200, volume_reply(number, save_report(edit state, id, number, lists)))
   })
 }
 
@@ -261,6 +268,7 @@ fn list(_: SignedIn<Text>, request: Request, search: Search, paging: Paging) -> 
 }
 
 fn remove(caller: SignedIn<Text>, request: Request, id: Str) -> Response {
+  query_names.check(request, [])
   database.write(request, caller, (state, tx) => {
     job = error.found(state.jobs.get(id))
     if not access.may_remove_job(tx.role, job) {

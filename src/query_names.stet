@@ -1,4 +1,5 @@
 // The server library drops a query's unknown names, so a route that can't afford that checks them.
+// It takes its other inputs as `http.Later`, so that a name is said before any fault in those.
 import error
 import url
 import server/http { Request }
