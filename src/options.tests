@@ -1,8 +1,8 @@
 // No download or change is carried out with an option ignored.
 import server/scenarios { TestClient, anonymous }
 import ./scenes {
-  book_json, job_json, librarian, limits_json, person_json, set_title, sides_in, six_page_job,
-  unknown_name, upload_ayam, with_server,
+  book_json, field_at_fault, job_json, librarian, limits_json, person_json, set_title, sides_in,
+  six_page_job, unknown_name, upload_ayam, with_server,
 }
 
 with scenarios
@@ -102,5 +102,25 @@ test "lookups and accounts ignore a query name that they don't take" {
 
     omar = huda.post("/staff?x=1", person_json("omar", "operator")).text_at("id")
     expect huda.delete("/staff/{omar}?x=1").status() == 204
+  })
+}
+
+test "a download or a removal with its options in a body is refused" {
+  with_server(() => {
+    huda = librarian()
+    job = six_page_job(huda)
+    passage = "/books/{huda.get(job).text_at("book")}/passage?branch=giza&from=1"
+    expect field_at_fault(huda.call("GET", passage, "to=6", :form)) == "body"
+
+    volume = "{job}/volumes/1"
+    for part in ["", "/remaining", "/sheets/1"] {
+      expect field_at_fault(huda.call("GET", volume + part, `{"sheets":"2"}`)) == "body"
+    }
+
+    expect field_at_fault(huda.call("DELETE", job, `{"volume":2}`)) == "body"
+    expect huda.get(job).status() == 200
+
+    expect unknown_name(huda.call("GET", "{volume}?x=1", `{"sheets":"2"}`)) == "x"
+    expect sides_in(huda.with_header("content-length", "0").get(volume)) == "P1 P2 P3 P4 P5 P6"
   })
 }

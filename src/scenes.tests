@@ -120,6 +120,12 @@ pub fn sides_in(file: Reply) -> Text {
     .join(" ")
 }
 
+// Returns the field for which a request was refused.
+pub fn field_at_fault(refusal: Reply) -> Text {
+  expect refusal.status() == 400
+  refusal.text_at("field")
+}
+
 // Returns the name for which a request was refused.
 pub fn unknown_name(refusal: Reply) -> Text {
   expect refusal.status() == 400 and refusal.text_at("error") == "unknown_name"
