@@ -58,10 +58,19 @@ fn add_library_routes(edit router: http.Router<Text>) {
     any query_names.check(_, known) returned _ { known.is_empty() }
   }
 
+  // No body is ignored. A change reads its own as JSON, which refuses an unknown field. Any other
+  // change, and any download, waits until the body is known to have no bytes.
+  claim before saved_state.Database.write { http.Later.read returned _ or had_no_body() }
+  claim before downloads.reply { had_no_body() }
+
   books.add_routes(edit router)
   branches.add_routes(edit router)
   downloads.add_routes(edit router)
   jobs.add_routes(edit router)
+}
+
+spec fn had_no_body() -> Bool {
+  any http.Sent.body(_) returned body { body.is_empty() }
 }
 
 fn sign_in(request: http.SignInRequest) -> auth.SignIn<Text> {

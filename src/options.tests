@@ -1,8 +1,8 @@
 // No download or change is carried out with an option ignored.
-import server/scenarios { TestClient, anonymous }
+import server/scenarios { Reply, TestClient, anonymous }
 import ./scenes {
   book_json, field_at_fault, job_json, librarian, limits_json, person_json, set_title, sides_in,
-  six_page_job, unknown_name, upload_ayam, with_server,
+  six_page_job, try_log_in, unknown_name, upload_ayam, with_server,
 }
 
 with scenarios
@@ -91,17 +91,17 @@ test "a change with any query name is refused for the first, whatever its body" 
   })
 }
 
-test "lookups and accounts ignore a query name that they don't take" {
+test "lookups and accounts ignore a query name or a body that they don't take" {
   with_server(() => {
     huda = librarian()
     job = six_page_job(huda)
     book = "/books/{huda.get(job).text_at("book")}"
     for path in ["/branches", "/books", book[..], "/jobs", job[..], "/staff"] {
-      expect huda.get("{path}?x=1").body == huda.get(path).body
+      expect huda.call("GET", "{path}?x=1", "y=2", :form).body == huda.get(path).body
     }
 
     omar = huda.post("/staff?x=1", person_json("omar", "operator")).text_at("id")
-    expect huda.delete("/staff/{omar}?x=1").status() == 204
+    expect huda.call("DELETE", "/staff/{omar}?x=1", "y=2", :form).status() == 204
   })
 }
 
@@ -122,5 +122,52 @@ test "a download or a removal with its options in a body is refused" {
 
     expect unknown_name(huda.call("GET", "{volume}?x=1", `{"sheets":"2"}`)) == "x"
     expect sides_in(huda.with_header("content-length", "0").get(volume)) == "P1 P2 P3 P4 P5 P6"
+  })
+}
+
+// Such a body doesn't say beforehand whether it has any bytes.
+fn send_in_chunks(token: Str, method: Str, path: Str, chunks: Str) -> Reply {
+  headers = "host: 127.0.0.1\r\nauthorization: Bearer {token}\r\ntransfer-encoding: chunked\r\n"
+  scenarios.write("raw", "{method} {path} HTTP/1.1\r\n{headers}\r\n{chunks}0\r\n\r\n", 1s)[0]
+}
+
+type Bytes = List<u8> where 1 <= it.size <= 100
+
+test "a download or a removal is refused with any body that has a byte" (drawn: Bytes) {
+  set_time_limit(2m)
+  with_server(() => {
+    huda = librarian()
+    token = try_log_in("huda", "huda password").text_at("token")
+    changes = every_change(huda)
+    first_job = huda.get("/jobs")
+    volume = "/jobs/{first_job.text_at("jobs.0.id")}/volumes/1"
+    passage = "/books/{first_job.text_at("jobs.0.book")}/passage?branch=giza&from=1"
+    requests = [volume, "{volume}/remaining", "{volume}/sheets/1", passage].map(
+      path => ("GET", "{path}")
+    ) + changes.filter(change => change.body.is_empty()).map(change => ("DELETE", change.path))
+
+    for (method, path) in requests {
+      earlier = snapshot(huda)
+      expect field_at_fault(huda.call_with_bytes(method, path, drawn)) == "body"
+      expect anonymous().call_with_bytes(method, path, drawn).status() == 401
+      for body in [" ", "\{}", "null"] {
+        expect field_at_fault(huda.call(method, path, body)) == "body"
+      }
+
+      with_name = path + if path.has('?') { "&x" } else { "?x" }
+      expect unknown_name(huda.call_with_bytes(method, with_name, drawn)) == "x"
+      expect snapshot(huda) == earlier
+
+      expect field_at_fault(send_in_chunks(token, method, path, "1\r\nx\r\n")) == "body"
+      expect send_in_chunks(token, method, path, "").status() is 200 | 204
+    }
+  })
+}
+
+test "a passage's body is said before an option that's missing from its query" {
+  with_server(() => {
+    huda = librarian()
+    passage = "/books/{huda.get(six_page_job(huda)).text_at("book")}/passage"
+    expect field_at_fault(huda.call("GET", passage, "branch=giza&from=1", :form)) == "body"
   })
 }
