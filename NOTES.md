@@ -71,8 +71,8 @@
   again, and one that was spoiled in between is left out of the remaining sheets.
 - Sheets are sent in order and once each, however they were listed. A download's path may have
   4,096 bytes, and its query and headers 32 KiB, so a longer list of sheets takes two downloads.
-- The query names of a download or a change are checked before their values and its body, and before
-  its job or book is looked up. An option that's given twice is refused.
+- The query names of a download or a change are checked first, then its body, and then the query's
+  values and its job or book. An option that's given twice is refused.
 - Some refusals come before those checks: 401, 403 for a role that can't use the route, 404 for a
   path that can't be one of the route's, and 413 for a body of over 64 KiB (16 MiB for an upload or
   title pages).

@@ -94,6 +94,8 @@ A transcriber may do all that an operator may, and a librarian all that a transc
   the first such name as the `field`. A change is any request to add, change or remove a book, its
   title pages, a branch or a job, including a report or a move. A passage takes the five names
   above, in lower case, and the rest take none. Other routes ignore such a name.
+- **A body** on a download, or on removing a book, its title pages or a job, gets 400 with the field
+  `body`, unless it has no bytes. If a query name is at fault too, that's said first.
 - **A move** doesn't divide the book again. So the new branch has to fit the book's format, emboss
   the same number of sides and bind the job's thickest volume, or the move gets 409.
 - **Searches** find any part of a title, in any case and any digits, with or without its hamzas and
@@ -109,7 +111,11 @@ A transcriber may do all that an operator may, and a librarian all that a transc
 
 **Options**
 - No download is sent, and no book, branch or job is changed, if the request's query has a name that
-  isn't one of its options. The lists below are about requests that have no such name.
+  isn't one of its options.
+- No download is sent if the request has a body of a byte or more. No book, branch or job is changed
+  either, unless the route has read that body as its input.
+- The lists below are about requests that pass both of those checks. That a request with no such
+  name or body does pass them, and which fault is said first, is only tested.
 
 **Uploads**
 - Within the sizes that NOTES.md gives, an upload is accepted exactly if both of these hold:
@@ -186,9 +192,9 @@ A transcriber may do all that an operator may, and a librarian all that a transc
 
 ## Where the proofs stop
 
-- Apart from a query's names, they begin after a request's fields are read. They end at a
-  download's body. Each handler's few lines that pass the fields on are only tested, as are headers
-  such as `x-sheets`, JSON replies, and which error a refusal gives.
+- Apart from those checks of its options, they begin after a request's fields are read. They end at
+  a download's body. Each handler's few lines that pass the fields on are only tested, as are
+  headers such as `x-sheets`, JSON replies, and which error a refusal gives.
 - They're about requests that don't panic or run past the server's limits. Dividing a book is proved
   never to panic, and always to find a division.
 - That no route but a report marks a sheet, as embossed or as needed again, is only tested.

@@ -8,10 +8,10 @@ import server/verbs { Verbs }
 import ./access { Transcriber }
 import ./book { Book, Chapter, Contents, Title }
 import ./manuscript { Manuscript }
+import ./options
 import ./paging { Paging }
 import ./paper { Format, max_pages }
 import ./print_pages { PrintPage }
-import ./query_names
 import ./state { State, database }
 import ./title_pages { Draft, Template, TitlePages }
 import ./title_search { TitleSearch }
@@ -54,7 +54,7 @@ data Upload is Json {
 }
 
 fn upload(by: Transcriber, request: Request, sent: http.Later<Upload>) -> Response {
-  query_names.check(request, [])
+  options.check_names(request, [])
   new = sent.read()
   contents = Contents { chapters: new.chapters, print_pages: new.print_pages }
   manuscript = request.compute(() => Frozen.of(Manuscript(new.braille, new.format, contents)))
@@ -96,7 +96,8 @@ fn show(_: SignedIn<Text>, request: Request, id: Str) -> Details {
 
 // A job needs its book for as long as it may need a replacement sheet.
 fn remove(by: Transcriber, request: Request, id: Str) -> Response {
-  query_names.check(request, [])
+  options.check_names(request, [])
+  options.check_no_body(request)
   database.write(request, by.caller, (state, tx) => {
     _ = book_to_change(state, tx, id)
     if state.has_jobs(id) {
@@ -114,7 +115,7 @@ fn set_title_pages(
   id: Str,
   sent: http.Later<Draft>,
 ) -> Response {
-  query_names.check(request, [])
+  options.check_names(request, [])
   draft = sent.read()
   database.write(request, by.caller, (state, tx) => {
     book = book_to_change(state, tx, id)
@@ -125,7 +126,8 @@ fn set_title_pages(
 }
 
 fn remove_title_pages(by: Transcriber, request: Request, id: Str) -> Response {
-  query_names.check(request, [])
+  options.check_names(request, [])
+  options.check_no_body(request)
   database.write(request, by.caller, (state, tx) => {
     _ = book_to_change(state, tx, id)
     state.title_pages.remove(id)

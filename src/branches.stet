@@ -3,9 +3,9 @@ import json { Json }
 import server/http { Request, Response, SignedIn }
 import server/verbs { Verbs }
 import ./access { Librarian }
+import ./options
 import ./paging { Paging }
 import ./paper { Limits }
-import ./query_names
 import ./state { database }
 
 pub fn add_routes(edit router: http.Router<Text>) {
@@ -20,7 +20,7 @@ pub type BranchName = Text where 1 <= it.size <= 60 and it.bytes.all(b => name_c
 data BranchReply is Json { name: Text, limits: Limits }
 
 fn save(by: Librarian, request: Request, name: BranchName, sent: http.Later<Limits>) -> Response {
-  query_names.check(request, [])
+  options.check_names(request, [])
 
   // allow(mass-assignment): a librarian sets all of the limits.
   limits = sent.read()

@@ -1,9 +1,9 @@
-// The routes that send a file for an embosser. Each checks its query's names inside its read, since
-// the proof that none is ignored can't see the calls that were made before that.
+// The routes that send a file for an embosser. Each checks its options inside its read, since the
+// proof that none is ignored can't see the calls that were made before that.
 import server/http { Request, Response, SignedIn }
 import server/verbs { Verbs }
 import ./download { Download, PassageQuery }
-import ./query_names
+import ./options
 import ./sheet_list
 import ./state { database }
 
@@ -16,21 +16,24 @@ pub fn add_routes(edit router: http.Router<Text>) {
 
 fn whole_volume(_: SignedIn<Text>, request: Request, id: Str, number: Int) -> Response {
   database.read(request, state => {
-    query_names.check(request, [])
+    options.check_names(request, [])
+    options.check_no_body(request)
     reply(download.whole_volume(state, id, number))
   })
 }
 
 fn remaining(_: SignedIn<Text>, request: Request, id: Str, number: Int) -> Response {
   database.read(request, state => {
-    query_names.check(request, [])
+    options.check_names(request, [])
+    options.check_no_body(request)
     reply(download.remaining(state, id, number))
   })
 }
 
 fn replacements(_: SignedIn<Text>, request: Request, id: Str, number: Int, list: Str) -> Response {
   database.read(request, state => {
-    query_names.check(request, [])
+    options.check_names(request, [])
+    options.check_no_body(request)
     reply(download.replacements(state, id, number, list))
   })
 }
@@ -43,7 +46,8 @@ fn passage(
   sent: http.Later<PassageQuery>,
 ) -> Response {
   database.read(request, state => {
-    query_names.check(request, download.passage_options)
+    options.check_names(request, download.passage_options)
+    options.check_no_body(request)
     reply(download.passage(state, id, sent.read()))
   })
 }

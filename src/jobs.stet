@@ -8,10 +8,10 @@ import ./access
 import ./book { Contents }
 import ./embosser
 import ./job { Job }
+import ./options
 import ./paging { Paging }
 import ./paper { Sides }
 import ./print_pages
-import ./query_names
 import ./sheet_list { is_list, names }
 import ./state { database, State }
 import ./title_pages
@@ -92,7 +92,7 @@ fn details(state: State, id: Str, job: Job) -> Details {
 data NewJob is Json { book: Text, branch: Text }
 
 fn create(caller: SignedIn<Text>, request: Request, sent: http.Later<NewJob>) -> Response {
-  query_names.check(request, [])
+  options.check_names(request, [])
   new = sent.read()
   database.write(request, caller, (state, tx) => {
     id = tx.new_id()
@@ -146,7 +146,7 @@ fn start_job(edit state: State, id: Str, new: NewJob, now: Moment) -> Job {
 data Move is Json { branch: Text }
 
 fn move(caller: SignedIn<Text>, request: Request, id: Str, sent: http.Later<Move>) -> Response {
-  query_names.check(request, [])
+  options.check_names(request, [])
   branch = sent.read().branch
   database.write(request, caller, (state, _) => {
     job = move_job(edit state, id, branch)
@@ -204,7 +204,7 @@ fn report(
   number: Int,
   sent: http.Later<Report>,
 ) -> Response {
-  query_names.check(request, [])
+  options.check_names(request, [])
   lists = sent.read()
   database.write(request, caller, (state, _) => {
     http.json_of(200, volume_reply(number, save_report(edit state, id, number, lists)))
@@ -268,7 +268,8 @@ fn list(_: SignedIn<Text>, request: Request, search: Search, paging: Paging) -> 
 }
 
 fn remove(caller: SignedIn<Text>, request: Request, id: Str) -> Response {
-  query_names.check(request, [])
+  options.check_names(request, [])
+  options.check_no_body(request)
   database.write(request, caller, (state, tx) => {
     job = error.found(state.jobs.get(id))
     if not access.may_remove_job(tx.role, job) {

@@ -17,7 +17,7 @@ import ./download
 import ./downloads
 import ./job
 import ./jobs
-import ./query_names
+import ./options
 import ./sheets
 import ./state { database }
 import ./volume
@@ -31,7 +31,7 @@ claim never uses http.user_file_download except [downloads.reply]
 // No download is sent until its query is known to have only the options that it was made with. A
 // passage is made with a PassageQuery's, and any other download with none.
 claim before downloads.reply(_) inside http.run_route {
-  any query_names.check(_, known) returned _ {
+  any options.check_names(_, known) returned _ {
     known.is_empty() or (known == download.passage_options and download.passage returned _)
   }
 }
@@ -55,7 +55,7 @@ fn add_library_routes(edit router: http.Router<Text>) {
   // No change is made until its query is known to have no names.
   claim never uses saved_state.Database.change except [saved_state.Database.write]
   claim before saved_state.Database.write {
-    any query_names.check(_, known) returned _ { known.is_empty() }
+    any options.check_names(_, known) returned _ { known.is_empty() }
   }
 
   // No body is ignored. A change reads its own as JSON, which refuses an unknown field. Any other
