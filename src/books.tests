@@ -1,8 +1,8 @@
 import tasks
 import server/scenarios { Reply, TestClient, anonymous, power_loss, start }
 import ./scenes {
-  book_json, hire, job_json, librarian, limits_json, sample_job, set_title, sides_in, upload_ayam,
-  usual_title, with_server,
+  book_json, field_at_fault, hire, job_json, librarian, limits_json, sample_job, set_title,
+  sides_in, upload_ayam, usual_title, with_server,
 }
 
 with scenarios
@@ -115,6 +115,57 @@ test "a faulty upload is refused, with the place of the fault" {
     }
 
     expect huda.get("/books").int_at("books.size") == 0
+  })
+}
+
+fn upload_braille(client: TestClient, braille: Str) -> Reply {
+  client.post("/books", book_json("Miramar", 0).replace(`""`, json.quote(braille)))
+}
+
+// Starts a job at giza, and returns the path of its first volume.
+fn first_volume(client: TestClient, book_id: Str) -> Text {
+  "/jobs/{client.post("/jobs", job_json(book_id, "giza")).text_at("id")}/volumes/1"
+}
+
+test "braille that begins with a form feed is refused, and told how to have a blank page" {
+  with_server(() => {
+    huda = librarian()
+    id = upload_ayam(huda)
+    for refusal in [
+      upload_braille(huda, "\u{c}P1\r\n\u{c}P2\r\n\u{c}"),
+      set_title(huda, id, "\u{c}T\r\n\u{c}"),
+    ] {
+      expect field_at_fault(refusal) == "braille"
+      expect refusal.contains("remove it") and refusal.contains("put an empty line before it")
+    }
+
+    expect huda.get("/books").int_at("books.size") == 1
+    expect huda.get("/books/{id}").json_at("title_pages") == "null"
+
+    expect upload_braille(huda, "\r\n\u{c}P2\r\n\u{c}").int_at("pages") == 2
+    expect upload_braille(huda, "P1\r\n\u{c}\u{c}P3\r\n\u{c}").int_at("pages") == 3
+  })
+}
+
+test "spaces after the last form feed aren't a page, and all other spaces are kept" {
+  with_server(() => {
+    huda = librarian()
+    _ = huda.put("/branches/giza", limits_json("double", 4))
+    for (braille, page_count, sent) in [
+      ("P1\r\n\u{c}P2\r\n\u{c} ", 2, "P1\r\n\u{c}P2\r\n\u{c}"),
+      ("P1\r\n\u{c} \r\n \u{1a}", 1, "P1\r\n\u{c}\r\n\u{c}"),
+      ("P1\r\n\u{c} \u{c}", 2, "P1\r\n\u{c} \u{c}"),
+      ("P1\r\n\u{c}  P2", 2, "P1\r\n\u{c}  P2\u{c}"),
+      (" ", 1, " \u{c}\r\n\u{c}"),
+    ] {
+      book = upload_braille(huda, braille)
+      expect book.int_at("pages") == page_count
+      expect huda.get(first_volume(huda, book.text_at("id"))).body == sent
+    }
+
+    id = upload_ayam(huda)
+    expect set_title(huda, id, "T\r\n\u{c} ").status() == 200
+    expect huda.get("{first_volume(huda, id)}/sheets/1").body == "T\r\n\u{c}\r\n\u{c}"
   })
 }
 
