@@ -21,7 +21,7 @@ pub fn read_pages(file: [u8], format: Format) -> List<Page> {
 
   // A good file is never refused.
   spec found = pages_in(without_ending(file))
-  claim succeeds == (1 <= found.size <= max_pages and every page in found { fits(page, format) })
+  claim succeeds == (may_be_book(found) and every page in found { fits(page, format) })
   claim if succeeds { result == found }
 
   pages = split_file(file)
@@ -35,8 +35,14 @@ pub fn read_pages(file: [u8], format: Format) -> List<Page> {
 // Returns a file's pages, whatever is on them.
 pub fn split_file(file: [u8]) -> List<Page> {
   spec found = pages_in(without_ending(file))
-  claim succeeds == (1 <= found.size <= max_pages)
+  claim succeeds == may_be_book(found)
   claim if succeeds { result == found and are_pages_of(result, file) }
+
+  // Neither a form feed before the book nor spaces after it ever add a page.
+  claim if file.first() == 0x0c { fails }
+  claim if succeeds and is_blank_after_form_feed(without_ending(file)) {
+    result.size == file.count(byte => byte == 0x0c)
+  }
 
   // Count first, since a file of form feeds would take far more memory once it's split.
   if file.count(byte => byte == form_feed) > max_pages { fail Invalid.too_many_pages }
@@ -115,13 +121,13 @@ pub fn first_fault(page: [u8], format: Format) -> (Int, Fault)? {
 
 pub spec fn joined(pages: [Page]) -> [u8] { pages.flat_map(page => page + [0x0c]) }
 
-// The pages are the text, give or take the last form feed and any line ends after it.
+// The pages are the text, give or take the last form feed and any spaces and line ends after it.
 spec fn joins_to(pages: [Page], text: [u8]) -> Bool {
   whole = joined(pages)
   whole == text + [0x0c]
     or (whole.size <= text.size
       and whole == text[..whole.size]
-      and every byte in text[whole.size..] { byte is '\r' | '\n' })
+      and every byte in text[whole.size..] { byte is ' ' | '\r' | '\n' })
 }
 
 spec fn are_pages_of(pages: [Page], file: [u8]) -> Bool { joins_to(pages, without_ending(file)) }
@@ -131,11 +137,25 @@ pub spec fn without_ending(file: [u8]) -> [u8] {
 }
 
 // The pages are what's between the form feeds. What follows the last is one too, unless it's only
-// line ends.
+// spaces and line ends. A text with no form feed is a page unless it's only line ends.
 pub spec fn pages_in(text: [u8]) -> [[u8]] {
   parts = text.parts(0x0c)
-  is_stray = every byte in parts[parts.size - 1] { byte is '\r' | '\n' }
+  is_stray = every byte in parts[parts.size - 1] {
+    byte is '\r' | '\n' or (byte == ' ' and parts.size > 1)
+  }
+
   if is_stray { parts[..parts.size - 1] } else { parts }
+}
+
+// A first page with no bytes might be a blank page or a stray form feed.
+pub spec fn may_be_book(pages: [[u8]]) -> Bool {
+  1 <= pages.size <= max_pages and not pages[0].is_empty()
+}
+
+spec fn is_blank_after_form_feed(text: [u8]) -> Bool {
+  any at in 0..text.size {
+    text[at] == 0x0c and every byte in text[at + 1..] { byte is ' ' | '\r' | '\n' }
+  }
 }
 
 // A page fits if it has only cells and line ends, no more cells in a row than a line holds, and

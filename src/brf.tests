@@ -37,11 +37,37 @@ test "a book has from 1 to 10,000 pages" {
 
 type Line = List<u8> where it.size <= 4
 type Lines = List<Line> where it.size <= 2
+type FirstLines = List<Line> where 1 <= it.size <= 2
 
-test "any pages that fit are read back as they were written" (first: Lines, rest: List<Lines>) {
-  pages = ([first] + rest).map(lines => {
-    lines.flat_map(line => concat([line.map(cell => ' ' + cell % 95), "\r\n"]))
-  })
+// Any page but the first may have no bytes.
+fn book_of(first: FirstLines, rest: [Lines]) -> List<Page> {
+  [page_of(first)] + rest.map(lines => page_of(lines))
+}
 
+fn page_of(lines: [Line]) -> Page {
+  lines.flat_map(line => concat([line.map(cell => ' ' + cell % 95), "\r\n"]))
+}
+
+test "any pages that fit are read back as they were written" (
+  first: FirstLines,
+  rest: List<Lines>,
+) {
+  pages = book_of(first, rest)
   expect read_pages(write_pages(pages), small) == pages
+}
+
+type Blank = space | carriage_return | line_feed
+
+test "stray bytes around a book never add a page, or change one" (
+  first: FirstLines,
+  rest: List<Lines>,
+  after: List<Blank>,
+  has_ctrl_z: Bool,
+) {
+  pages = book_of(first, rest)
+  var file = write_pages(pages) + after.map(blank => " \r\n"[Int(blank)])
+  if has_ctrl_z { file.push(0x1a) }
+
+  expect read_pages(file, small) == pages
+  expect read_pages(concat(["\u{c}", file]), small) fails _
 }

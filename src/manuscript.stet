@@ -23,7 +23,7 @@ pub fn Manuscript.new(braille: Str, format: Format, contents: Contents) -> Manus
 
   // A good upload is never refused.
   claim succeeds
-    == (1 <= found.size <= max_pages
+    == (brf.may_be_book(found)
       and (every page in found { fits(page, format) })
       and contents.are_for(found.size)
       and print_pages.are_distinct(contents.print_pages))

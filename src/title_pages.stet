@@ -32,6 +32,7 @@ pub data TitlePages { draft: Draft, template: Template }
 pub fn Template.new(draft: Draft, book: Book, listed: [PrintPage]) -> Template {
   claim if succeeds {
     result.pages == brf.pages_in(brf.without_ending(draft.braille))
+      and not result.pages[0].is_empty()
       and result.is_for(book, listed)
       and every index, cells in result.print_cells {
         is_spelling(cells, listed[index].number, draft.labels)
