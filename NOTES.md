@@ -27,6 +27,8 @@
     print pages.
 12. Moving a job never loses work that's been reported, or counts work that hasn't.
 13. A job is at exactly one branch, and moving it changes no other job.
+14. A stray form feed before my book, or spaces after it, never add a page, and its own pages are
+    never changed.
 
 ## Other rules
 - Only the staff may use the library. They share every job, apart from rule 9, and no operator is
@@ -37,9 +39,10 @@
   full. An upload is refused if it overflows that format, and spaces at the end of a line count.
 - A line ends with LF or CR LF, and a page's last line may also end with CR alone. Any other control
   character, such as an embosser command, is refused.
-- A last page that lacks a form feed gets one. A final Ctrl-Z, and line ends after the last form
-  feed, are dropped.
-- A page that's uploaded with no bytes is sent as it came, as a bare form feed.
+- A last page that lacks a form feed gets one, and a final Ctrl-Z is dropped. A file of only spaces,
+  with no form feed, is one page.
+- A page that's uploaded with no bytes is sent as it came, as a bare form feed. A stored book or its
+  title pages may begin with one, though new ones can't.
 - A book gets the fewest volumes that the binding limit allows, less the title sheets. Not counting
   those, a volume may be up to a quarter thinner or thicker than the average in order to end with a
   chapter.

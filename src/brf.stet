@@ -10,7 +10,12 @@ const end_of_file: u8 = 0x1a  // DOS programs write this last.
 pub type Page = List<u8>
 
 pub type Fault = not_braille | too_wide | too_long
-pub type Invalid = no_pages | too_many_pages | at(page: Int, line: Int, fault: Fault)
+
+pub type Invalid =
+  | no_pages
+  | too_many_pages
+  | form_feed_first
+  | at(page: Int, line: Int, fault: Fault)
 
 // Returns a file's pages, or fails unless they're all braille and all fit the format.
 pub fn read_pages(file: [u8], format: Format) -> List<Page> {
@@ -43,6 +48,8 @@ pub fn split_file(file: [u8]) -> List<Page> {
   claim if succeeds and is_blank_after_form_feed(without_ending(file)) {
     result.size == file.count(byte => byte == 0x0c)
   }
+
+  if file.first() == form_feed { fail Invalid.form_feed_first }
 
   // Count first, since a file of form feeds would take far more memory once it's split.
   if file.count(byte => byte == form_feed) > max_pages { fail Invalid.too_many_pages }
@@ -82,10 +89,11 @@ fn split(text: [u8]) -> List<Page> {
     }
   }
 
-  // The last page may lack its form feed, but stray line ends after one aren't a page.
+  // The last page may lack its form feed, but stray spaces and line ends after one aren't a page.
   rest = text[start..]
   proof parts_one(rest, 0x0c)
-  if rest.any(byte => byte is not '\r' | '\n') { pages.push(copy rest) }
+  is_stray = rest.all(byte => byte is '\r' | '\n' or (byte == ' ' and not pages.is_empty()))
+  if not is_stray { pages.push(copy rest) }
   pages
 }
 

@@ -7,8 +7,9 @@ test "pages keep their bytes, however the file ends" {
   expect texts("AB \r\n,C\r\n\u{c}#A\n{ending}") == ["AB \r\n,C\r\n", "#A\n"]
 }
 
-test "blank pages are pages" {
-  expect texts("\u{c}A\u{c}\r\n\u{c}\u{c}") == ["", "A", "\r\n", ""]
+test "blank pages are pages, but the first needs a byte" {
+  expect texts("\r\n\u{c}\u{c}A\u{c}\r\n\u{c}\u{c}") == ["\r\n", "", "A", "\r\n", ""]
+  expect texts("\u{c}A\u{c}\r\n\u{c}\u{c}") fails Invalid.form_feed_first
 }
 
 test "a full page fits, and one more cell or line doesn't" {
@@ -31,7 +32,7 @@ test "a carriage return can't start a line again, but may end a page" {
 
 test "a book has from 1 to 10,000 pages" {
   expect texts(each("", "\r\n", "\u{1a}")) fails Invalid.no_pages
-  expect texts("A\u{c}".repeat(10_000)).size == 10_000
+  expect texts("A\u{c}".repeat(10_000) + each("", " ")).size == 10_000
   expect texts("A\u{c}".repeat(10_000) + each("A", "A\u{c}")) fails Invalid.too_many_pages
 }
 
@@ -69,5 +70,5 @@ test "stray bytes around a book never add a page, or change one" (
   if has_ctrl_z { file.push(0x1a) }
 
   expect read_pages(file, small) == pages
-  expect read_pages(concat(["\u{c}", file]), small) fails _
+  expect read_pages(concat(["\u{c}", file]), small) fails Invalid.form_feed_first
 }

@@ -34,11 +34,15 @@ pub fn Manuscript.new(braille: Str, format: Format, contents: Contents) -> Manus
   Manuscript { format, pages, contents }
 }
 
+pub const form_feed_first: error.Sentence =
+  "begins with a form feed, so remove it, or put an empty line before it for a blank page"
+
 fn read_braille(file: Str, format: Format) -> List<Page> {
   brf.read_pages(file, format) catch invalid {
     why: error.Sentence = match invalid {
       :no_pages => "has no pages"
       :too_many_pages => "has more than {max_pages} pages"
+      :form_feed_first => form_feed_first
       :at(page, line, fault) => describe_fault(page, line, fault, format)
     }
 

@@ -2,7 +2,7 @@
 import json { Json }
 import ./book { Book }
 import ./brf { Page, fits, is_cells }
-import ./manuscript { bad_field, describe_fault }
+import ./manuscript { bad_field, describe_fault, form_feed_first }
 import ./markers { Values, are_digits, filled, in_braille }
 import ./paper { Sides, TitleSheets, max_title_pages }
 import ./print_pages { PrintNumber, PrintPage, key }
@@ -80,7 +80,14 @@ pub fn Template.values(
 
 fn read_pages(braille: Str) -> List<Page> {
   miscounted = bad_field("braille", "must have 1 to {max_title_pages} pages")
-  pages = brf.split_file(braille) catch _ { fail miscounted }
+  pages = brf.split_file(braille) catch invalid {
+    fail if invalid is :form_feed_first {
+      bad_field("braille", form_feed_first)
+    } else {
+      miscounted
+    }
+  }
+
   if pages.size > max_title_pages { fail miscounted }
   if pages.find_where(page => markers.has_stray_brace(page)) is some(index) {
     fail bad_field("braille", "page {index + 1} has a brace that isn't part of a marker")

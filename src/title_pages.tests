@@ -36,9 +36,10 @@ fn fault(check: fn() -> Template fails error.Error) -> Text? {
 }
 
 test "there are 1 to 10 pages, and their file may end as an upload's does" {
-  ending = each("", "\u{c}", "\u{c}\r\n\u{1a}")
+  ending = each("", "\u{c}", "\u{c}\r\n\u{1a}", "\u{c} \r\n \u{1a}")
   expect template("{"A\u{c}".repeat(9)}B{ending}").pages.size == 10
-  for braille in ["", "\r\n", "{"A\u{c}".repeat(10)}B{ending}", "\u{c}".repeat(10_001)] {
+  form_feeds = "\u{c}".repeat(10_001)
+  for braille in ["", "\r\n", "{"A\u{c}".repeat(10)}B{ending}", form_feeds[..], "A{form_feeds}"] {
     expect fault(() => template(braille)) == "braille"
   }
 }
