@@ -88,6 +88,30 @@ test "a search ignores marks and tatweels, but not a hamza by itself" {
   })
 }
 
+test "a search finds a title that looks the same" {
+  (islam, kalila) = ("الإسلام في مصر", "كليلة ودمنة")
+  with_server(() => {
+    huda = librarian()
+    for title in ["Miramar", islam, kalila] { _ = huda.post("/books", book_json(title, 1)) }
+    for words in ["الإس\u{fefb}م", "ف\u{6cc} مصر", "\u{200f}مصر", "\u{202b}مصر\u{202c}"] {
+      expect titles_found(huda, words) == [islam]
+    }
+
+    expect titles_found(huda, "\u{6a9}ليلة") == [kalila]
+    expect titles_found(huda, "\u{200f}") == ["Miramar", islam, kalila]
+  })
+}
+
+test "a title with look-alike characters is found by the usual ones, and shown as it was uploaded" {
+  title = "\u{200f}\u{fef7}مين \u{6a9}ريم"
+  with_server(() => {
+    huda = librarian()
+    _ = huda.post("/books", book_json(title, 1))
+    for words in ["لامين", "أمين", "كريم"] { expect titles_found(huda, words) == [title] }
+    expect titles_found(huda, "كرم").is_empty()
+  })
+}
+
 // A book of three pages, whose print page 1 starts on the second and is followed by this one.
 fn with_print_page(number: Str, page: Int) -> Text {
   second = json.object().put("number", number).put("page", page).finish()
