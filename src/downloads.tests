@@ -122,14 +122,19 @@ test "a passage has the braille for its print pages, on the sides that it has in
   })
 }
 
-test "أ and ا are different print pages" {
-  listed =
-    `,"print_pages":[{"number":"أ","page":1,"at_top":true},{"number":"ا","page":2,"at_top":true}]`
+test "print pages that a title search would count as the same are different" {
+  (first, second) =
+    each(("أ", "ا"), ("\u{6cc}", "ي"), ("\u{6a9}", "ك"), ("\u{fefb}", "لا"), ("\u{200f}1", "1"))
+  listed = """
+    ,"print_pages":[
+      \{"number":"{first}","page":1,"at_top":true}, \{"number":"{second}","page":2,"at_top":true}
+    ]
+    """
   with_server(() => {
     huda = librarian()
     _ = huda.put("/branches/giza", limits_json("double", 3))
     id = huda.post("/books", book_json("Miramar", 2, more: listed)).text_at("id")
-    for (from, expected) in [("أ", "P1 -"), ("ا", "- P2")] {
+    for (from, expected) in [(first, "P1 -"), (second, "- P2")] {
       expect sides_in(huda.get("/books/{id}/passage?branch=giza&from={from.percent_encode()}"))
         == expected
     }

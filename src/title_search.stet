@@ -30,9 +30,12 @@ fn plain_key(text: Str) -> Text {
   unicode.name_key(plain)
 }
 
-// Whatever else a search allows for, it never misses a title that has its words as they were typed.
-pub proof fn no_exact_match_is_missed(words: Str, title: Str) {
+// Whatever else a search allows for, it never misses a title that has its words as they were typed,
+// or as they're typed in Cairo.
+pub proof fn no_closer_match_is_missed(words: Str, title: Str) {
   claim if unicode.name_key(title).contains(unicode.name_key(words)) {
     TitleSearch(words).finds(title)
   }
+
+  claim if plain_key(title).contains(plain_key(words)) { TitleSearch(words).finds(title) }
 }

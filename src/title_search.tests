@@ -1,8 +1,22 @@
-// Each row has the ways to type one letter, and no two rows match.
+// Each row has the ways to type the letters that come first in it, and no two rows are the same.
 const letters: List<List<Text>> = [
   ["ا", "أ", "إ", "آ", "ٱ", "ا\u{654}", "ا\u{655}", "ا\u{653}"],
   ["و", "ؤ", "و\u{654}"],
-  ["ي", "ئ", "ى", "ي\u{654}"],
+  ["ي", "ئ", "ى", "ي\u{654}", "\u{6cc}", "\u{6cc}\u{654}"],
+  ["ك", "\u{6a9}"],
+  ["ل"],
+  [
+    "لا",
+    "لأ",
+    "\u{fef5}",
+    "\u{fef6}",
+    "\u{fef7}",
+    "\u{fef8}",
+    "\u{fef9}",
+    "\u{fefa}",
+    "\u{fefb}",
+    "\u{fefc}",
+  ],
   ["ه", "ة"],
   ["ء"],
   ["ت"],
@@ -26,8 +40,13 @@ const letters: List<List<Text>> = [
   ["\u{6d2}", "\u{6d3}", "\u{6d2}\u{654}"],
 ]
 
-const ignored =
+const vowel_marks =
   "\u{640}\u{64b}\u{64c}\u{64d}\u{64e}\u{64f}\u{650}\u{651}\u{652}\u{653}\u{654}\u{655}\u{670}"
+
+const unseen = "\u{61c}\u{200c}\u{200d}\u{200e}\u{200f}\u{202a}\u{202b}\u{202c}\u{202d}\u{202e}"
+  + "\u{2066}\u{2067}\u{2068}\u{2069}"
+
+const ignored = vowel_marks + unseen
 
 // How a letter is typed, and the marks that follow it. Each number wraps around.
 data Typing { spelling: u8, marks: List<u8> }
@@ -61,9 +80,13 @@ fn counts_as(char: Char) -> Text {
   letters.first_where(row => row.has("{char}")).map(row => row[0]) else "{char}"
 }
 
-test "two of Unicode's Arabic characters match just if they count as the same" {
-  arabic = List.filled_by(0x100, i => Char.of(u32(0x600 + i)) else panic("these are characters"))
-  samples = (arabic[..] + "0123456789".char_list()).map(char => ("<{char}>", counts_as(char)))
+fn chars_from(first: Int, count: Size) -> List<Char> {
+  List.filled_by(count, i => Char.of(u32(first + i)) else panic("these are characters"))
+}
+
+test "two of Unicode's Arabic or unseen characters match just if they count as the same" {
+  chars = chars_from(0x600, 0x100) + chars_from(0x2008, 0x68) + chars_from(0xfef0, 0x10)
+  samples = (chars + "0123456789".char_list()).map(char => ("<{char}>", counts_as(char)))
   for (words, wanted) in samples {
     search = TitleSearch(words)
     for (title, letter) in samples { expect search.finds(title) == (letter == wanted) }
@@ -72,6 +95,12 @@ test "two of Unicode's Arabic characters match just if they count as the same" {
 
 // Without the mark between them, the e and its accent are one letter.
 test "a title is found with or without a mark that parts a letter from its accent" {
-  title = "cafe{each("\u{640}", "\u{654}")}\u{301}"
+  title = "cafe{each("\u{640}", "\u{654}", "\u{200f}")}\u{301}"
   expect TitleSearch("cafe").finds(title) and TitleSearch("caf\u{e9}").finds(title)
+}
+
+// Ignoring the mark joins the e to its accent, and the words aren't in the title as they were
+// typed.
+test "a search isn't lost by ignoring an unseen character" {
+  expect TitleSearch("امين cafe").finds("أمين cafe{each(unseen.char_list())}\u{301}")
 }
