@@ -23,6 +23,7 @@
    ignored.
 9. Only a librarian can remove a job that has an embossed sheet.
 10. A search finds every title that has my words as I typed them, whatever else it allows for.
+    Allowing for more spellings never loses a title that a search found before.
 11. A title page tells the truth about its volume's number, how many volumes there are, and its
     print pages.
 12. Moving a job never loses work that's been reported, or counts work that hasn't.
@@ -96,11 +97,12 @@
 - Titles and print page numbers match in any case, without the spaces around them, and whether a
   letter such as أ was typed as one character or two.
 - Both also match in Arabic, Persian or Western digits. A book can't have the same print page twice,
-  but أ and ا are different ones.
+  but أ and ا are different ones, as are any others that only a title search counts as the same.
 - In a title search, أ, إ, آ and ٱ count as ا, ؤ as و, ئ and ى as ي, and ة as ه. A ء by itself stays
-  a letter.
-- A title search ignores the marks U+064B to U+0655 and U+0670, and the tatweel. One that has only
-  those and spaces lists every book. The hamza of ۀ, ۂ or ۓ is such a mark, however it was typed.
+  a letter. U+FEF5 to U+FEFC count as لا, ی (U+06CC) as ي, and ک (U+06A9) as ك.
+- A title search ignores the marks U+064B to U+0655 and U+0670, the tatweel, and the unseen U+061C,
+  U+200C to U+200F, U+202A to U+202E and U+2066 to U+2069. One that has only those and spaces lists
+  every book. The hamza of ۀ, ۂ or ۓ is such a mark, however it was typed.
 - Titles are kept and shown as they were uploaded.
 - Apart from its title pages, a book can't be edited, so a corrected one is a new upload. A branch
   can't be removed.

@@ -103,7 +103,8 @@ A transcriber may do all that an operator may, and a librarian all that a transc
 - **A move** doesn't divide the book again. So the new branch has to fit the book's format, emboss
   the same number of sides and bind the job's thickest volume, or the move gets 409.
 - **Searches** find any part of a title, in any case and any digits, with or without its hamzas and
-  vowel marks. So الف ليله finds ألف ليلة وليلة. NOTES.md says which letters count as the same.
+  vowel marks. So الف ليله finds ألف ليلة وليلة. They also allow for the Persian ی and ک, for لا as
+  one character, and for pasted direction marks. NOTES.md says which letters count as the same.
 - **Lists** take `limit`, and `from`, which is the `next` of the reply before.
 - **Retries** of a write are safe for a day with an `idempotency-key` header. Without one, a late
   repeat of a report can mark a sheet as good after it was spoiled. A reply of over 1 MiB, as for a
@@ -183,6 +184,7 @@ A transcriber may do all that an operator may, and a librarian all that a transc
 **Searches**
 - A title matches if it has the words as they were typed, apart from case, the spaces around them,
   and whether a letter was one character or two. Listing the books that match is only tested.
+- Allowing for look-alike and unseen characters never loses a match that there'd be without it.
 
 **Saved data, for every route**
 - A book is added and removed whole, and only its title pages ever change. Its pages fit its format,
