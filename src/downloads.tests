@@ -3,8 +3,8 @@ import sim
 import tasks
 import server/scenarios { anonymous, kill, start }
 import ./scenes {
-  book_json, job_json, librarian, limits_json, sample_job, sides_in, ten_page_job, unknown_name,
-  with_server,
+  book_json, job_json, librarian, limits_json, sample_job, sides_in, six_page_job, ten_page_job,
+  unknown_name, with_server,
 }
 
 with scenarios
@@ -91,6 +91,24 @@ test "a job's files are refused once the branch can't emboss them" {
         expect refusal.status() == 409 and refusal.text_at("error") == code
       }
     }
+  })
+}
+
+test "a finished volume has nothing remaining, even once the branch embosses other sides" {
+  with_server(() => {
+    huda = librarian()
+    volume = "{six_page_job(huda)}/volumes/1"
+    _ = huda.post("{volume}/reports", `{"embossed":"1-3"}`)
+    _ = huda.put("/branches/giza", limits_json("single", 4))
+    expect huda.get("{volume}/remaining").status() == 204
+    for part in ["", "/sheets/2"] {
+      refusal = huda.get(volume + part)
+      expect refusal.status() == 409 and refusal.text_at("error") == "sides_changed"
+    }
+
+    _ = huda.post("{volume}/reports", `{"spoiled":"2"}`)
+    refusal = huda.get("{volume}/remaining")
+    expect refusal.status() == 409 and refusal.text_at("error") == "sides_changed"
   })
 }
 
