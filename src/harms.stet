@@ -144,6 +144,18 @@ pub fn no_move_strands_a_job(
   proof_only(every index, is_good in volume.is_good { rest.sheets.has(index + 1) != is_good })
 }
 
+// An operator can always learn that a volume is finished, whatever has happened to its branch. This
+// is never called either.
+pub fn no_finished_volume_is_refused(state: State, job_id: Str, number: Int) {
+  claim if state.jobs.row(job_id) is some(job)
+      and job.volume(number) is some(volume)
+      and not volume.is_good.has(false) {
+    succeeds
+  }
+
+  _ = download.remaining(state, job_id, number)
+}
+
 // The pages on a span's first sheets, without the blank sides.
 spec fn pages_of(span: Span, sides: Sides, sheet_count: Int) -> [Int] {
   range_list(1, sheet_count + 1)

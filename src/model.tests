@@ -154,10 +154,10 @@ fn check_file(
   sides: Sides,
   branch: Branch,
 ) {
-  if branch.sides != sides {
-    expect file.status() == 409 and file.text_at("error") == "sides_changed"
-  } else if wanted.is_empty() {
+  if wanted.is_empty() {
     expect file.status() == 204
+  } else if branch.sides != sides {
+    expect file.status() == 409 and file.text_at("error") == "sides_changed"
   } else if is_bound and volume.sheets.size > branch.max_sheets {
     expect file.status() == 409 and file.text_at("error") == "too_thick"
   } else if branch.paper is not :fitting {
