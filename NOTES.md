@@ -83,7 +83,8 @@
 - If a branch's limits change, its jobs keep their volumes. Their downloads are refused while the
   book doesn't fit, or the branch embosses a different number of sides. A volume that's now too
   thick is refused whole or as remaining sheets, but its replacements are still sent, since it may
-  already be bound. They may list all of its sheets, as `sheets/1-` does.
+  already be bound. They may list all of its sheets, as `sheets/1-` does. A volume that needs no
+  sheets gets 204 for its remaining ones, whatever the branch's limits.
 - A job that's moved keeps its volumes, its sides and its title pages. From then on, only its new
   branch's limits affect it.
 - A move is refused if the book is too wide or too long for the new branch, if that embosses a

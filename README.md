@@ -72,7 +72,7 @@ A transcriber may do all that an operator may, and a librarian all that a transc
 | `DELETE /jobs/:id` | operator, or a librarian while any sheet stands as embossed | Removes a job. Keep it while its volumes may need replacements |
 | `GET /jobs/:id/volumes/:n` | operator | Sends a whole volume |
 | `POST /jobs/:id/volumes/:n/reports` | operator | Records the sheets that were `embossed` or `spoiled` |
-| `GET /jobs/:id/volumes/:n/remaining` | operator | Sends the sheets still needed, or 204 if there are none |
+| `GET /jobs/:id/volumes/:n/remaining` | operator | Sends the sheets still needed, or 204 if there are none, whatever the branch's limits |
 | `GET /jobs/:id/volumes/:n/sheets/:list` | operator | Sends replacements for these sheets |
 | `GET /healthz` | anyone | Says that the server is up |
 
@@ -163,6 +163,8 @@ A transcriber may do all that an operator may, and a librarian all that a transc
   job whose branch now embosses a different number of sides. A volume that's now too thick is only
   sent as replacements, though those may list all of its sheets. Nothing else refuses a volume that
   exists, or a valid list of its sheets.
+- A volume that needs no sheets has none remaining, and asking for them is never refused, whatever
+  its branch's limits.
 - A passage has every braille page that its print pages are on, and no extra page at either end. It's
   sent, whole or as any valid list of its sheets, if the book has those print pages in that order,
   and the book and the request's `sides` suit the branch.

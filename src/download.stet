@@ -49,20 +49,29 @@ pub fn whole_volume(state: State, job_id: Str, number: Int) -> Download {
   )
 }
 
-pub fn remaining(state: State, job_id: Str, number: Int) -> Download {
+// Returns none for a finished volume, whatever its branch's limits are now.
+pub fn remaining(state: State, job_id: Str, number: Int) -> Download? {
+  spec is_finished = state.jobs.row(job_id) is some(job)
+    and job.volume(number) is some(marked)
+    and not marked.is_good.has(false)
   claim succeeds
-    == (stored_volume(state, job_id, number) is some((source, volume))
-      and (not volume.is_good.has(false) or (source.fits() and source.can_be_bound())))
-  claim if succeeds {
+    == (is_finished
+      or (stored_volume(state, job_id, number) is some((source, _))
+        and source.fits()
+        and source.can_be_bound()))
+  claim if succeeds { (result is none) == is_finished }
+  claim if succeeds and result is some(rest) {
     stored_volume(state, job_id, number) is some((source, volume))
-      and result.is_from(state, source)
+      and rest.is_from(state, source)
       and volume.is_good.size == source.sheets()
-      and every index, is_good in volume.is_good { result.sheets.has(index + 1) != is_good }
+      and every index, is_good in volume.is_good { rest.sheets.has(index + 1) != is_good }
   }
 
-  (source, volume) = find_volume(state, job_id, number)
-  needed = volume.needed()
-  if not needed.is_empty() { embosser.check_binding(source.sheet_count(), source.limits) }
+  needed = error.found(state.jobs.get(job_id)?.volume(number)).needed()
+  if needed.is_empty() { return none }
+
+  (source, _) = find_volume(state, job_id, number)
+  embosser.check_binding(source.sheet_count(), source.limits)
   Download(state, source, needed, "volume {number} remaining")
 }
 

@@ -53,10 +53,14 @@ fn passage(
 }
 
 // An empty file might still feed a sheet, so no sheets are no content.
-fn reply(take found: Download) -> Response {
-  claim result.status == if found.sheets.is_empty() { 204 } else { 200 }
-  claim if not found.sheets.is_empty() { result.bytes() is some(body) and body == found.file }
+fn reply(take wanted: Download?) -> Response {
+  claim if wanted is some(sent) and not sent.sheets.is_empty() {
+    result.status == 200 and result.bytes() is some(body) and body == sent.file
+  } else {
+    result.status == 204
+  }
 
+  found = wanted else return http.empty(204)
   if found.sheets.is_empty() { return http.empty(204) }
 
   name = "{found.source.book.title.first_bytes(160)} - {found.part}.brf"

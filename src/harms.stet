@@ -141,7 +141,8 @@ pub fn no_move_strands_a_job(
     return proof_only(job.branch == branch)
   }
 
-  proof_only(every index, is_good in volume.is_good { rest.sheets.has(index + 1) != is_good })
+  sent = rest?.sheets else []
+  proof_only(every index, is_good in volume.is_good { sent.has(index + 1) != is_good })
 }
 
 // An operator can always learn that a volume is finished, whatever has happened to its branch. This
