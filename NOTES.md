@@ -1,12 +1,7 @@
 # Notes
 
 ## Open questions
-- Should a job be able to move to a branch that can't emboss or bind it? The ticket on moving gives
-  no such refusal. But a job keeps its volumes, so one of 60 sheets at a branch that binds 50 would
-  break rule 3, and a branch with smaller paper or other sides could be sent none of the sheets that
-  rule 5 promises. So for now such a move gets 409, and the job stays where it is.
-- Should a volume that's all embossed count against the new branch's binding limit? For now it does,
-  since the library isn't told whether it has been bound.
+None.
 
 ## Rules that must always hold
 1. A book's volumes have every page once, in order.
@@ -89,7 +84,8 @@
   branch's limits affect it.
 - A move is refused if the book is too wide or too long for the new branch, if that embosses a
   different number of sides (`sides_changed`), or if it can't bind one of the volumes. The first of
-  those is said. A move back is checked as any other is.
+  those is said. A volume that's all embossed counts too, since it may not be bound yet. A move back
+  is checked as any other is.
 - Moving a job to the branch that it's already at changes nothing, and gets 200 even if that branch
   no longer suits it.
 - A passage isn't bound, so the binding limit doesn't apply. A whole one is laid out for the branch
