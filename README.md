@@ -79,10 +79,9 @@ A transcriber may do all that an operator may, and a librarian all that a transc
 - **Books** are BRF files, with a form feed after each page. A chapter's or a print page's `page` is
   the braille page on which it starts, counting from 1. Set `at_top` if a print page starts a fresh
   braille page. Otherwise a passage that ends with the one before includes that braille page too.
-- **Stray bytes** never become a page of a book or of its title pages. Braille that begins with a
-  form feed gets 400 with the field `braille`. Remove that form feed, or put an empty line before it
-  for a blank page. If only spaces and line ends follow the last form feed, with or without a final
-  Ctrl-Z, they're dropped.
+- **Braille that begins with a form feed** gets 400 with the field `braille`. Remove that form feed,
+  or put an empty line before it for a blank page. If only spaces and line ends follow the last form
+  feed, with or without a final Ctrl-Z, they're dropped. Both rules apply to title pages too.
 - **Title pages** are 1 to 10 pages of BRF. `{volume}` and `{volumes}` in them are sent as the
   volume's number and how many there are, and `{from}` and `{to}` as its first and last print pages.
   Any other brace is refused. A number is `#` and then A to J for the digits 1 to 9 and 0, so 10 is
@@ -119,8 +118,8 @@ A transcriber may do all that an operator may, and a librarian all that a transc
   isn't one of its options.
 - No download is sent if the request has a body of a byte or more. No book, branch or job is changed
   either, unless the route has read that body as its input.
-- The lists below are about requests that pass both of those checks. That a request with no such
-  name or body does pass them, and which fault is said first, is only tested.
+- The lists below are about requests that pass both of those checks. That an empty body passes, that
+  a body's unknown field is refused, and which fault is said first are only tested.
 
 **Uploads**
 - Within the sizes that NOTES.md gives, an upload is accepted exactly if both of these hold:
@@ -133,7 +132,8 @@ A transcriber may do all that an operator may, and a librarian all that a transc
 **Title pages**
 - Title pages that are accepted fit the book's format in every volume of every job. Which ones are
   refused, and with which field, is only tested.
-- They're split into pages as an upload is, so a stray form feed or space never adds one.
+- They're split into pages as an upload is. Ones that begin with a form feed are never accepted, and
+  spaces after the last form feed never add a page.
 - They're sent as they were set, apart from their markers. Those give the volume's own number, how
   many volumes there are, and its first and last print pages.
 - A print page is sent as its label, or else as its digits. In a volume with no print pages, a line

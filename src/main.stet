@@ -42,7 +42,7 @@ claim never uses volume.Volume.report except [jobs.save_report]
 // Only a request to move a job changes its branch.
 claim never uses job.Job.move_to except [jobs.move]
 
-// A new route that saves anything has to keep add_library_routes' claims, unless it's for accounts.
+// A route that saves anything has to keep add_library_routes' claims, unless it's for accounts.
 claim never uses saved_state.Database.write except [accounts.add_routes, add_library_routes]
 
 fn add_routes(edit router: http.Router<Text>) {
