@@ -1,6 +1,9 @@
 import tasks
 import server/scenarios { as_user }
-import ./scenes { hire, librarian, limits_json, logged_in, person_json, try_log_in, with_server }
+import ./scenes {
+  book_json, six_page_job, hire, librarian, limits_json, logged_in, person_json, try_log_in,
+  with_server,
+}
 
 with scenarios
 
@@ -57,5 +60,37 @@ test "a new password replaces the old one" {
     expect huda.get("/staff").status() == 401
     expect try_log_in("huda", "huda password").status() == 401
     expect try_log_in("huda", "a better one").status() == 200
+  })
+}
+
+test "a retry of adding someone is refused, and they're added once" {
+  with_server(() => {
+    huda = librarian()
+    keyed = huda.with_header("idempotency-key", "first")
+    expect keyed.post("/staff", person_json("tarek", "transcriber")).status() == 201
+    refusal = keyed.post("/staff", person_json("tarek", "transcriber"))
+    expect refusal.status() == 409 and refusal.text_at("error") == "already_done"
+    expect huda.get("/staff").int_at("staff.size") == 2
+  })
+}
+
+test "someone who's removed and added again can't change their old books" {
+  with_server(() => {
+    huda = librarian()
+    id = huda.post("/staff", person_json("tarek", "transcriber")).text_at("id")
+    book = "/books/{logged_in("tarek").post("/books", book_json("Miramar", 6)).text_at("id")}"
+    expect huda.delete("/staff/{id}").status() == 204
+
+    expect hire(huda, "tarek", "transcriber").delete(book).status() == 403
+    expect huda.delete(book).status() == 204
+  })
+}
+
+test "logging out ends just that session" {
+  with_server(() => {
+    (first, second) = (librarian(), librarian())
+    job = six_page_job(first)
+    expect first.post("/logout", "").status() == 204
+    expect first.get(job).status() == 401 and second.get(job).status() == 200
   })
 }

@@ -3,8 +3,8 @@ import sim
 import tasks
 import server/scenarios { anonymous, kill, start }
 import ./scenes {
-  book_json, job_json, librarian, limits_json, sample_job, sides_in, six_page_job, ten_page_job,
-  unknown_name, with_server,
+  book_json, field_at_fault, job_json, librarian, limits_json, sample_job, sides_in, six_page_job,
+  ten_page_job, unknown_name, with_server,
 }
 
 with scenarios
@@ -109,6 +109,64 @@ test "a finished volume has nothing remaining, even once the branch embosses oth
     _ = huda.post("{volume}/reports", `{"spoiled":"2"}`)
     refusal = huda.get("{volume}/remaining")
     expect refusal.status() == 409 and refusal.text_at("error") == "sides_changed"
+  })
+}
+
+test "a download's name says which part of the book it is" {
+  with_server(() => {
+    huda = librarian()
+    job = six_page_job(huda)
+    passage = "/books/{huda.get(job).text_at("book")}/passage?branch=giza"
+    for (path, name) in [
+      ("{job}/volumes/1", "Miramar - volume 1.brf"),
+      ("{job}/volumes/1/remaining", "Miramar - volume 1 remaining.brf"),
+      ("{job}/volumes/1/sheets/2", "Miramar - volume 1 replacements.brf"),
+      ("{passage}&from=%D9%A2&to=3", "Miramar - print pages 2 to 3.brf"),
+    ] {
+      expect huda.get(path).header("content-disposition").contains("filename=\"{name}\"")
+    }
+  })
+}
+
+test "a blank list of sheets gets nothing, unless the branch now embosses other sides" {
+  with_server(() => {
+    huda = librarian()
+    job = six_page_job(huda)
+    passage = "/books/{huda.get(job).text_at("book")}/passage?branch=giza"
+    for path in ["{job}/volumes/1/sheets/%20", "{passage}&from=1&sides=double&sheets="] {
+      for cells in [40, 39] {
+        _ = huda.put("/branches/giza", limits_json("double", 4, cells))
+        expect huda.get(path).status() == 204
+      }
+
+      _ = huda.put("/branches/giza", limits_json("single", 4))
+      refusal = huda.get(path)
+      expect refusal.status() == 409 and refusal.text_at("error") == "sides_changed"
+    }
+  })
+}
+
+test "a download with several faults is refused for its sides first, and for its paper last" {
+  with_server(() => {
+    huda = librarian()
+    volume = "{six_page_job(huda)}/volumes/1"
+    _ = huda.put("/branches/giza", limits_json("double", 2, 39, 24))
+    for (part, code) in [
+      ("", "too_thick"),
+      ("/remaining", "too_thick"),
+      ("/sheets/1", "too_wide"),
+    ] {
+      refusal = huda.get(volume + part)
+      expect refusal.status() == 409 and refusal.text_at("error") == code
+    }
+
+    expect field_at_fault(huda.get("{volume}/sheets/4")) == "sheets"
+
+    _ = huda.put("/branches/giza", limits_json("single", 2, 39, 24))
+    for part in ["", "/remaining", "/sheets/1", "/sheets/4"] {
+      refusal = huda.get(volume + part)
+      expect refusal.status() == 409 and refusal.text_at("error") == "sides_changed"
+    }
   })
 }
 

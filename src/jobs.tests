@@ -1,8 +1,8 @@
 import tasks
 import server/scenarios { Reply, TestClient, power_loss, start }
 import ./scenes {
-  book_json, hire, job_json, librarian, limits_json, sample_job, sides_in, ten_page_job,
-  upload_ayam, with_server,
+  book_json, hire, job_json, librarian, limits_json, sample_job, sides_in, six_page_job,
+  ten_page_job, upload_ayam, with_server,
 }
 
 with scenarios
@@ -132,6 +132,20 @@ test "a late repeat of a report doesn't hide a sheet that has been spoiled since
     _ = huda.post("{volume}/reports", `{"spoiled":"2"}`)
     expect keyed.post("{volume}/reports", `{"embossed":"1-4"}`).status() == 200
     expect sides_in(huda.get("{volume}/remaining")) == "P3 P4"
+  })
+}
+
+test "a report's key belongs to one person, so a colleague's repeat runs again" {
+  with_server(() => {
+    huda = librarian()
+    (job, omar) = (six_page_job(huda), hire(huda, "omar", "operator"))
+    (reports, all_three) = ("{job}/volumes/1/reports", `{"embossed":"1-3"}`)
+    _ = huda.with_header("idempotency-key", "first").post(reports, all_three)
+    _ = huda.post(reports, `{"spoiled":"2"}`)
+    for (person, needed) in [(huda, "2"), (omar, "")] {
+      expect person.with_header("idempotency-key", "first").post(reports, all_three).status() == 200
+      expect huda.get(job).text_at("volumes.0.needed") == needed
+    }
   })
 }
 

@@ -1,8 +1,8 @@
 // No download or change is carried out with an option ignored.
 import server/scenarios { Reply, TestClient, anonymous }
 import ./scenes {
-  book_json, field_at_fault, job_json, librarian, limits_json, person_json, set_title, sides_in,
-  six_page_job, try_log_in, unknown_name, upload_ayam, with_server,
+  book_json, field_at_fault, hire, job_json, librarian, limits_json, person_json, set_title,
+  sides_in, six_page_job, try_log_in, unknown_name, upload_ayam, with_server,
 }
 
 with scenarios
@@ -169,5 +169,19 @@ test "a passage's body is said before an option that's missing from its query" {
     huda = librarian()
     passage = "/books/{huda.get(six_page_job(huda)).text_at("book")}/passage"
     expect field_at_fault(huda.call("GET", passage, "branch=giza&from=1", :form)) == "body"
+  })
+}
+
+test "options are checked after the caller's role and the body's size, and before any lookup" {
+  with_server(() => {
+    huda = librarian()
+    (job, omar) = (six_page_job(huda), hire(huda, "omar", "operator"))
+    expect omar.delete("/books/{huda.get(job).text_at("book")}?x=1").status() == 403
+    expect unknown_name(huda.delete("/jobs/nothing?x=1")) == "x"
+    expect field_at_fault(huda.call("DELETE", "/jobs/nothing", "\{}")) == "body"
+
+    volume = "{job}/volumes/1"
+    expect field_at_fault(huda.call("GET", volume, "x".repeat(65_536))) == "body"
+    expect huda.call("GET", volume, "x".repeat(65_537)).status() == 413
   })
 }
