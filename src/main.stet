@@ -10,13 +10,13 @@ import server/members
 import server/saved_state
 import server/saved_state_disk
 import ./access
-import ./accounts
-import ./books
-import ./branches
+import ./account_routes
+import ./book_routes
+import ./branch_routes
 import ./download
-import ./downloads
+import ./download_routes
 import ./job
-import ./jobs
+import ./job_routes
 import ./options
 import ./sheets
 import ./state { database }
@@ -26,27 +26,27 @@ import ./volume
 claim never uses sheets.file_for except [download.file_for_branch]
 
 // Only a Download is ever sent as a file.
-claim never uses http.user_file_download except [downloads.reply]
+claim never uses http.user_file_download except [download_routes.reply]
 
 // No download is sent until its query is known to have only the options that it was made with. A
 // passage is made with a PassageQuery's, and any other download with none.
-claim before downloads.reply(_) inside http.run_route {
+claim before download_routes.reply(_) inside http.run_route {
   any options.check_names(_, known) returned _ {
     known.is_empty() or (known == download.passage_options and download.passage returned _)
   }
 }
 
 // Only an operator's report marks a sheet.
-claim never uses volume.Volume.report except [jobs.save_report]
+claim never uses volume.Volume.report except [job_routes.save_report]
 
 // Only a request to move a job changes its branch.
-claim never uses job.Job.move_to except [jobs.move]
+claim never uses job.Job.move_to except [job_routes.move]
 
 // A route that saves anything has to keep add_library_routes' claims, unless it's for accounts.
-claim never uses saved_state.Database.write except [accounts.add_routes, add_library_routes]
+claim never uses saved_state.Database.write except [account_routes.add_routes, add_library_routes]
 
 fn add_routes(edit router: http.Router<Text>) {
-  accounts.add_routes(edit router)
+  account_routes.add_routes(edit router)
   add_library_routes(edit router)
   router.health("/healthz", () => true)
 }
@@ -61,12 +61,12 @@ fn add_library_routes(edit router: http.Router<Text>) {
   // No body is ignored. A change reads its own as JSON, which refuses an unknown field. Any other
   // change, and any download, waits until the body is known to have no bytes.
   claim before saved_state.Database.write { http.Later.read returned _ or had_no_body() }
-  claim before downloads.reply { had_no_body() }
+  claim before download_routes.reply { had_no_body() }
 
-  books.add_routes(edit router)
-  branches.add_routes(edit router)
-  downloads.add_routes(edit router)
-  jobs.add_routes(edit router)
+  book_routes.add_routes(edit router)
+  branch_routes.add_routes(edit router)
+  download_routes.add_routes(edit router)
+  job_routes.add_routes(edit router)
 }
 
 spec fn had_no_body() -> Bool {
