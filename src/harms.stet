@@ -3,7 +3,7 @@
 import ./brf
 import ./download { PassageQuery, Source }
 import ./job { Job }
-import ./job_routes
+import ./job_changes
 import ./markers
 import ./paper { Sides }
 import ./print_pages
@@ -136,7 +136,7 @@ pub fn no_move_strands_a_job(
   volume = job.volume(number) else return proof_only(true)
 
   // allow(lost-edit): the move is only tried, to see what would be sent after it.
-  _ = job_routes.move_job(edit later, job_id, branch) catch _ { return proof_only(true) }
+  _ = job_changes.move_job(edit later, job_id, branch) catch _ { return proof_only(true) }
   rest = download.remaining(later, job_id, number) catch _ {
     return proof_only(job.branch == branch)
   }

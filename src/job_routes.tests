@@ -4,6 +4,7 @@ import ./scenes {
   book_json, hire, job_json, librarian, limits_json, sample_job, sides_in, six_page_job,
   ten_page_job, upload_ayam, with_server,
 }
+import ./sheet_list
 
 with scenarios
 

@@ -16,6 +16,7 @@ import ./branch_routes
 import ./download
 import ./download_routes
 import ./job
+import ./job_changes
 import ./job_routes
 import ./options
 import ./sheets
@@ -37,7 +38,7 @@ claim before download_routes.reply(_) inside http.run_route {
 }
 
 // Only an operator's report marks a sheet.
-claim never uses volume.Volume.report except [job_routes.save_report]
+claim never uses volume.Volume.report except [job_changes.save_report]
 
 // Only a request to move a job changes its branch.
 claim never uses job.Job.move_to except [job_routes.move]
