@@ -23,7 +23,7 @@ pub data Place { job_id: Text, number: Size, volumes: Size, title_sheets: TitleS
 pub type Download {
   pub readonly source: Source,
   pub readonly part: Text,
-  pub readonly sheets: List<Int>,
+  pub readonly sheet_numbers: List<Int>,
   pub readonly file: List<u8>,
 }
 
@@ -36,7 +36,7 @@ pub fn whole_volume(state: State, job_id: Str, number: Int) -> Download {
   claim if succeeds {
     stored_volume(state, job_id, number) is some((source, _))
       and result.is_from(state, source)
-      and result.sheets == range_list(1, source.sheets() + 1)
+      and result.sheet_numbers == range_list(1, source.total_sheets() + 1)
   }
 
   (source, _) = find_volume(state, job_id, number)
@@ -63,8 +63,8 @@ pub fn remaining(state: State, job_id: Str, number: Int) -> Download? {
   claim if succeeds and result is some(rest) {
     stored_volume(state, job_id, number) is some((source, volume))
       and rest.is_from(state, source)
-      and volume.is_good.size == source.sheets()
-      and every index, is_good in volume.is_good { rest.sheets.has(index + 1) != is_good }
+      and volume.is_good.size == source.total_sheets()
+      and every index, is_good in volume.is_good { rest.sheet_numbers.has(index + 1) != is_good }
   }
 
   needed = error.found(state.jobs.get(job_id)?.volume(number)).needed()
@@ -78,13 +78,13 @@ pub fn remaining(state: State, job_id: Str, number: Int) -> Download? {
 // These may be for a volume that's already bound, so today's binding limit doesn't matter.
 pub fn replacements(state: State, job_id: Str, number: Int, list: Str) -> Download {
   claim if stored_volume(state, job_id, number) is some((source, _)) and source.fits() {
-    succeeds == is_list(list, source.sheets())
+    succeeds == is_list(list, source.total_sheets())
   }
 
   claim if succeeds {
     stored_volume(state, job_id, number) is some((source, _))
       and result.is_from(state, source)
-      and are_sheets_of(result.sheets, list, source.sheets())
+      and are_sheets_of(result.sheet_numbers, list, source.total_sheets())
   }
 
   (source, _) = find_volume(state, job_id, number)
@@ -92,17 +92,20 @@ pub fn replacements(state: State, job_id: Str, number: Int, list: Str) -> Downlo
   Download(state, source, chosen, "volume {number} replacements")
 }
 
-// `sheets` picks some of the passage's sheets, as after an interruption. Their numbers depend on
-// how it was laid out, which isn't saved, so `sides` has to say.
+// `list` picks some of the passage's sheets, as after an interruption. Their numbers depend on how
+// it was laid out, which isn't saved, so `sides` has to say.
 pub data PassageQuery {
   branch: Text,
   from: PrintNumber,
   to: PrintNumber?,
-  sheets: Text?,
+  list: Text?,
   sides: Sides?,
 }
 
-pub PassageQuery is http.Query { null_is_none = false }
+pub PassageQuery is http.Query {
+  null_is_none = false
+  list as "sheets"
+}
 
 // The query names that a passage takes.
 pub const passage_options = format.names_of<PassageQuery, http.InQuery>()
@@ -116,9 +119,9 @@ pub fn passage(state: State, book_id: Str, query: PassageQuery) -> Download {
       and state.books.row(book_id) == result.source.book
       and state.branches.row(query.branch) == result.source.limits
       and query.suits(result.source.limits.sides)
-      and match query.sheets {
-        some(list) => are_sheets_of(result.sheets, list, result.source.sheets())
-        none => result.sheets == range_list(1, result.source.sheets() + 1)
+      and match query.list {
+        some(list) => are_sheets_of(result.sheet_numbers, list, result.source.total_sheets())
+        none => result.sheet_numbers == range_list(1, result.source.total_sheets() + 1)
       }
   }
 
@@ -134,7 +137,7 @@ pub fn passage(state: State, book_id: Str, query: PassageQuery) -> Download {
   }
 
   // A whole passage is sent if the book has it, and fits the branch.
-  claim if query.sheets is none
+  claim if query.list is none
       and state.books.row(book_id) is some(stored)
       and state.branches.row(query.branch) is some(branch)
       and state.contents.row(book_id) is some(contents)
@@ -145,7 +148,7 @@ pub fn passage(state: State, book_id: Str, query: PassageQuery) -> Download {
   }
 
   // So is any valid list of its sheets.
-  claim if query.sheets is some(list)
+  claim if query.list is some(list)
       and state.books.row(book_id) is some(stored)
       and state.branches.row(query.branch) is some(branch)
       and state.contents.row(book_id) is some(contents)
@@ -158,7 +161,7 @@ pub fn passage(state: State, book_id: Str, query: PassageQuery) -> Download {
     succeeds == is_list(list, sheets_in(wanted.first, wanted.last, branch.sides))
   }
 
-  if query.sheets is not none and query.sides is none {
+  if query.list is not none and query.sides is none {
     fail error.with_field(error.bad_request("is needed with sheets"), "sides")
   }
 
@@ -174,7 +177,7 @@ pub fn passage(state: State, book_id: Str, query: PassageQuery) -> Download {
   }
 
   span = print_pages.passage(listed, book.page_count, from, to)
-  chosen = match query.sheets {
+  chosen = match query.list {
     some(list) => sheet_list.from_request("sheets", list, span.sheet_count(limits.sides))
     none => span.all_sheets(limits.sides)
   }
@@ -185,7 +188,7 @@ pub fn passage(state: State, book_id: Str, query: PassageQuery) -> Download {
 
 // Only a whole passage may be laid out for whichever sides the branch has now.
 spec fn PassageQuery.suits(self, sides: Sides) -> Bool {
-  @sides == sides or (@sides is none and @sheets is none)
+  @sides == sides or (@sides is none and @list is none)
 }
 
 fn no_print_page(field: Str) -> error.Error {
@@ -199,7 +202,7 @@ fn find_volume(state: State, job_id: Str, number: Int) -> (Source, Volume) {
   // Whatever has happened to the branch, the sheets are those that the job began with.
   claim succeeds == (stored_volume(state, job_id, number) is not none)
   claim if succeeds { stored_volume(state, job_id, number) == result }
-  claim if succeeds { result.1.is_good.size == result.0.sheets() }
+  claim if succeeds { result.1.is_good.size == result.0.total_sheets() }
 
   job = error.found(state.jobs.get(job_id))
   volume = error.found(job.volume(number))
@@ -211,16 +214,18 @@ fn find_volume(state: State, job_id: Str, number: Int) -> (Source, Volume) {
 }
 
 fn Download.new(state: State, source: Source, chosen: [Int], part: Str) -> Download {
-  proved require are_rising(chosen, source.sheets())
+  proved require are_rising(chosen, source.total_sheets())
   claim succeeds == (chosen.is_empty() or source.fits())
-  claim if succeeds { result.sheets == chosen and result.is_from(state, source) }
+  claim if succeeds {
+    result.sheet_numbers == chosen and result.is_from(state, source)
+  }
 
   file = if chosen.is_empty() { List<u8>() } else { file_for_branch(state, source, chosen) }
-  Download { source, part, sheets: chosen, file }
+  Download { source, part, sheet_numbers: chosen, file }
 }
 
 pub fn file_for_branch(state: State, source: Source, chosen: [Int]) -> List<u8> {
-  proved require are_rising(chosen, source.sheets())
+  proved require are_rising(chosen, source.total_sheets())
   claim succeeds == source.fits()
   claim if succeeds {
     result == chosen.flat_map(sheet => source.sent_for(state, sheet))
@@ -271,9 +276,9 @@ fn book_file(state: State, source: Source, chosen: [Int]) -> List<u8> {
 // unless the book fits the branch.
 spec fn Download.is_from(self, state: State, source: Source) -> Bool {
   @source == source
-    and are_rising(@sheets, source.sheets())
-    and (@sheets.is_empty() or source.fits())
-    and @file == @sheets.flat_map(sheet => source.sent_for(state, sheet))
+    and are_rising(@sheet_numbers, source.total_sheets())
+    and (@sheet_numbers.is_empty() or source.fits())
+    and @file == @sheet_numbers.flat_map(sheet => source.sent_for(state, sheet))
 }
 
 // What's sent for one sheet. It doesn't depend on the other sheets, or on the branch's limits.
@@ -318,10 +323,11 @@ spec fn stored_volume(state: State, job_id: Str, number: Int) -> (Source, Volume
   (Source { book_id: job.book_id, book, span: volume.span, limits, place }, volume)
 }
 
-spec fn Source.sheets(self) -> Int {
+// It's what `sheet_count` returns, worked out apart from that code.
+spec fn Source.total_sheets(self) -> Int {
   @title_sheets() + sheets_in(@span.first, @span.last, @limits.sides)
 }
 
-spec fn Source.can_be_bound(self) -> Bool { @sheets() <= @limits.max_sheets }
+spec fn Source.can_be_bound(self) -> Bool { @total_sheets() <= @limits.max_sheets }
 
 spec fn Source.fits(self) -> Bool { embosser.fits(@book.format, @limits) }

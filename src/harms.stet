@@ -105,7 +105,7 @@ pub fn no_passage_sheet_is_swapped(
   query: PassageQuery,
 ) -> ProofOnly<Bool> {
   claim if succeeds
-      and query.sheets is not none
+      and query.list is not none
       and earlier.books.row(book_id) == later.books.row(book_id)
       and earlier.contents.row(book_id) == later.contents.row(book_id) {
     result
@@ -141,7 +141,7 @@ pub fn no_move_strands_a_job(
     return proof_only(job.branch == branch)
   }
 
-  sent = rest?.sheets else []
+  sent = rest?.sheet_numbers else []
   proof_only(every index, is_good in volume.is_good { sent.has(index + 1) != is_good })
 }
 
