@@ -7,7 +7,7 @@ import ./embosser
 import ./markers
 import ./paper { Limits, Sides, TitleSheets }
 import ./print_pages { PrintNumber }
-import ./sheet_list { are_rising, are_sheets_of, is_list }
+import ./sheet_list { are_rising, are_sheets_of, is_blank, is_list }
 import ./sheets { Span, pages_on, sheets_in }
 import ./state { State }
 import ./volume { Volume }
@@ -19,13 +19,15 @@ pub data Source { book_id: Text, book: Book, span: Span, limits: Limits, place: 
 // Which of a job's volumes this is. Its title sheets come before those of its span.
 pub data Place { job_id: Text, number: Size, volumes: Size, title_sheets: TitleSheets }
 
-// `part` says what it is in the file's name, as in "volume 2".
+// A file for an embosser. `part` says what it is in the file's name, as in "volume 2".
 pub type Download {
   pub readonly source: Source,
   pub readonly part: Text,
   pub readonly sheet_numbers: List<Int>,
   pub readonly file: List<u8>,
 }
+  // If there's nothing to send, there's no Download.
+  claim not @sheet_numbers.is_empty()
 
 pub fn whole_volume(state: State, job_id: Str, number: Int) -> Download {
   // A volume is never sent to a branch that can't bind it, even if it once could.
@@ -75,20 +77,25 @@ pub fn remaining(state: State, job_id: Str, number: Int) -> Download? {
   Download(state, source, needed, "volume {number} remaining")
 }
 
-// These may be for a volume that's already bound, so today's binding limit doesn't matter.
-pub fn replacements(state: State, job_id: Str, number: Int, list: Str) -> Download {
+// These may be for a volume that's already bound, so today's binding limit doesn't matter. Returns
+// none for a blank list, even if the book no longer fits the branch.
+pub fn replacements(state: State, job_id: Str, number: Int, list: Str) -> Download? {
   claim if stored_volume(state, job_id, number) is some((source, _)) and source.fits() {
     succeeds == is_list(list, source.total_sheets())
   }
 
   claim if succeeds {
-    stored_volume(state, job_id, number) is some((source, _))
-      and result.is_from(state, source)
-      and are_sheets_of(result.sheet_numbers, list, source.total_sheets())
+    stored_volume(state, job_id, number) is some((source, _)) and match result {
+      some(sent) => sent.is_from(state, source)
+        and are_sheets_of(sent.sheet_numbers, list, source.total_sheets())
+      none => is_blank(list)
+    }
   }
 
   (source, _) = find_volume(state, job_id, number)
   chosen = sheet_list.from_request("sheets", list, source.sheet_count())
+  if chosen.is_empty() { return none }
+
   Download(state, source, chosen, "volume {number} replacements")
 }
 
@@ -110,18 +117,25 @@ pub PassageQuery is http.Query {
 // The query names that a passage takes.
 pub const passage_options = format.names_of<PassageQuery, http.InQuery>()
 
-// A passage isn't bound, so it may have any number of sheets.
-pub fn passage(state: State, book_id: Str, query: PassageQuery) -> Download {
+// A passage isn't bound, so it may have any number of sheets. Returns none for a blank list, even
+// if the book doesn't fit the branch.
+pub fn passage(state: State, book_id: Str, query: PassageQuery) -> Download? {
   claim if succeeds {
-    result.is_from(state, result.source)
-      and result.source.book_id == book_id
-      and result.source.place is none
-      and state.books.row(book_id) == result.source.book
-      and state.branches.row(query.branch) == result.source.limits
-      and query.suits(result.source.limits.sides)
+    state.books.row(book_id) is not none
+      and state.branches.row(query.branch) is some(branch)
+      and query.suits(branch.sides)
+      and (result is none) == (query.list is some(list) and is_blank(list))
+  }
+
+  claim if succeeds and result is some(sent) {
+    sent.is_from(state, sent.source)
+      and sent.source.book_id == book_id
+      and sent.source.place is none
+      and state.books.row(book_id) == sent.source.book
+      and state.branches.row(query.branch) == sent.source.limits
       and match query.list {
-        some(list) => are_sheets_of(result.sheet_numbers, list, result.source.total_sheets())
-        none => result.sheet_numbers == range_list(1, result.source.total_sheets() + 1)
+        some(list) => are_sheets_of(sent.sheet_numbers, list, sent.source.total_sheets())
+        none => sent.sheet_numbers == range_list(1, sent.source.total_sheets() + 1)
       }
   }
 
@@ -131,9 +145,11 @@ pub fn passage(state: State, book_id: Str, query: PassageQuery) -> Download {
       and print_pages.find(contents.print_pages, query.from) is some(first)
       and print_pages.find(contents.print_pages, query.to else query.from) is some(last)
       and first <= last
-      and print_pages.is_passage(
-        result.source.span, contents.print_pages, result.source.book.page_count, first, last,
-      )
+      and if result is some(sent) {
+        print_pages.is_passage(
+          sent.source.span, contents.print_pages, sent.source.book.page_count, first, last,
+        )
+      }
   }
 
   // A whole passage is sent if the book has it, and fits the branch.
@@ -182,6 +198,8 @@ pub fn passage(state: State, book_id: Str, query: PassageQuery) -> Download {
     none => span.all_sheets(limits.sides)
   }
 
+  if chosen.is_empty() { return none }
+
   source = Source { book_id, book, span, limits, place: none }
   Download(state, source, chosen, "print pages {listed[from].number} to {listed[to].number}")
 }
@@ -214,14 +232,13 @@ fn find_volume(state: State, job_id: Str, number: Int) -> (Source, Volume) {
 }
 
 fn Download.new(state: State, source: Source, chosen: [Int], part: Str) -> Download {
-  proved require are_rising(chosen, source.total_sheets())
-  claim succeeds == (chosen.is_empty() or source.fits())
+  proved require not chosen.is_empty() and are_rising(chosen, source.total_sheets())
+  claim succeeds == source.fits()
   claim if succeeds {
     result.sheet_numbers == chosen and result.is_from(state, source)
   }
 
-  file = if chosen.is_empty() { List<u8>() } else { file_for_branch(state, source, chosen) }
-  Download { source, part, sheet_numbers: chosen, file }
+  Download { source, part, sheet_numbers: chosen, file: file_for_branch(state, source, chosen) }
 }
 
 pub fn file_for_branch(state: State, source: Source, chosen: [Int]) -> List<u8> {
@@ -272,12 +289,12 @@ fn book_file(state: State, source: Source, chosen: [Int]) -> List<u8> {
   file
 }
 
-// The file is these sheets of the source and nothing else, in order and once each. It has none
-// unless the book fits the branch.
+// The file is these sheets of the source and nothing else, in order and once each, and the book
+// fits the branch.
 spec fn Download.is_from(self, state: State, source: Source) -> Bool {
   @source == source
     and are_rising(@sheet_numbers, source.total_sheets())
-    and (@sheet_numbers.is_empty() or source.fits())
+    and source.fits()
     and @file == @sheet_numbers.flat_map(sheet => source.sent_for(state, sheet))
 }
 

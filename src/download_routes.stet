@@ -52,17 +52,15 @@ fn passage(
   })
 }
 
-// An empty file might still feed a sheet, so no sheets are no content.
+// An empty file might still feed a sheet, so nothing to send is no content.
 fn reply(take wanted: Download?) -> Response {
-  claim if wanted is some(sent) and not sent.sheet_numbers.is_empty() {
+  claim if wanted is some(sent) {
     result.status == 200 and result.bytes() is some(body) and body == sent.file
   } else {
     result.status == 204
   }
 
   found = wanted else return http.empty(204)
-  if found.sheet_numbers.is_empty() { return http.empty(204) }
-
   name = "{found.source.book.title.first_bytes(160)} - {found.part}.brf"
   http.user_file_download("application/octet-stream", name, found.file)
     .header("x-sheets", sheet_list.text(found.sheet_numbers))

@@ -111,12 +111,14 @@ pub fn no_passage_sheet_is_swapped(
     result
   }
 
-  first = download.passage(earlier, book_id, query).source
-  second = download.passage(later, book_id, query).source
+  first = download.passage(earlier, book_id, query)?.source
+  second = download.passage(later, book_id, query)?.source
   proof_only(
-    every sheet: Int {
-      pages_on(first.span, first.limits.sides, sheet)
-        == pages_on(second.span, second.limits.sides, sheet)
+    match (first, second) {
+      (some(was), some(now)) => every sheet: Int {
+        pages_on(was.span, was.limits.sides, sheet) == pages_on(now.span, now.limits.sides, sheet)
+      }
+      else => first is none and second is none
     }
   )
 }

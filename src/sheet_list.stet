@@ -9,6 +9,7 @@ pub type Invalid = malformed | out_of_range
 pub fn from_request(field: Str, text: Str, sheet_count: Size) -> List<Int> {
   claim succeeds == is_list(text, sheet_count)
   claim if succeeds { are_sheets_of(result, text, sheet_count) }
+  claim if succeeds { result.is_empty() == is_blank(text) }
 
   parse(text, sheet_count) catch invalid {
     why: error.Sentence = match invalid {
@@ -24,6 +25,7 @@ pub fn from_request(field: Str, text: Str, sheet_count: Size) -> List<Int> {
 pub fn parse(text: Str, sheet_count: Size) -> List<Int> {
   claim succeeds == is_list(text, sheet_count)
   claim if succeeds { are_sheets_of(result, text, sheet_count) }
+  claim if succeeds { result.is_empty() == is_blank(text) }
 
   if text.is_blank() { return [] }
 
@@ -41,6 +43,7 @@ pub fn parse(text: Str, sheet_count: Size) -> List<Int> {
     spec done += 1
   }
 
+  prove is_listed[first_of(parts[0]) - 1]
   positions_of(true, is_listed)
 }
 
@@ -159,6 +162,6 @@ spec fn number_in(text: [u8]) -> Int {
   if every byte in digits { '0' <= byte <= '9' } { value_of_digits(digits, 10) } else { 0 }
 }
 
-spec fn is_blank(text: [u8]) -> Bool {
+pub spec fn is_blank(text: [u8]) -> Bool {
   every char in utf8_chars(text) { is_blank_char(char) }
 }
