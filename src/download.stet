@@ -7,6 +7,7 @@ import ./embosser
 import ./markers
 import ./paper { Limits, Sides, TitleSheets }
 import ./print_pages { PrintNumber }
+import ./refusals { bad_field }
 import ./sheet_list { are_rising, are_sheets_of, is_blank, is_list }
 import ./sheets { Span, pages_on, sheets_in }
 import ./state { State }
@@ -178,19 +179,17 @@ pub fn passage(state: State, book_id: Str, query: PassageQuery) -> Download? {
   }
 
   if query.list is not none and query.sides is none {
-    fail error.with_field(error.bad_request("is needed with sheets"), "sides")
+    fail bad_field("sides", "is needed with sheets")
   }
 
   book = error.found(state.books.get(book_id))
-  limits = state.branches.get(query.branch) else fail error.not_found("there's no such branch")
+  limits = state.branches.get(query.branch) else fail refusals.no_such_branch()
   if query.sides is some(sides) { embosser.check_sides(sides, limits) }
 
   listed = state.contents_of(book_id).print_pages
   from = print_pages.find(listed, query.from) else fail no_print_page("from")
   to = print_pages.find(listed, query.to else query.from) else fail no_print_page("to")
-  if to < from {
-    fail error.with_field(error.bad_request("comes before the first page"), "to")
-  }
+  if to < from { fail bad_field("to", "comes before the first page") }
 
   span = print_pages.passage(listed, book.page_count, from, to)
   chosen = match query.list {

@@ -2,6 +2,7 @@
 import error
 import ./embosser
 import ./job { Job }
+import ./refusals
 import ./sheet_list { is_list, names }
 import ./state { State }
 import ./title_pages
@@ -36,7 +37,7 @@ pub fn start_job(edit state: State, id: Str, book_id: Str, branch: Str, now: Mom
   }
 
   book = state.books.get(book_id) else fail error.not_found("there's no such book")
-  limits = state.branches.get(branch) else fail error.not_found("there's no such branch")
+  limits = state.branches.get(branch) else fail refusals.no_such_branch()
   embosser.check_fit(book.format, limits)
   template = state.title_pages.get(book_id)?.template
   title_sheets = title_pages.title_sheets(template, limits.sides)
@@ -78,7 +79,7 @@ pub fn move_job(edit state: State, id: Str, branch: Str) -> Job {
   if job.branch == branch { return job }
 
   // The volumes can't be divided again, so the new branch has to take them as they are.
-  limits = state.branches.get(branch) else fail error.not_found("there's no such branch")
+  limits = state.branches.get(branch) else fail refusals.no_such_branch()
   book = state.books.get(job.book_id) else panic("a job's book is kept")
   embosser.check_fit(book.format, limits)
   embosser.check_sides(job.sides, limits)

@@ -1,10 +1,10 @@
 // An upload that has passed its checks. They're too slow to make inside a change to the store, so
 // this type is how the change knows that they were made.
-import error
 import ./book { Chapter, Contents, are_in_order }
 import ./brf { Page, fits }
 import ./paper { Format, max_pages }
 import ./print_pages { PrintPage }
+import ./refusals { bad_field }
 
 pub type Manuscript {
   pub readonly format: Format,
@@ -34,27 +34,14 @@ pub fn Manuscript.new(braille: Str, format: Format, contents: Contents) -> Manus
   Manuscript { format, pages, contents }
 }
 
-pub const form_feed_first: error.Sentence =
-  "begins with a form feed, so remove it, or put an empty line before it for a blank page"
-
 fn read_braille(file: Str, format: Format) -> List<Page> {
   brf.read_pages(file, format) catch invalid {
-    why: error.Sentence = match invalid {
-      :no_pages => "has no pages"
-      :too_many_pages => "has more than {max_pages} pages"
-      :form_feed_first => form_feed_first
-      :at(page, line, fault) => describe_fault(page, line, fault, format)
+    fail match invalid {
+      :no_pages => bad_field("braille", "has no pages")
+      :too_many_pages => bad_field("braille", "has more than {max_pages} pages")
+      :form_feed_first => refusals.form_feed_first()
+      :at(page, line, fault) => refusals.bad_page(page, line, fault, format)
     }
-
-    fail bad_field("braille", why)
-  }
-}
-
-pub fn describe_fault(page: Int, line: Int, fault: brf.Fault, format: Format) -> error.Sentence {
-  match fault {
-    :not_braille => "page {page}, line {line} has something that isn't ASCII braille"
-    :too_wide => "page {page}, line {line} has more than {format.cells_per_line} cells"
-    :too_long => "page {page} has more than {format.lines_per_page} lines"
   }
 }
 
@@ -80,8 +67,4 @@ fn check_print_pages(listed: [PrintPage], page_count: Int) {
     :out_of_order => bad_field("print_pages[{index}].page", "is out of order")
     :repeated => bad_field("print_pages[{index}].number", "is listed twice")
   }
-}
-
-pub fn bad_field(field: Str, take why: error.Sentence) -> error.Error {
-  error.with_field(error.bad_request(why), field)
 }

@@ -1,9 +1,9 @@
 // The server library drops a query's unknown names, and a body that isn't read. A route that can't
 // afford that checks them here. It takes its other inputs as `http.Later`, so that these faults are
 // said first.
-import error
 import url
 import server/http { Request }
+import ./refusals { bad_field }
 
 // Fails as the library does for an unknown field in a body.
 pub fn check_names(request: Request, known: [Str]) {
@@ -13,10 +13,7 @@ pub fn check_names(request: Request, known: [Str]) {
   (_, query) = request.target().cut('?')
   for param in url.parse_query(query else "") {
     if not known.has(param.name) {
-      fail error.with_field(
-        error.bad_request("isn't a known field", code: "unknown_name"),
-        param.name,
-      )
+      fail bad_field(param.name, "isn't a known field", code: "unknown_name")
     }
   }
 }
@@ -24,6 +21,6 @@ pub fn check_names(request: Request, known: [Str]) {
 // A GET can't take an `http.Body`, and `has_body` is true of an empty body that's sent in chunks.
 pub fn check_no_body(request: Request) {
   if not request.any_sent().body().is_empty() {
-    fail error.with_field(error.bad_request("has to be empty, since it would be ignored"), "body")
+    fail bad_field("body", "has to be empty, since it would be ignored")
   }
 }

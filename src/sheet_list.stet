@@ -1,7 +1,7 @@
 // Lists of sheets as an operator writes them, such as "3,7-9,20-". An open range runs to the end.
 part proofs/sheet_list
 
-import error
+import ./refusals { bad_field }
 
 pub type Invalid = malformed | out_of_range
 
@@ -12,12 +12,10 @@ pub fn from_request(field: Str, text: Str, sheet_count: Size) -> List<Int> {
   claim if succeeds { result.is_empty() == is_blank(text) }
 
   parse(text, sheet_count) catch invalid {
-    why: error.Sentence = match invalid {
-      :malformed => "must be a list of sheets, such as 3,7-9"
-      :out_of_range => "must be sheets from 1 to {sheet_count}"
+    fail match invalid {
+      :malformed => bad_field(field, "must be a list of sheets, such as 3,7-9")
+      :out_of_range => bad_field(field, "must be sheets from 1 to {sheet_count}")
     }
-
-    fail error.with_field(error.bad_request(why), field)
   }
 }
 

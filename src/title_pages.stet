@@ -2,10 +2,10 @@
 import json { Json }
 import ./book { Book }
 import ./brf { Page, fits, is_cells }
-import ./manuscript { bad_field, describe_fault, form_feed_first }
 import ./markers { Values, are_digits, filled, in_braille }
 import ./paper { Sides, TitleSheets, max_title_pages }
 import ./print_pages { PrintNumber, PrintPage, key }
+import ./refusals { bad_field }
 import ./sheets { Span }
 
 pub type LabelCells = Text
@@ -39,7 +39,7 @@ pub fn Template.new(draft: Draft, book: Book, listed: [PrintPage]) -> Template {
       }
   }
 
-  pages = read_pages(draft.braille)
+  pages = split_draft(draft.braille)
   labels = index_labels(draft.labels, listed)
   needs_cells = pages.any(page => markers.has_print_marker(page))
   template = Template { pages, print_cells: if needs_cells { spell(listed, labels) } else { [] } }
@@ -78,14 +78,11 @@ pub fn Template.values(
   }
 }
 
-fn read_pages(braille: Str) -> List<Page> {
+// Whether the pages are braille that fits is left to `check_fit`, which fills in their markers.
+fn split_draft(braille: Str) -> List<Page> {
   miscounted = bad_field("braille", "must have 1 to {max_title_pages} pages")
   pages = brf.split_file(braille) catch invalid {
-    fail if invalid is :form_feed_first {
-      bad_field("braille", form_feed_first)
-    } else {
-      miscounted
-    }
+    fail if invalid is :form_feed_first { refusals.form_feed_first() } else { miscounted }
   }
 
   if pages.size > max_title_pages { fail miscounted }
@@ -164,7 +161,7 @@ fn Template.check_fit(self, book: Book) {
     }
 
     if brf.first_fault(markers.fill(page, widest), book.format) is some((line, fault)) {
-      fail bad_field("braille", describe_fault(index + 1, line, fault, book.format))
+      fail refusals.bad_page(index + 1, line, fault, book.format)
     }
   }
 
