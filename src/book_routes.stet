@@ -96,8 +96,7 @@ fn show(_: SignedIn<Text>, request: Request, id: Str) -> Details {
 
 // A job needs its book for as long as it may need a replacement sheet.
 fn remove(by: Transcriber, request: Request, id: Str) -> Response {
-  options.check_names(request, [])
-  options.check_no_body(request)
+  options.check_names_and_no_body(request, [])
   database.write(request, by.caller, (state, tx) => {
     _ = book_to_change(state, tx, id)
     if state.has_jobs(id) {
@@ -126,8 +125,7 @@ fn set_title_pages(
 }
 
 fn remove_title_pages(by: Transcriber, request: Request, id: Str) -> Response {
-  options.check_names(request, [])
-  options.check_no_body(request)
+  options.check_names_and_no_body(request, [])
   database.write(request, by.caller, (state, tx) => {
     _ = book_to_change(state, tx, id)
     state.title_pages.remove(id)

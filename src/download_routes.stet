@@ -16,24 +16,21 @@ pub fn add_routes(edit router: http.Router<Text>) {
 
 fn whole_volume(_: SignedIn<Text>, request: Request, id: Str, number: Int) -> Response {
   database.read(request, state => {
-    options.check_names(request, [])
-    options.check_no_body(request)
+    options.check_names_and_no_body(request, [])
     reply(download.whole_volume(state, id, number))
   })
 }
 
 fn remaining(_: SignedIn<Text>, request: Request, id: Str, number: Int) -> Response {
   database.read(request, state => {
-    options.check_names(request, [])
-    options.check_no_body(request)
+    options.check_names_and_no_body(request, [])
     reply(download.remaining(state, id, number))
   })
 }
 
 fn replacements(_: SignedIn<Text>, request: Request, id: Str, number: Int, list: Str) -> Response {
   database.read(request, state => {
-    options.check_names(request, [])
-    options.check_no_body(request)
+    options.check_names_and_no_body(request, [])
     reply(download.replacements(state, id, number, list))
   })
 }
@@ -46,8 +43,7 @@ fn passage(
   sent: http.Later<PassageQuery>,
 ) -> Response {
   database.read(request, state => {
-    options.check_names(request, download.passage_options)
-    options.check_no_body(request)
+    options.check_names_and_no_body(request, download.passage_options)
     reply(download.passage(state, id, sent.read()))
   })
 }

@@ -81,8 +81,7 @@ fn list(_: SignedIn<Text>, request: Request, search: Search, paging: Paging) -> 
 }
 
 fn remove(caller: SignedIn<Text>, request: Request, id: Str) -> Response {
-  options.check_names(request, [])
-  options.check_no_body(request)
+  options.check_names_and_no_body(request, [])
   database.write(request, caller, (state, tx) => {
     job = error.found(state.jobs.get(id))
     if not access.may_remove_job(tx.role, job) {

@@ -18,8 +18,14 @@ pub fn check_names(request: Request, known: [Str]) {
   }
 }
 
+// For a download or a removal, neither of which reads a body.
+pub fn check_names_and_no_body(request: Request, known: [Str]) {
+  check_names(request, known)
+  check_no_body(request)
+}
+
 // A GET can't take an `http.Body`, and `has_body` is true of an empty body that's sent in chunks.
-pub fn check_no_body(request: Request) {
+fn check_no_body(request: Request) {
   if not request.any_sent().body().is_empty() {
     fail bad_field("body", "has to be empty, since it would be ignored")
   }
