@@ -1,8 +1,8 @@
 import tasks
 import server/scenarios { as_user }
 import ./scenes {
-  book_json, six_page_job, hire, librarian, limits_json, logged_in, person_json, try_log_in,
-  with_server,
+  add_book, hire, librarian, limits_json, logged_in, person_json, six_page_job, test_book,
+  try_log_in, with_server,
 }
 
 with scenarios
@@ -78,7 +78,7 @@ test "someone who's removed and added again can't change their old books" {
   with_server(() => {
     huda = librarian()
     id = huda.post("/staff", person_json("tarek", "transcriber")).text_at("id")
-    book = "/books/{logged_in("tarek").post("/books", book_json("Miramar", 6)).text_at("id")}"
+    book = "/books/{add_book(logged_in("tarek"), test_book("Miramar", 6))}"
     expect huda.delete("/staff/{id}").status() == 204
 
     expect hire(huda, "tarek", "transcriber").delete(book).status() == 403

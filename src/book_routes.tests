@@ -1,8 +1,8 @@
 import tasks
 import server/scenarios { Reply, TestClient, anonymous, power_loss, start }
 import ./scenes {
-  book_json, field_at_fault, hire, job_json, librarian, limits_json, sample_job, set_title,
-  sides_in, upload_ayam, usual_title, with_server,
+  TestBook, TestFormat, add_book, ayam, field_at_fault, hire, job_json, librarian, limits_json,
+  post_book, print_page, sample_job, set_title, sides_in, test_book, usual_title, with_server,
 }
 
 with scenarios
@@ -11,14 +11,14 @@ test "a transcriber's book outlasts a power failure, and all staff can look it u
   with_server(() => {
     huda = librarian()
     (tarek, omar) = (hire(huda, "tarek", "transcriber"), hire(huda, "omar", "operator"))
-    id = tarek.post("/books", book_json("الأيام", 7, [1, 4])).text_at("id")
+    id = add_book(tarek, test_book("الأيام", 7, [1, 4]))
 
     power_loss()
     start([])
     found = omar.get("/books/{id}")
     expect found.text_at("title") == "الأيام" and found.int_at("pages") == 7
     expect found.int_at("chapters.1.page") == 4
-    expect omar.post("/books", book_json("Mine", 1)).status() == 403
+    expect post_book(omar, test_book("Mine", 1)).status() == 403
     expect anonymous().get("/books/{id}").status() == 401
     expect omar.get("/books/nothing").status() == 404
   })
@@ -28,7 +28,7 @@ test "the catalog is searched by title, and comes in parts" {
   with_server(() => {
     huda = librarian()
     for title in ["Palace Walk", "Sugar Street", "Palace of Desire"] {
-      _ = huda.post("/books", book_json(title, 1))
+      _ = add_book(huda, test_book(title, 1))
     }
 
     first = huda.get("/books?title=palace&limit=1")
@@ -43,7 +43,7 @@ test "a title is found whether its hamza or accent was typed as one character or
   (joined, apart) = each(("ال\u{623}يام", "ال\u{627}\u{654}يام"), ("Caf\u{e9}", "cafe\u{301}"))
   with_server(() => {
     huda = librarian()
-    for title in [joined, apart, "Miramar"] { _ = huda.post("/books", book_json(title, 1)) }
+    for title in [joined, apart, "Miramar"] { _ = add_book(huda, test_book(title, 1)) }
     for typed in [joined, apart] {
       expect huda.get("/books?title={typed.percent_encode()}").int_at("books.size") == 2
     }
@@ -67,7 +67,7 @@ test "a title is found as people in Cairo type it, and is shown as it was upload
 
   with_server(() => {
     huda = librarian()
-    for (title, _) in searches { _ = huda.post("/books", book_json(title, 1)) }
+    for (title, _) in searches { _ = add_book(huda, test_book(title, 1)) }
     for (title, words) in searches { expect titles_found(huda, words) == [title] }
   })
 }
@@ -76,7 +76,7 @@ test "a search ignores marks and tatweels, but not a hamza by itself" {
   (poetry, sky) = ("في الشعر الجاهلي", "سماء")
   with_server(() => {
     huda = librarian()
-    for title in [poetry, sky] { _ = huda.post("/books", book_json(title, 1)) }
+    for title in [poetry, sky] { _ = add_book(huda, test_book(title, 1)) }
     for words in ["فى الشعر", "الشـــعر"] { expect titles_found(huda, words) == [poetry] }
     expect titles_found(huda, "سماا").is_empty() and titles_found(huda, "ء") == [sky]
 
@@ -92,7 +92,7 @@ test "a search finds a title that looks the same" {
   (islam, kalila) = ("الإسلام في مصر", "كليلة ودمنة")
   with_server(() => {
     huda = librarian()
-    for title in ["Miramar", islam, kalila] { _ = huda.post("/books", book_json(title, 1)) }
+    for title in ["Miramar", islam, kalila] { _ = add_book(huda, test_book(title, 1)) }
     for words in ["الإس\u{fefb}م", "ف\u{6cc} مصر", "\u{200f}مصر", "\u{202b}مصر\u{202c}"] {
       expect titles_found(huda, words) == [islam]
     }
@@ -106,44 +106,43 @@ test "a title with look-alike characters is found by the usual ones, and shown a
   title = "\u{200f}\u{fef7}مين \u{6a9}ريم"
   with_server(() => {
     huda = librarian()
-    _ = huda.post("/books", book_json(title, 1))
+    _ = add_book(huda, test_book(title, 1))
     for words in ["لامين", "أمين", "كريم"] { expect titles_found(huda, words) == [title] }
     expect titles_found(huda, "كرم").is_empty()
   })
 }
 
 // A book of three pages, whose print page 1 starts on the second and is followed by this one.
-fn with_print_page(number: Str, page: Int) -> Text {
-  second = json.object().put("number", number).put("page", page).finish()
-  book_json("Miramar", 3, more: `,"print_pages":[{"number":"1","page":2},` + second + "]")
+fn with_print_page(number: Str, page: Int) -> TestBook {
+  test_book("Miramar", 3, print_pages: [print_page("1", 2), print_page(number, page)])
 }
 
 test "a faulty upload is refused, with the place of the fault" {
   with_server(() => {
     huda = librarian()
-    good = book_json("Miramar", 3)
-    for (body, field, why) in [
-      (good.replace("P2", "A".repeat(41)), "braille", "page 2, line 1 has more than 40 cells"),
-      (good.replace("P3", `A\n`.repeat(26)), "braille", "page 3 has more than 25 lines"),
-      (good.replace("P1", `\u001b`), "braille", "page 1, line 1 has something"),
-      (book_json("Miramar", 0), "braille", "has no pages"),
-      (book_json(" ", 3), "title", "must have 1 to 300 characters"),
-      (book_json("Miramar", 3, [1, 4]), "chapters[1].page", "is past the last page"),
-      (book_json("Miramar", 3, [2, 1]), "chapters[1].page", "is out of order"),
+    (wide, long) = ("A".repeat(41), "A\n".repeat(26))
+    for (faulty, field, why) in [
+      (
+        TestBook { braille: "A\u{c}{wide}\u{c}C" },
+        "braille",
+        "page 2, line 1 has more than 40 cells",
+      ),
+      (TestBook { braille: "A\u{c}B\u{c}{long}" }, "braille", "page 3 has more than 25 lines"),
+      (TestBook { braille: "\u{1b}\u{c}B\u{c}C" }, "braille", "page 1, line 1 has something"),
+      (test_book("Miramar", 0), "braille", "has no pages"),
+      (test_book(" ", 3), "title", "must have 1 to 300 characters"),
+      (test_book("Miramar", 3, [1, 4]), "chapters[1].page", "is past the last page"),
+      (test_book("Miramar", 3, [2, 1]), "chapters[1].page", "is out of order"),
       (with_print_page("2", 4), "print_pages[1].page", "is past the last page"),
       (with_print_page("2", 1), "print_pages[1].page", "is out of order"),
       (with_print_page("١", 3), "print_pages[1].number", "is listed twice"),
     ] {
-      reply = huda.post("/books", body)
+      reply = post_book(huda, faulty)
       expect reply.status() == 400 and reply.text_at("field") == field and reply.contains(why)
     }
 
     expect huda.get("/books").int_at("books.size") == 0
   })
-}
-
-fn upload_braille(client: TestClient, braille: Str) -> Reply {
-  client.post("/books", book_json("Miramar", 0).replace(`""`, json.quote(braille)))
 }
 
 // Starts a job at giza, and returns the path of its first volume.
@@ -154,9 +153,9 @@ fn first_volume(client: TestClient, book_id: Str) -> Text {
 test "braille that begins with a form feed is refused, and told how to have a blank page" {
   with_server(() => {
     huda = librarian()
-    id = upload_ayam(huda)
+    id = add_book(huda, ayam())
     for refusal in [
-      upload_braille(huda, "\u{c}P1\r\n\u{c}P2\r\n\u{c}"),
+      post_book(huda, TestBook { braille: "\u{c}P1\r\n\u{c}P2\r\n\u{c}" }),
       set_title(huda, id, "\u{c}T\r\n\u{c}"),
     ] {
       expect field_at_fault(refusal) == "braille"
@@ -166,8 +165,8 @@ test "braille that begins with a form feed is refused, and told how to have a bl
     expect huda.get("/books").int_at("books.size") == 1
     expect huda.get("/books/{id}").json_at("title_pages") == "null"
 
-    expect upload_braille(huda, "\r\n\u{c}P2\r\n\u{c}").int_at("pages") == 2
-    expect upload_braille(huda, "P1\r\n\u{c}\u{c}P3\r\n\u{c}").int_at("pages") == 3
+    expect post_book(huda, TestBook { braille: "\r\n\u{c}P2\r\n\u{c}" }).int_at("pages") == 2
+    expect post_book(huda, TestBook { braille: "P1\r\n\u{c}\u{c}P3\r\n\u{c}" }).int_at("pages") == 3
   })
 }
 
@@ -182,19 +181,19 @@ test "spaces after the last form feed aren't a page, and all other spaces are ke
       ("P1\r\n\u{c}  P2", 2, "P1\r\n\u{c}  P2\u{c}"),
       (" ", 1, " \u{c}\r\n\u{c}"),
     ] {
-      book = upload_braille(huda, braille)
+      book = post_book(huda, TestBook { braille })
       expect book.int_at("pages") == page_count
       expect huda.get(first_volume(huda, book.text_at("id"))).body == sent
     }
 
-    id = upload_ayam(huda)
+    id = add_book(huda, ayam())
     expect set_title(huda, id, "T\r\n\u{c} ").status() == 200
     expect huda.get("{first_volume(huda, id)}/sheets/1").body == "T\r\n\u{c}\r\n\u{c}"
   })
 }
 
 fn upload_once(client: TestClient, i: Int) -> Reply {
-  client.with_header("idempotency-key", "key-{i}").post("/books", book_json("Book {i}", 3, [2]))
+  post_book(client.with_header("idempotency-key", "key-{i}"), test_book("Book {i}", 3, [2]))
 }
 
 test "whatever fails, an acknowledged book is kept, and a retry doesn't save it twice" {
@@ -221,7 +220,7 @@ test "a book is removed by its uploader or a librarian, once it has no jobs" {
     expect huda.delete(hudas).text_at("error") == "has_jobs"
 
     for remover in [tarek, huda] {
-      tareks = "/books/{tarek.post("/books", book_json("Draft", 2)).text_at("id")}"
+      tareks = "/books/{add_book(tarek, test_book("Draft", 2))}"
       expect remover.delete(tareks).status() == 204 and huda.get(tareks).status() == 404
     }
 
@@ -235,7 +234,7 @@ test "if a book is removed just as a job for it starts, only one of the two happ
   with_server(() => {
     huda = librarian()
     _ = huda.put("/branches/giza", limits_json("single", 5))
-    id = huda.post("/books", book_json("Miramar", 2)).text_at("id")
+    id = add_book(huda, test_book("Miramar", 2))
     statuses = simulate(only: [], () => {
       tasks.all(
         () => huda.delete("/books/{id}").status(),
@@ -250,7 +249,7 @@ test "if a book is removed just as a job for it starts, only one of the two happ
 test "title pages are kept and shown as they were set, until they're replaced or removed" {
   with_server(() => {
     huda = librarian()
-    id = upload_ayam(huda)
+    id = add_book(huda, ayam())
     expect huda.get("/books/{id}").json_at("title_pages") == "null"
 
     braille = "{usual_title}\u{c}\r\n\u{1a}"
@@ -271,7 +270,7 @@ test "title pages are kept and shown as they were set, until they're replaced or
 test "faulty title pages are refused, with the field at fault, and change nothing" {
   with_server(() => {
     huda = librarian()
-    id = upload_ayam(huda)
+    id = add_book(huda, ayam())
     saved = set_title(huda, id, usual_title)
     for (reply, field) in [
       (set_title(huda, id, `V {Volume}`), "braille"),
@@ -295,8 +294,8 @@ test "title pages have to fit the book's own format and page count" {
   with_server(() => {
     huda = librarian()
     for (page_count, cells, status) in [(10, 12, 200), (9, 11, 200), (10, 11, 400)] {
-      upload = book_json("Miramar", page_count).replace(":40,", ":{cells},")
-      id = huda.post("/books", upload).text_at("id")
+      narrow = TestFormat { cells_per_line: cells }
+      id = add_book(huda, TestBook { ..test_book("Miramar", page_count), format: narrow })
       expect set_title(huda, id, `V {volume} OF {volumes}`).status() == status
     }
   })
@@ -306,7 +305,7 @@ test "only a book's uploader or a librarian sets or removes its title pages" {
   with_server(() => {
     huda = librarian()
     tarek = hire(huda, "tarek", "transcriber")
-    id = upload_ayam(tarek)
+    id = add_book(tarek, ayam())
     path = "/books/{id}/title-pages"
     for allowed in [tarek, huda] { expect set_title(allowed, id, usual_title).status() == 200 }
     for other in [hire(huda, "tala", "transcriber"), hire(huda, "omar", "operator")] {
@@ -323,7 +322,7 @@ test "only a book's uploader or a librarian sets or removes its title pages" {
 test "a book can be removed just as its title pages are set" {
   with_server(() => {
     huda = librarian()
-    id = upload_ayam(huda)
+    id = add_book(huda, ayam())
     statuses = simulate(only: [], () => {
       tasks.all(
         () => huda.delete("/books/{id}").status(),

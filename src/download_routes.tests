@@ -3,8 +3,8 @@ import sim
 import tasks
 import server/scenarios { anonymous, kill, start }
 import ./scenes {
-  book_json, field_at_fault, job_json, librarian, limits_json, sample_job, sides_in, six_page_job,
-  ten_page_job, unknown_name, with_server,
+  add_book, field_at_fault, job_json, librarian, limits_json, print_page, sample_job, sides_in,
+  six_page_job, ten_page_job, test_book, unknown_name, with_server,
 }
 
 with scenarios
@@ -33,6 +33,8 @@ test "single-sided volumes put together are the uploaded file, byte for byte" {
     every_cell =
       List.filled_by(95, i => u8(32 + i)).chunks(40).map(line => line.utf8_lossy()).join("\r\n")
     braille = "{every_cell}\u{c}\u{c}  A  \n\nB \u{c}\r\n\u{c}C\r\n\u{c}"
+
+    // This is written out, since a TestBook never leaves out its lists.
     upload = json.object()
       .put("title", "الأيام \"1\"\r\n")
       .object("format", json.object().put("cells_per_line", 40).put("lines_per_page", 3))
@@ -170,19 +172,19 @@ test "a download with several faults is refused for its sides first, and for its
   })
 }
 
-const sample_print_pages = """
-  ,"print_pages":[
-    \{"number":"v","page":1}, \{"number":"1","page":4,"at_top":true},
-    \{"number":"2","page":7}, \{"number":"3","page":10}
-  ]
-  """
+const prefaced_book = test_book("Miramar", 11, print_pages: [
+  print_page("v", 1),
+  print_page("1", 4, at_top: true),
+  print_page("2", 7),
+  print_page("3", 10),
+])
 
 test "a passage has the braille for its print pages, on the sides that it has in the book" {
   with_server(() => {
     huda = librarian()
     _ = huda.put("/branches/giza", limits_json("double", 1))
     _ = huda.put("/branches/shubra", limits_json("single", 1))
-    book = "/books/{huda.post("/books", book_json("Miramar", 11, more: sample_print_pages)).text_at("id")}"
+    book = "/books/{add_book(huda, prefaced_book)}"
     expect huda.get(book).text_at("print_pages.0.number") == "v"
 
     for (query, expected) in [
@@ -201,15 +203,11 @@ test "a passage has the braille for its print pages, on the sides that it has in
 test "print pages that a title search would count as the same are different" {
   (first, second) =
     each(("أ", "ا"), ("\u{6cc}", "ي"), ("\u{6a9}", "ك"), ("\u{fefb}", "لا"), ("\u{200f}1", "1"))
-  listed = """
-    ,"print_pages":[
-      \{"number":"{first}","page":1,"at_top":true}, \{"number":"{second}","page":2,"at_top":true}
-    ]
-    """
+  listed = [print_page(first, 1, at_top: true), print_page(second, 2, at_top: true)]
   with_server(() => {
     huda = librarian()
     _ = huda.put("/branches/giza", limits_json("double", 3))
-    id = huda.post("/books", book_json("Miramar", 2, more: listed)).text_at("id")
+    id = add_book(huda, test_book("Miramar", 2, print_pages: listed))
     for (from, expected) in [(first, "P1 -"), (second, "- P2")] {
       expect sides_in(huda.get("/books/{id}/passage?branch=giza&from={from.percent_encode()}"))
         == expected
@@ -221,7 +219,7 @@ test "a passage's sheets aren't swapped for others when the branch changes sides
   with_server(() => {
     huda = librarian()
     _ = huda.put("/branches/giza", limits_json("double", 50))
-    id = huda.post("/books", book_json("Miramar", 11, more: sample_print_pages)).text_at("id")
+    id = add_book(huda, prefaced_book)
     second = "/books/{id}/passage?branch=giza&from=1&to=2&sheets=2"
     expect sides_in(huda.get("{second}&sides=double")) == "P5 P6"
 
@@ -240,7 +238,7 @@ test "a passage is refused if it isn't in the book, or is too wide for the branc
     huda = librarian()
     _ = huda.put("/branches/giza", limits_json("double", 50))
     _ = huda.put("/branches/narrow", limits_json("double", 50, cells: 32))
-    id = huda.post("/books", book_json("Miramar", 11, more: sample_print_pages)).text_at("id")
+    id = add_book(huda, prefaced_book)
     for (query, status) in [
       ("branch=narrow&from=1", 409),
       ("branch=luxor&from=1", 404),
@@ -281,8 +279,8 @@ test "a title or a print page's number can't spoil a download's headers" {
   with_server(() => {
     huda = librarian()
     _ = huda.put("/branches/giza", limits_json("double", 1))
-    listed = ",\"print_pages\":[{json.object().put("number", odd).put("page", 1).finish()}]"
-    id = huda.post("/books", book_json("{odd}{"📖".repeat(280)}", 2, more: listed)).text_at("id")
+    listed = [print_page(odd, 1)]
+    id = add_book(huda, test_book("{odd}{"📖".repeat(280)}", 2, print_pages: listed))
     file = huda.get("/books/{id}/passage?branch=giza&from={odd.percent_encode()}")
     expect sides_in(file) == "P1 P2" and file.header("x-sheets") == "1"
   })

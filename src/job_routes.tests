@@ -1,8 +1,8 @@
 import tasks
 import server/scenarios { Reply, TestClient, power_loss, start }
 import ./scenes {
-  book_json, hire, job_json, librarian, limits_json, sample_job, sides_in, six_page_job,
-  ten_page_job, upload_ayam, with_server,
+  add_book, ayam, hire, job_json, librarian, limits_json, print_page, sample_job, sides_in,
+  six_page_job, ten_page_job, test_book, with_server,
 }
 import ./sheet_list
 
@@ -44,7 +44,7 @@ test "each volume gives the print pages and chapters for its spine's label" {
   with_server(() => {
     huda = librarian()
     _ = huda.put("/branches/giza", limits_json("double", 3))
-    started = huda.post("/jobs", job_json(upload_ayam(huda), "giza"))
+    started = huda.post("/jobs", job_json(add_book(huda, ayam()), "giza"))
     expect huda.get("/jobs/{started.text_at("id")}").body == started.body
     expect volumes_of(started) == [(1, 6, 3), (7, 10, 2)]
     for i, (from, to, chapters) in [("1", "2", `["One"]`), ("٣", "10", `["Two"]`)] {
@@ -59,8 +59,8 @@ test "a volume may have no print pages, and any number of chapters" {
   with_server(() => {
     huda = librarian()
     _ = huda.put("/branches/giza", limits_json("single", 2))
-    upload = book_json("Miramar", 6, [3, 3, 4], `,"print_pages":[{"number":" Xii","page":4}]`)
-    job = huda.post("/jobs", job_json(huda.post("/books", upload).text_at("id"), "giza"))
+    upload = test_book("Miramar", 6, [3, 3, 4], [print_page(" Xii", 4)])
+    job = huda.post("/jobs", job_json(add_book(huda, upload), "giza"))
     for i, (number, chapters) in [("null", 0), (`" Xii"`, 3), (`" Xii"`, 0)] {
       expect job.json_at("volumes.{i}.print_from") == number
       expect job.json_at("volumes.{i}.print_to") == number
@@ -72,7 +72,7 @@ test "a volume may have no print pages, and any number of chapters" {
 test "a book that's too wide or too long for the branch is refused" {
   with_server(() => {
     huda = librarian()
-    book_id = huda.post("/books", book_json("Miramar", 3)).text_at("id")
+    book_id = add_book(huda, test_book("Miramar", 3))
     for (cells, lines, code) in [(39, 25, "too_wide"), (40, 24, "too_long")] {
       _ = huda.put("/branches/giza", limits_json("double", 4, cells, lines))
       refusal = huda.post("/jobs", job_json(book_id, "giza"))

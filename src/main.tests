@@ -5,8 +5,8 @@ import server/request_search
 import server/scenarios { Reply, TestClient }
 import ./paper { Sides }
 import ./scenes {
-  book_json, hire, job_json, librarian, limits_json, logged_in, person_json, sample_job, set_title,
-  sides_in, usual_title, with_server,
+  add_book, hire, job_json, librarian, limits_json, logged_in, person_json, print_page, sample_job,
+  set_title, sides_in, test_book, usual_title, with_server,
 }
 import ./sheet_list
 
@@ -54,7 +54,7 @@ test "however the embosser is interrupted, the bound sheets are the book" (
     huda = librarian()
     chapters = marks.map(page => Int(page)).filter(page => page <= page_count).sorted()
     _ = huda.put("/branches/giza", limits_json(sides.name, max_sheets))
-    book_id = huda.post("/books", book_json("Miramar", page_count, chapters)).text_at("id")
+    book_id = add_book(huda, test_book("Miramar", page_count, chapters))
     job = huda.post("/jobs", job_json(book_id, "giza"))
 
     var stops = interruptions.first_items(8).reversed(), pages_read = 0
@@ -98,8 +98,8 @@ fn set_up_staff(name: Str) -> Customer {
   _ = huda.put("/branches/maadi", limits_json("double", 6))
   _ = operator.post("{job}/move", `{"branch":"maadi"}`)
 
-  print_pages = `,"print_pages":[{"number":"1","page":1},{"number":"2","page":2}]`
-  book_id = transcriber.post("/books", book_json(name, 3, [2], print_pages)).text_at("id")
+  print_pages = [print_page("1", 1), print_page("2", 2)]
+  book_id = add_book(transcriber, test_book(name, 3, [2], print_pages))
 
   _ = set_title(transcriber, book_id, usual_title, [("2", "II")])
 

@@ -6,7 +6,8 @@ import server/scenarios { Reply, TestClient, kill, start }
 import ./access { Role }
 import ./paper { Sides }
 import ./scenes {
-  book_json, hire, job_json, librarian, limits_json, set_title, sides_in, with_server,
+  add_book, hire, job_json, librarian, limits_json, print_page, set_title, sides_in, test_book,
+  with_server,
 }
 import ./sheet_list
 
@@ -187,19 +188,9 @@ test "a job's files and progress agree with a plain model" (
     var here = "giza", there = "maadi", branch = Branch { sides, max_sheets, paper: :fitting }
     save_branch(huda, here, branch)
     starts = print_starts([first_start] + other_starts.first_items(20), page_count)
-    listed = List.filled_by(starts.size, at => {
-      json.object()
-        .put("number", "{at + 1}")
-        .put("page", starts[at].page)
-        .put("at_top", starts[at].at_top)
-        .finish()
-    })
-
-    more = ",\"print_pages\":[{listed.join(",")}]"
-    book_id = huda.post(
-      "/books",
-      book_json("Miramar", page_count, [min(chapter, page_count)], more),
-    ).text_at("id")
+    listed =
+      List.filled_by(starts.size, at => print_page("{at + 1}", starts[at].page, starts[at].at_top))
+    book_id = add_book(huda, test_book("Miramar", page_count, [min(chapter, page_count)], listed))
 
     // With title pages, the book is divided as it is without them for a lower limit.
     untitled = huda.post("/jobs", job_json(book_id, "giza"))

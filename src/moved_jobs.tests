@@ -3,7 +3,7 @@ import json
 import tasks
 import server/scenarios { Reply, TestClient, anonymous, kill, start }
 import ./scenes {
-  book_json, hire, job_json, librarian, limits_json, set_title, sides_in, with_server,
+  add_book, hire, job_json, librarian, limits_json, set_title, sides_in, test_book, with_server,
 }
 
 with scenarios
@@ -13,7 +13,7 @@ with scenarios
 fn interrupted_job(by: TestClient) -> Text {
   _ = by.put("/branches/giza", limits_json("double", 4))
   _ = by.put("/branches/maadi", limits_json("double", 6, 42, 27))
-  book_id = by.post("/books", book_json("Miramar", 10, [1, 7])).text_at("id")
+  book_id = add_book(by, test_book("Miramar", 10, [1, 7]))
   expect set_title(by, book_id, `V {volume} OF {volumes}`).status() == 200
 
   job = "/jobs/{by.post("/jobs", job_json(book_id, "giza")).text_at("id")}"
@@ -161,7 +161,7 @@ test "the new branch has to bind the thickest volume, even if that's all embosse
     huda = librarian()
     _ = huda.put("/branches/giza", limits_json("single", 5))
     _ = huda.put("/branches/maadi", limits_json("single", 4))
-    book_id = huda.post("/books", book_json("Miramar", 9, [1, 5])).text_at("id")
+    book_id = add_book(huda, test_book("Miramar", 9, [1, 5]))
     job = "/jobs/{huda.post("/jobs", job_json(book_id, "giza")).text_at("id")}"
     finished = huda.post("{job}/volumes/2/reports", `{"embossed":"1-"}`)
     expect finished.int_at("sheets") == 5 and finished.text_at("needed") == ""

@@ -1,8 +1,9 @@
 // No download or change is carried out with an option ignored.
+import json
 import server/scenarios { Reply, TestClient, anonymous }
 import ./scenes {
-  book_json, field_at_fault, hire, job_json, librarian, limits_json, person_json, set_title,
-  sides_in, six_page_job, try_log_in, unknown_name, upload_ayam, with_server,
+  add_book, ayam, field_at_fault, hire, job_json, librarian, limits_json, person_json, set_title,
+  sides_in, six_page_job, test_book, try_log_in, unknown_name, with_server,
 }
 
 with scenarios
@@ -53,9 +54,13 @@ fn every_change(by: TestClient) -> List<Change> {
     Change { method: "DELETE", path: job },
     Change { method: "PUT", path: "/books/{book_id}/title-pages", body: `{"braille":"U"}` },
     Change { method: "DELETE", path: "/books/{book_id}/title-pages" },
-    Change { method: "POST", path: "/books", body: book_json("Adrift on the Nile", 1) },
+    Change {
+      method: "POST",
+      path: "/books",
+      body: json.encode(test_book("Adrift on the Nile", 1)),
+    },
     Change { method: "DELETE", path: "/books/{book_id}" },
-    Change { method: "POST", path: "/jobs", body: job_json(upload_ayam(by), "giza") },
+    Change { method: "POST", path: "/jobs", body: job_json(add_book(by, ayam()), "giza") },
   ]
 }
 

@@ -1,5 +1,5 @@
 // Helpers for the tests that run the whole server on a simulated network, disk and clock.
-import json
+import json { Json }
 import server/scenarios { Reply, TestClient, anonymous, as_user }
 import ./main
 
@@ -40,13 +40,61 @@ pub fn hire(by: TestClient, name: Str, role: Str) -> TestClient {
   logged_in(name)
 }
 
-// A book whose pages say "P1", "P2" and so on. `more` is any other fields, each after a comma.
-pub fn book_json(title: Str, page_count: Int, chapter_starts: [Int] = [], more: Str = "") -> Text {
-  braille = json.quote(List.filled_by(page_count, i => "P{i + 1}\r\n\u{c}").join(""))
-  chapters = chapter_starts.map(page => "\{\"title\":\"Chapter\",\"page\":{page}}").join(",")
-  format = `{"cells_per_line":40,"lines_per_page":25}`
-  "\{\"title\":{json.quote(title)},\"format\":{format},\"braille\":{braille},\"chapters\":[{chapters}]{more}}"
+// An upload. These aren't the server's own types, so that they can hold what it refuses, and the
+// tests notice if it renames a field.
+pub data TestBook {
+  title: Text = "Miramar",
+  format: TestFormat = TestFormat {},
+  braille: Text,
+  chapters: List<TestChapter> = [],
+  print_pages: List<TestPrintPage> = [],
 }
+
+pub data TestFormat { cells_per_line: Int = 40, lines_per_page: Int = 25 }
+pub data TestChapter { title: Text, page: Int }
+pub data TestPrintPage { number: Text, page: Int, at_top: Bool? }
+pub TestBook is Json
+
+pub fn print_page(number: Str, page: Int, at_top: Bool? = none) -> TestPrintPage {
+  TestPrintPage { number, page, at_top }
+}
+
+// A book whose pages say "P1", "P2" and so on.
+pub fn test_book(
+  title: Str,
+  page_count: Int,
+  chapter_starts: [Int] = [],
+  print_pages: [TestPrintPage] = [],
+) -> TestBook {
+  TestBook {
+    title,
+    braille: List.filled_by(page_count, i => "P{i + 1}\r\n\u{c}").join(""),
+    chapters: chapter_starts.map(page => TestChapter { title: "Chapter", page }),
+    print_pages,
+  }
+}
+
+// A book of ten pages, with named chapters and an Arabic digit among its print pages.
+pub fn ayam(second_chapter: Int = 7) -> TestBook {
+  TestBook {
+    ..test_book("الأيام", 10),
+    chapters: [
+      TestChapter { title: "One", page: 1 },
+      TestChapter { title: "Two", page: second_chapter },
+    ],
+    print_pages: [
+      print_page("1", 1),
+      print_page("2", 4),
+      print_page("٣", 7, at_top: true),
+      print_page("10", 9),
+    ],
+  }
+}
+
+pub fn post_book(by: TestClient, book: TestBook) -> Reply { by.post("/books", json.encode(book)) }
+
+// Uploads a book, and returns its id.
+pub fn add_book(by: TestClient, book: TestBook) -> Text { post_book(by, book).text_at("id") }
 
 pub fn job_json(book_id: Str, branch: Str) -> Text {
   json.object().put("book", book_id).put("branch", branch).finish()
@@ -56,7 +104,7 @@ pub fn job_json(book_id: Str, branch: Str) -> Text {
 // volumes are pages 1 to 7, 8 to 12 and 13 to 19, on 4, 3 and 4 double-sided sheets.
 pub fn sample_job(by: TestClient) -> Text {
   _ = by.put("/branches/giza", limits_json("double", 4))
-  book_id = by.post("/books", book_json("Miramar", 19, [1, 8, 13])).text_at("id")
+  book_id = add_book(by, test_book("Miramar", 19, [1, 8, 13]))
   "/jobs/{by.post("/jobs", job_json(book_id, "giza")).text_at("id")}"
 }
 
@@ -64,38 +112,19 @@ pub fn sample_job(by: TestClient) -> Text {
 // braille page starts the print page of its number.
 pub fn ten_page_job(by: TestClient) -> Text {
   _ = by.put("/branches/giza", limits_json("double", 3))
-  book_id = by.post("/books", book_json("Miramar", 10, [1, 7], one_to_a_page(10))).text_at("id")
+  book_id = add_book(by, test_book("Miramar", 10, [1, 7], one_to_a_page(10)))
   "/jobs/{by.post("/jobs", job_json(book_id, "giza")).text_at("id")}"
 }
 
 // Like `ten_page_job`, but there's one volume, of pages 1 to 6, at a limit of 4 sheets.
 pub fn six_page_job(by: TestClient) -> Text {
   _ = by.put("/branches/giza", limits_json("double", 4))
-  book_id = by.post("/books", book_json("Miramar", 6, [], one_to_a_page(6))).text_at("id")
+  book_id = add_book(by, test_book("Miramar", 6, [], one_to_a_page(6)))
   "/jobs/{by.post("/jobs", job_json(book_id, "giza")).text_at("id")}"
 }
 
-fn one_to_a_page(page_count: Int) -> Text {
-  listed = List.filled_by(page_count, i => {
-    json.object().put("number", "{i + 1}").put("page", i + 1).put("at_top", true).finish()
-  })
-
-  ",\"print_pages\":[{listed.join(",")}]"
-}
-
-// Uploads a book of ten pages, with the chapters One at page 1 and Two at `second_chapter`, and
-// returns its id. Its print pages are 1 at page 1, 2 at 4, ٣ at the top of 7, and 10 at 9.
-pub fn upload_ayam(by: TestClient, second_chapter: Int = 7) -> Text {
-  listed = """
-    ,"print_pages":[
-      \{"number":"1","page":1}, \{"number":"2","page":4},
-      \{"number":"٣","page":7,"at_top":true}, \{"number":"10","page":9}
-    ]
-    """
-  upload = book_json("الأيام", 10, [1, second_chapter], listed)
-    .replace(`"Chapter","page":1}`, `"One","page":1}`)
-    .replace("Chapter", "Two")
-  by.post("/books", upload).text_at("id")
+fn one_to_a_page(page_count: Int) -> List<TestPrintPage> {
+  List.filled_by(page_count, i => print_page("{i + 1}", i + 1, at_top: true))
 }
 
 pub const usual_title = ",AYAM\r\nV \{volume} OF \{volumes}\r\nP \{from}-\{to}\r\n"

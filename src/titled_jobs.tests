@@ -2,8 +2,8 @@
 import tasks
 import server/scenarios { Reply, TestClient, kill, start }
 import ./scenes {
-  book_json, hire, job_json, librarian, limits_json, set_title, upload_ayam, usual_title,
-  with_server,
+  add_book, ayam, hire, job_json, librarian, limits_json, print_page, set_title, test_book,
+  usual_title, with_server,
 }
 
 with scenarios
@@ -19,7 +19,7 @@ fn pages(first: Int, last: Int) -> Text {
 }
 
 fn titled_book(by: TestClient, second_chapter: Int = 7) -> Text {
-  id = upload_ayam(by, second_chapter)
+  id = add_book(by, ayam(second_chapter))
   expect set_title(by, id, usual_title).status() == 200
   id
 }
@@ -100,7 +100,7 @@ test "title sheets count in reports, in every download and toward a lower bindin
 test "a job keeps the title pages that it began with, or none" {
   with_server(() => {
     huda = librarian()
-    id = upload_ayam(huda)
+    id = add_book(huda, ayam())
     a = start_at(huda, id, 4)
     _ = set_title(huda, id, usual_title)
     b = start_at(huda, id, 4)
@@ -133,8 +133,8 @@ test "a volume that starts on a back keeps its blank front, and a passage has no
 test "a print page is sent as its label, and a volume without any has an empty line" {
   with_server(() => {
     huda = librarian()
-    listed = `,"print_pages":[{"number":"xii","page":3,"at_top":true},{"number":"1","page":4}]`
-    id = huda.post("/books", book_json("Miramar", 6, more: listed)).text_at("id")
+    listed = [print_page("xii", 3, at_top: true), print_page("1", 4)]
+    id = add_book(huda, test_book("Miramar", 6, print_pages: listed))
     expect set_title(huda, id, usual_title).status() == 400
     expect set_title(huda, id, usual_title, [("xii", "XII"), ("xiii", "XIII")]).status() == 400
     expect set_title(huda, id, usual_title, [("XII", "XII")]).status() == 200
