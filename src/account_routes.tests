@@ -1,7 +1,7 @@
 import tasks
 import server/scenarios { as_user }
 import ./scenes {
-  add_book, hire, librarian, limits_json, logged_in, person_json, six_page_job, test_book,
+  add_book, hire, librarian, limits_json, logged_in, one_volume, person_json, sample_job, test_book,
   try_log_in, with_server,
 }
 
@@ -89,7 +89,7 @@ test "someone who's removed and added again can't change their old books" {
 test "logging out ends just that session" {
   with_server(() => {
     (first, second) = (librarian(), librarian())
-    job = six_page_job(first)
+    job = sample_job(first, one_volume)
     expect first.post("/logout", "").status() == 204
     expect first.get(job).status() == 401 and second.get(job).status() == 200
   })

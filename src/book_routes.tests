@@ -1,8 +1,9 @@
 import tasks
 import server/scenarios { Reply, TestClient, anonymous, power_loss, start }
 import ./scenes {
-  TestBook, TestFormat, add_book, ayam, field_at_fault, hire, job_json, librarian, limits_json,
-  post_book, print_page, sample_job, set_title, sides_in, test_book, usual_title, with_server,
+  TestBook, TestFormat, add_book, ayam, field_at_fault, hire, job_path, librarian, limits_json,
+  post_book, print_page, sample_job, set_title, sides_in, start_job, test_book, three_volumes,
+  usual_title, with_server,
 }
 
 with scenarios
@@ -147,7 +148,7 @@ test "a faulty upload is refused, with the place of the fault" {
 
 // Starts a job at giza, and returns the path of its first volume.
 fn first_volume(client: TestClient, book_id: Str) -> Text {
-  "/jobs/{client.post("/jobs", job_json(book_id, "giza")).text_at("id")}/volumes/1"
+  "{job_path(start_job(client, book_id))}/volumes/1"
 }
 
 test "braille that begins with a form feed is refused, and told how to have a blank page" {
@@ -214,7 +215,7 @@ test "whatever fails, an acknowledged book is kept, and a retry doesn't save it 
 test "a book is removed by its uploader or a librarian, once it has no jobs" {
   with_server(() => {
     huda = librarian()
-    (job, tarek) = (sample_job(huda), hire(huda, "tarek", "transcriber"))
+    (job, tarek) = (sample_job(huda, three_volumes), hire(huda, "tarek", "transcriber"))
     hudas = "/books/{huda.get(job).text_at("book")}"
     expect tarek.delete(hudas).status() == 403
     expect huda.delete(hudas).text_at("error") == "has_jobs"
@@ -236,10 +237,7 @@ test "if a book is removed just as a job for it starts, only one of the two happ
     _ = huda.put("/branches/giza", limits_json("single", 5))
     id = add_book(huda, test_book("Miramar", 2))
     statuses = simulate(only: [], () => {
-      tasks.all(
-        () => huda.delete("/books/{id}").status(),
-        () => huda.post("/jobs", job_json(id, "giza")).status(),
-      )
+      tasks.all(() => huda.delete("/books/{id}").status(), () => start_job(huda, id).status())
     })
 
     expect statuses == (204, 404) or statuses == (409, 201)

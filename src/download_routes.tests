@@ -3,8 +3,8 @@ import sim
 import tasks
 import server/scenarios { anonymous, kill, start }
 import ./scenes {
-  add_book, field_at_fault, job_json, librarian, limits_json, print_page, sample_job, sides_in,
-  six_page_job, ten_page_job, test_book, unknown_name, with_server,
+  add_book, field_at_fault, job_path, librarian, limits_json, one_volume, print_page, sample_job,
+  sides_in, start_job, test_book, three_volumes, two_volumes, unknown_name, with_server,
 }
 
 with scenarios
@@ -12,7 +12,7 @@ with scenarios
 test "the volumes have every page once, with odd pages on the fronts" {
   with_server(() => {
     huda = librarian()
-    job = sample_job(huda)
+    job = sample_job(huda, three_volumes)
 
     kill()
     start([])
@@ -43,8 +43,8 @@ test "single-sided volumes put together are the uploaded file, byte for byte" {
 
     _ = huda.put("/branches/giza", limits_json("single", 3))
     book_id = huda.post("/books", upload).text_at("id")
-    job_id = huda.post("/jobs", job_json(book_id, "giza")).text_at("id")
-    files = [1, 2].map(number => huda.get("/jobs/{job_id}/volumes/{number}"))
+    job = job_path(start_job(huda, book_id))
+    files = [1, 2].map(number => huda.get("{job}/volumes/{number}"))
     expect files[0].body + files[1].body == braille
     expect files[1].header("x-sheets") == "1-2" and files[1].header("x-sides") == "single"
     expect files[1].header("content-disposition").contains("%D8%A7%D9%84")
@@ -54,7 +54,7 @@ test "single-sided volumes put together are the uploaded file, byte for byte" {
 test "replacements have the original fronts and backs" {
   with_server(() => {
     huda = librarian()
-    job = sample_job(huda)
+    job = sample_job(huda, three_volumes)
     expect sides_in(huda.get("{job}/volumes/1/sheets/2")) == "P3 P4"
     expect sides_in(huda.get("{job}/volumes/3/sheets/3-")) == "P17 P18 P19 -"
 
@@ -69,7 +69,7 @@ test "replacements have the original fronts and backs" {
 test "a lower binding limit stops a volume that's too thick, but not its replacements" {
   with_server(() => {
     huda = librarian()
-    job = sample_job(huda)
+    job = sample_job(huda, three_volumes)
     _ = huda.put("/branches/giza", limits_json("double", 3))
     expect huda.get("{job}/volumes/1").text_at("error") == "too_thick"
     expect huda.get("{job}/volumes/1/remaining").text_at("error") == "too_thick"
@@ -81,7 +81,7 @@ test "a lower binding limit stops a volume that's too thick, but not its replace
 test "a job's files are refused once the branch can't emboss them" {
   with_server(() => {
     huda = librarian()
-    job = sample_job(huda)
+    job = sample_job(huda, three_volumes)
     for (limits, code) in [
       (limits_json("double", 4, cells: 39), "too_wide"),
       (limits_json("double", 4, lines: 24), "too_long"),
@@ -99,7 +99,7 @@ test "a job's files are refused once the branch can't emboss them" {
 test "a finished volume has nothing remaining, even once the branch embosses other sides" {
   with_server(() => {
     huda = librarian()
-    volume = "{six_page_job(huda)}/volumes/1"
+    volume = "{sample_job(huda, one_volume)}/volumes/1"
     _ = huda.post("{volume}/reports", `{"embossed":"1-3"}`)
     _ = huda.put("/branches/giza", limits_json("single", 4))
     expect huda.get("{volume}/remaining").status() == 204
@@ -117,7 +117,7 @@ test "a finished volume has nothing remaining, even once the branch embosses oth
 test "a download's name says which part of the book it is" {
   with_server(() => {
     huda = librarian()
-    job = six_page_job(huda)
+    job = sample_job(huda, one_volume)
     passage = "/books/{huda.get(job).text_at("book")}/passage?branch=giza"
     for (path, name) in [
       ("{job}/volumes/1", "Miramar - volume 1.brf"),
@@ -133,7 +133,7 @@ test "a download's name says which part of the book it is" {
 test "a blank list of sheets gets nothing, unless the branch now embosses other sides" {
   with_server(() => {
     huda = librarian()
-    job = six_page_job(huda)
+    job = sample_job(huda, one_volume)
     passage = "/books/{huda.get(job).text_at("book")}/passage?branch=giza"
     for path in ["{job}/volumes/1/sheets/%20", "{passage}&from=1&sides=double&sheets="] {
       for cells in [40, 39] {
@@ -151,7 +151,7 @@ test "a blank list of sheets gets nothing, unless the branch now embosses other 
 test "a download with several faults is refused for its sides first, and for its paper last" {
   with_server(() => {
     huda = librarian()
-    volume = "{six_page_job(huda)}/volumes/1"
+    volume = "{sample_job(huda, one_volume)}/volumes/1"
     _ = huda.put("/branches/giza", limits_json("double", 2, 39, 24))
     for (part, code) in [
       ("", "too_thick"),
@@ -260,7 +260,7 @@ test "a passage is refused if it isn't in the book, or is too wide for the branc
 test "a download is whole or refused if its job and book are removed meanwhile" {
   with_server(() => {
     huda = librarian()
-    job = sample_job(huda)
+    job = sample_job(huda, three_volumes)
     book = "/books/{huda.get(job).text_at("book")}"
     (file, removals) = simulate(only: [], () => {
       tasks.all(
@@ -289,7 +289,7 @@ test "a title or a print page's number can't spoil a download's headers" {
 test "a passage refuses a query name that it doesn't take" {
   with_server(() => {
     huda = librarian()
-    passage = "/books/{huda.get(ten_page_job(huda)).text_at("book")}/passage?branch=giza"
+    passage = "/books/{huda.get(sample_job(huda, two_volumes)).text_at("book")}/passage?branch=giza"
     for (query, name) in [
       ("from=2&too=6", "too"),
       ("from=2&To=6", "To"),
@@ -308,7 +308,7 @@ test "a passage refuses a query name that it doesn't take" {
 test "a job's downloads refuse every query name" {
   with_server(() => {
     huda = librarian()
-    volume = "{ten_page_job(huda)}/volumes/1"
+    volume = "{sample_job(huda, two_volumes)}/volumes/1"
     expect unknown_name(huda.get("{volume}?sheets=2")) == "sheets"
     expect unknown_name(huda.get("{volume}/remaining?sheets")) == "sheets"
     expect unknown_name(huda.get("{volume}/sheets/2?sides=single")) == "sides"
@@ -334,7 +334,7 @@ test "a download with any name that it doesn't take is refused, wherever that co
 ) {
   with_server(() => {
     huda = librarian()
-    job = ten_page_job(huda)
+    job = sample_job(huda, two_volumes)
     passage_query = ["branch=giza", "from=2", "to=6", "sheets=2", "sides=double"]
     for (path, query) in [
       ("/books/{huda.get(job).text_at("book")}/passage", passage_query[..]),

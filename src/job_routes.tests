@@ -1,8 +1,8 @@
 import tasks
 import server/scenarios { Reply, TestClient, power_loss, start }
 import ./scenes {
-  add_book, ayam, hire, job_json, librarian, limits_json, print_page, sample_job, sides_in,
-  six_page_job, ten_page_job, test_book, with_server,
+  add_book, ayam, hire, job_path, librarian, limits_json, one_volume, print_page, sample_job,
+  sides_in, start_job, test_book, three_volumes, two_volumes, with_server,
 }
 import ./sheet_list
 
@@ -22,17 +22,17 @@ fn volumes_of(job: Reply) -> List<(Int, Int, Int)> {
 test "each branch gets volumes for its own limits, and a job keeps those that it began with" {
   with_server(() => {
     huda = librarian()
-    (job, omar) = (sample_job(huda), hire(huda, "omar", "operator"))
+    (job, omar) = (sample_job(huda, three_volumes), hire(huda, "omar", "operator"))
     book_id = omar.get(job).text_at("book")
     _ = huda.put("/branches/shubra", limits_json("single", 12))
-    other = omar.post("/jobs", job_json(book_id, "shubra"))
+    other = start_job(omar, book_id, "shubra")
     expect other.status() == 201 and volumes_of(other) == [(1, 12, 12), (13, 19, 7)]
 
     _ = huda.put("/branches/giza", limits_json("double", 10))
     power_loss()
     start([])
     expect volumes_of(omar.get(job)) == [(1, 7, 4), (8, 12, 3), (13, 19, 4)]
-    expect volumes_of(omar.post("/jobs", job_json(book_id, "giza"))) == [(1, 19, 10)]
+    expect volumes_of(start_job(omar, book_id)) == [(1, 19, 10)]
 
     expect omar.get("/jobs?book={book_id}").int_at("jobs.size") == 3
     expect omar.get("/jobs?book=other").int_at("jobs.size") == 0
@@ -44,8 +44,8 @@ test "each volume gives the print pages and chapters for its spine's label" {
   with_server(() => {
     huda = librarian()
     _ = huda.put("/branches/giza", limits_json("double", 3))
-    started = huda.post("/jobs", job_json(add_book(huda, ayam()), "giza"))
-    expect huda.get("/jobs/{started.text_at("id")}").body == started.body
+    started = start_job(huda, add_book(huda, ayam()))
+    expect huda.get(job_path(started)).body == started.body
     expect volumes_of(started) == [(1, 6, 3), (7, 10, 2)]
     for i, (from, to, chapters) in [("1", "2", `["One"]`), ("٣", "10", `["Two"]`)] {
       expect started.text_at("volumes.{i}.print_from") == from
@@ -60,7 +60,7 @@ test "a volume may have no print pages, and any number of chapters" {
     huda = librarian()
     _ = huda.put("/branches/giza", limits_json("single", 2))
     upload = test_book("Miramar", 6, [3, 3, 4], [print_page(" Xii", 4)])
-    job = huda.post("/jobs", job_json(add_book(huda, upload), "giza"))
+    job = start_job(huda, add_book(huda, upload))
     for i, (number, chapters) in [("null", 0), (`" Xii"`, 3), (`" Xii"`, 0)] {
       expect job.json_at("volumes.{i}.print_from") == number
       expect job.json_at("volumes.{i}.print_to") == number
@@ -75,12 +75,12 @@ test "a book that's too wide or too long for the branch is refused" {
     book_id = add_book(huda, test_book("Miramar", 3))
     for (cells, lines, code) in [(39, 25, "too_wide"), (40, 24, "too_long")] {
       _ = huda.put("/branches/giza", limits_json("double", 4, cells, lines))
-      refusal = huda.post("/jobs", job_json(book_id, "giza"))
+      refusal = start_job(huda, book_id)
       expect refusal.status() == 409 and refusal.text_at("error") == code
     }
 
-    expect huda.post("/jobs", job_json(book_id, "luxor")).status() == 404
-    expect huda.post("/jobs", job_json("nothing", "giza")).status() == 404
+    expect start_job(huda, book_id, "luxor").status() == 404
+    expect start_job(huda, "nothing").status() == 404
     expect huda.get("/jobs").int_at("jobs.size") == 0
   })
 }
@@ -88,7 +88,7 @@ test "a book that's too wide or too long for the branch is refused" {
 test "an interrupted embosser gets exactly the sheets that it still needs" {
   with_server(() => {
     huda = librarian()
-    (job, omar) = (sample_job(huda), hire(huda, "omar", "operator"))
+    (job, omar) = (sample_job(huda, three_volumes), hire(huda, "omar", "operator"))
     volume = "{job}/volumes/3"
     expect omar.get("{volume}/remaining").body == omar.get(volume).body
 
@@ -114,7 +114,7 @@ test "an interrupted embosser gets exactly the sheets that it still needs" {
 test "a report with a mistake changes nothing" {
   with_server(() => {
     huda = librarian()
-    job = sample_job(huda)
+    job = sample_job(huda, three_volumes)
     for body in [`{"embossed":"1-5"}`, `{"embossed":"1","spoiled":"0"}`, `{"embosed":"1"}`] {
       expect huda.post("{job}/volumes/1/reports", body).status() == 400
     }
@@ -127,7 +127,7 @@ test "a report with a mistake changes nothing" {
 test "a late repeat of a report doesn't hide a sheet that has been spoiled since" {
   with_server(() => {
     huda = librarian()
-    volume = "{sample_job(huda)}/volumes/1"
+    volume = "{sample_job(huda, three_volumes)}/volumes/1"
     keyed = huda.with_header("idempotency-key", "first")
     _ = keyed.post("{volume}/reports", `{"embossed":"1-4"}`)
     _ = huda.post("{volume}/reports", `{"spoiled":"2"}`)
@@ -139,7 +139,7 @@ test "a late repeat of a report doesn't hide a sheet that has been spoiled since
 test "a report's key belongs to one person, so a colleague's repeat runs again" {
   with_server(() => {
     huda = librarian()
-    (job, omar) = (six_page_job(huda), hire(huda, "omar", "operator"))
+    (job, omar) = (sample_job(huda, one_volume), hire(huda, "omar", "operator"))
     (reports, all_three) = ("{job}/volumes/1/reports", `{"embossed":"1-3"}`)
     _ = huda.with_header("idempotency-key", "first").post(reports, all_three)
     _ = huda.post(reports, `{"spoiled":"2"}`)
@@ -157,7 +157,7 @@ fn report_sheet(client: TestClient, job: Str, sheet: Int) -> Reply {
 test "whatever fails, reports that are made at once are all kept if they're acknowledged" {
   with_server(() => {
     huda = librarian()
-    job = sample_job(huda)
+    job = sample_job(huda, three_volumes)
     replies = simulate(() => tasks.map_index(3, i => report_sheet(huda, job, i + 1)))
 
     needed = sheet_list.parse(huda.get(job).text_at("volumes.0.needed"), 4)
@@ -172,7 +172,7 @@ test "only a librarian removes a job that has an embossed sheet" {
   with_server(() => {
     huda = librarian()
     (tarek, omar) = (hire(huda, "tarek", "transcriber"), hire(huda, "omar", "operator"))
-    job = ten_page_job(huda)
+    job = sample_job(huda, two_volumes)
     _ = omar.post("{job}/volumes/2/reports", `{"embossed":"1"}`)
     reported = omar.get(job).body
 
@@ -186,7 +186,7 @@ test "only a librarian removes a job that has an embossed sheet" {
 test "an operator removes a job that needs all of its sheets" {
   with_server(() => {
     huda = librarian()
-    (downloaded, spoiled) = (ten_page_job(huda), ten_page_job(huda))
+    (downloaded, spoiled) = (sample_job(huda, two_volumes), sample_job(huda, two_volumes))
     omar = hire(huda, "omar", "operator")
     expect omar.get("{downloaded}/volumes/1").status() == 200
     expect omar.delete(downloaded).status() == 204
@@ -200,7 +200,7 @@ test "an operator removes a job that needs all of its sheets" {
 test "if an operator removes a job just as a sheet is reported, only one of the two happens" {
   with_server(() => {
     huda = librarian()
-    (job, omar) = (ten_page_job(huda), hire(huda, "omar", "operator"))
+    (job, omar) = (sample_job(huda, two_volumes), hire(huda, "omar", "operator"))
     statuses = simulate(only: [], () => {
       tasks.all(() => omar.delete(job).status(), () => report_sheet(huda, job, 1).status())
     })

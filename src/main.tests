@@ -5,8 +5,8 @@ import server/request_search
 import server/scenarios { Reply, TestClient }
 import ./paper { Sides }
 import ./scenes {
-  add_book, hire, job_json, librarian, limits_json, logged_in, person_json, print_page, sample_job,
-  set_title, sides_in, test_book, usual_title, with_server,
+  add_book, hire, job_path, librarian, limits_json, logged_in, person_json, print_page, sample_job,
+  set_title, sides_in, start_job, test_book, three_volumes, usual_title, with_server,
 }
 import ./sheet_list
 
@@ -55,11 +55,11 @@ test "however the embosser is interrupted, the bound sheets are the book" (
     chapters = marks.map(page => Int(page)).filter(page => page <= page_count).sorted()
     _ = huda.put("/branches/giza", limits_json(sides.name, max_sheets))
     book_id = add_book(huda, test_book("Miramar", page_count, chapters))
-    job = huda.post("/jobs", job_json(book_id, "giza"))
+    job = start_job(huda, book_id)
 
     var stops = interruptions.first_items(8).reversed(), pages_read = 0
     for number in 1..=job.int_at("volumes.size") {
-      volume = "/jobs/{job.text_at("id")}/volumes/{number}"
+      volume = "{job_path(job)}/volumes/{number}"
       var stack = Map<Int, List<Text>>()
       loop {
         file = huda.get("{volume}/remaining")
@@ -91,7 +91,7 @@ fn set_up_staff(name: Str) -> Customer {
   leaver = logged_in("{name}-l")
   expect huda.delete("/staff/{leaver_id}").status() == 204
 
-  job = sample_job(huda)
+  job = sample_job(huda, three_volumes)
   _ = operator.post("{job}/volumes/1/reports", `{"embossed":"1-2","spoiled":"1"}`)
   for part in ["", "/remaining", "/sheets/1"] { _ = operator.get("{job}/volumes/1{part}") }
 

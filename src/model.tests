@@ -6,8 +6,8 @@ import server/scenarios { Reply, TestClient, kill, start }
 import ./access { Role }
 import ./paper { Sides }
 import ./scenes {
-  add_book, hire, job_json, librarian, limits_json, print_page, set_title, sides_in, test_book,
-  with_server,
+  add_book, hire, job_path, librarian, limits_json, print_page, set_title, sides_in, start_job,
+  test_book, with_server,
 }
 import ./sheet_list
 
@@ -193,14 +193,14 @@ test "a job's files and progress agree with a plain model" (
     book_id = add_book(huda, test_book("Miramar", page_count, [min(chapter, page_count)], listed))
 
     // With title pages, the book is divided as it is without them for a lower limit.
-    untitled = huda.post("/jobs", job_json(book_id, "giza"))
+    untitled = start_job(huda, book_id)
     save_title(huda, book_id, "T", title_size)
     title_sheets = title_size.ceil_div(sides.per_sheet)
     branch.max_sheets += title_sheets
     save_branch(huda, here, branch)
-    started = huda.post("/jobs", job_json(book_id, "giza"))
-    job = "/jobs/{started.text_at("id")}"
-    other_copy = huda.post("/jobs", job_json(book_id, "giza"))
+    started = start_job(huda, book_id)
+    job = job_path(started)
+    other_copy = start_job(huda, book_id)
 
     volume_count = untitled.int_at("volumes.size")
     expect started.int_at("volumes.size") == volume_count
@@ -311,6 +311,6 @@ test "a job's files and progress agree with a plain model" (
       expect removal.status() == 403 and huda.get(job).body == shown.body
     }
 
-    expect huda.get("/jobs/{other_copy.text_at("id")}").body == other_copy.body
+    expect huda.get(job_path(other_copy)).body == other_copy.body
   })
 }

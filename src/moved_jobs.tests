@@ -3,7 +3,8 @@ import json
 import tasks
 import server/scenarios { Reply, TestClient, anonymous, kill, start }
 import ./scenes {
-  add_book, hire, job_json, librarian, limits_json, set_title, sides_in, test_book, with_server,
+  Sample, add_book, hire, job_path, librarian, limits_json, sample_job, sides_in, start_job,
+  test_book, with_server,
 }
 
 with scenarios
@@ -11,12 +12,13 @@ with scenarios
 // Adds giza and maadi, and returns the path of a job at giza. Its volumes are pages 1 to 6 and 7 to
 // 10, on 4 and 3 sheets with their title sheets. Sheets 1 and 3 of the first are good.
 fn interrupted_job(by: TestClient) -> Text {
-  _ = by.put("/branches/giza", limits_json("double", 4))
-  _ = by.put("/branches/maadi", limits_json("double", 6, 42, 27))
-  book_id = add_book(by, test_book("Miramar", 10, [1, 7]))
-  expect set_title(by, book_id, `V {volume} OF {volumes}`).status() == 200
+  job = sample_job(by, Sample {
+    book: test_book("Miramar", 10, [1, 7]),
+    max_sheets: 4,
+    title_pages: `V {volume} OF {volumes}`,
+  })
 
-  job = "/jobs/{by.post("/jobs", job_json(book_id, "giza")).text_at("id")}"
+  _ = by.put("/branches/maadi", limits_json("double", 6, 42, 27))
   expect by.post("{job}/volumes/1/reports", `{"embossed":"1-3","spoiled":"2"}`).status() == 200
   job
 }
@@ -53,8 +55,8 @@ test "a moved job is listed under its new branch alone, and keeps its place amon
     huda = librarian()
     first = interrupted_job(huda)
     book_id = huda.get(first).text_at("book")
-    started = huda.post("/jobs", job_json(book_id, "giza"))
-    second = "/jobs/{started.text_at("id")}"
+    started = start_job(huda, book_id)
+    second = job_path(started)
 
     expect move(huda, first, "maadi").status() == 200
     expect listed(huda, "branch=giza") == [second] and listed(huda, "branch=maadi") == [first]
@@ -162,7 +164,7 @@ test "the new branch has to bind the thickest volume, even if that's all embosse
     _ = huda.put("/branches/giza", limits_json("single", 5))
     _ = huda.put("/branches/maadi", limits_json("single", 4))
     book_id = add_book(huda, test_book("Miramar", 9, [1, 5]))
-    job = "/jobs/{huda.post("/jobs", job_json(book_id, "giza")).text_at("id")}"
+    job = job_path(start_job(huda, book_id))
     finished = huda.post("{job}/volumes/2/reports", `{"embossed":"1-"}`)
     expect finished.int_at("sheets") == 5 and finished.text_at("needed") == ""
     expect move(huda, job, "maadi").text_at("error") == "too_thick"

@@ -2,8 +2,8 @@
 import json
 import server/scenarios { Reply, TestClient, anonymous }
 import ./scenes {
-  add_book, ayam, field_at_fault, hire, job_json, librarian, limits_json, person_json, set_title,
-  sides_in, six_page_job, test_book, try_log_in, unknown_name, with_server,
+  add_book, ayam, field_at_fault, hire, job_json, librarian, limits_json, one_volume, person_json,
+  sample_job, set_title, sides_in, test_book, try_log_in, unknown_name, with_server,
 }
 
 with scenarios
@@ -11,7 +11,7 @@ with scenarios
 test "a report with a spoiled sheet in its query is refused, so the sheet isn't lost" {
   with_server(() => {
     huda = librarian()
-    job = six_page_job(huda)
+    job = sample_job(huda, one_volume)
     reports = "{job}/volumes/1/reports"
     expect unknown_name(huda.post("{reports}?spoiled=2", `{"embossed":"1-3"}`)) == "spoiled"
     expect huda.get(job).text_at("volumes.0.needed") == "1-3"
@@ -25,7 +25,7 @@ test "a report with a spoiled sheet in its query is refused, so the sheet isn't 
 test "a job or a branch isn't changed by a request with a query" {
   with_server(() => {
     huda = librarian()
-    job = six_page_job(huda)
+    job = sample_job(huda, one_volume)
     expect unknown_name(huda.delete("{job}?volume=2")) == "volume"
     expect huda.get(job).status() == 200
 
@@ -44,7 +44,7 @@ data Change { method: Text, path: Text, body: Text = "" }
 
 // Returns one for each route that changes a book, a branch or a job, to be sent in this order.
 fn every_change(by: TestClient) -> List<Change> {
-  job = six_page_job(by)
+  job = sample_job(by, one_volume)
   book_id = by.get(job).text_at("book")
   _ = set_title(by, book_id, "T")
   [
@@ -99,7 +99,7 @@ test "a change with any query name is refused for the first, whatever its body" 
 test "lookups and accounts ignore a query name or a body that they don't take" {
   with_server(() => {
     huda = librarian()
-    job = six_page_job(huda)
+    job = sample_job(huda, one_volume)
     book = "/books/{huda.get(job).text_at("book")}"
     for path in ["/branches", "/books", book[..], "/jobs", job[..], "/staff"] {
       expect huda.call("GET", "{path}?x=1", "y=2", :form).body == huda.get(path).body
@@ -113,7 +113,7 @@ test "lookups and accounts ignore a query name or a body that they don't take" {
 test "a download or a removal with its options in a body is refused" {
   with_server(() => {
     huda = librarian()
-    job = six_page_job(huda)
+    job = sample_job(huda, one_volume)
     passage = "/books/{huda.get(job).text_at("book")}/passage?branch=giza&from=1"
     expect field_at_fault(huda.call("GET", passage, "to=6", :form)) == "body"
 
@@ -172,7 +172,7 @@ test "a download or a removal is refused with any body that has a byte" (drawn: 
 test "a passage's body is said before an option that's missing from its query" {
   with_server(() => {
     huda = librarian()
-    passage = "/books/{huda.get(six_page_job(huda)).text_at("book")}/passage"
+    passage = "/books/{huda.get(sample_job(huda, one_volume)).text_at("book")}/passage"
     expect field_at_fault(huda.call("GET", passage, "branch=giza&from=1", :form)) == "body"
   })
 }
@@ -180,7 +180,7 @@ test "a passage's body is said before an option that's missing from its query" {
 test "options are checked after the caller's role and the body's size, and before any lookup" {
   with_server(() => {
     huda = librarian()
-    (job, omar) = (six_page_job(huda), hire(huda, "omar", "operator"))
+    (job, omar) = (sample_job(huda, one_volume), hire(huda, "omar", "operator"))
     expect omar.delete("/books/{huda.get(job).text_at("book")}?x=1").status() == 403
     expect unknown_name(huda.delete("/jobs/nothing?x=1")) == "x"
     expect field_at_fault(huda.call("DELETE", "/jobs/nothing", "\{}")) == "body"

@@ -100,43 +100,53 @@ pub fn job_json(book_id: Str, branch: Str) -> Text {
   json.object().put("book", book_id).put("branch", branch).finish()
 }
 
-// Adds the branch "giza" and a book of 19 pages, and returns the path of a job for them. Its
-// volumes are pages 1 to 7, 8 to 12 and 13 to 19, on 4, 3 and 4 double-sided sheets.
-pub fn sample_job(by: TestClient) -> Text {
-  _ = by.put("/branches/giza", limits_json("double", 4))
-  book_id = add_book(by, test_book("Miramar", 19, [1, 8, 13]))
-  "/jobs/{by.post("/jobs", job_json(book_id, "giza")).text_at("id")}"
+pub fn start_job(by: TestClient, book_id: Str, branch: Str = "giza") -> Reply {
+  by.post("/jobs", job_json(book_id, branch))
 }
 
-// Like `sample_job`, but the volumes are pages 1 to 6 and 7 to 10, at a limit of 3 sheets. Each
-// braille page starts the print page of its number.
-pub fn ten_page_job(by: TestClient) -> Text {
-  _ = by.put("/branches/giza", limits_json("double", 3))
-  book_id = add_book(by, test_book("Miramar", 10, [1, 7], one_to_a_page(10)))
-  "/jobs/{by.post("/jobs", job_json(book_id, "giza")).text_at("id")}"
+pub fn job_path(started: Reply) -> Text { "/jobs/{started.text_at("id")}" }
+
+// A book, and the binding limit of the double-sided branch that embosses it.
+pub data Sample { book: TestBook, max_sheets: Int, title_pages: Text? = none }
+
+// Pages 1 to 6, on 3 sheets.
+pub const one_volume = Sample { book: test_book("Miramar", 6, [], one_to_a_page(6)), max_sheets: 4 }
+
+// Pages 1 to 6 and 7 to 10, on 3 and 2 sheets.
+pub const two_volumes = Sample {
+  book: test_book("Miramar", 10, [1, 7], one_to_a_page(10)),
+  max_sheets: 3,
 }
 
-// Like `ten_page_job`, but there's one volume, of pages 1 to 6, at a limit of 4 sheets.
-pub fn six_page_job(by: TestClient) -> Text {
-  _ = by.put("/branches/giza", limits_json("double", 4))
-  book_id = add_book(by, test_book("Miramar", 6, [], one_to_a_page(6)))
-  "/jobs/{by.post("/jobs", job_json(book_id, "giza")).text_at("id")}"
+// Pages 1 to 7, 8 to 12 and 13 to 19, on 4, 3 and 4 sheets.
+pub const three_volumes = Sample { book: test_book("Miramar", 19, [1, 8, 13]), max_sheets: 4 }
+
+// Adds the branch "giza" and the sample's book, and returns the path of a job for them.
+pub fn sample_job(by: TestClient, sample: Sample) -> Text {
+  _ = by.put("/branches/giza", limits_json("double", sample.max_sheets))
+  book_id = add_book(by, sample.book)
+  if sample.title_pages is some(braille) { expect set_title(by, book_id, braille).status() == 200 }
+  job_path(start_job(by, book_id))
 }
 
+// Each braille page starts the print page of its number.
 fn one_to_a_page(page_count: Int) -> List<TestPrintPage> {
   List.filled_by(page_count, i => print_page("{i + 1}", i + 1, at_top: true))
 }
 
 pub const usual_title = ",AYAM\r\nV \{volume} OF \{volumes}\r\nP \{from}-\{to}\r\n"
 
+data TestLabel is Json { number: Text, braille: Text }
+
 // `labels` has a print page's number, and then its cells.
 pub fn set_title(by: TestClient, book_id: Str, braille: Str, labels: [(Str, Str)] = []) -> Reply {
-  listed = labels.map(((number, cells)) => {
-    json.object().put("number", number).put("braille", cells).finish()
-  })
+  var draft = json.object().put("braille", braille)
+  if not labels.is_empty() {
+    draft =
+      draft.put("labels", labels.map(((number, cells)) => TestLabel { number, braille: cells }))
+  }
 
-  more = if labels.is_empty() { "" } else { ",\"labels\":[{listed.join(",")}]" }
-  by.put("/books/{book_id}/title-pages", "\{\"braille\":{json.quote(braille)}{more}}")
+  by.put("/books/{book_id}/title-pages", draft.finish())
 }
 
 // Shows a download of such a book with a space between its sides, and a dash for a blank one.

@@ -2,8 +2,8 @@
 import tasks
 import server/scenarios { Reply, TestClient, kill, start }
 import ./scenes {
-  add_book, ayam, hire, job_json, librarian, limits_json, print_page, set_title, test_book,
-  usual_title, with_server,
+  add_book, ayam, hire, job_path, librarian, limits_json, print_page, set_title, start_job,
+  test_book, usual_title, with_server,
 }
 
 with scenarios
@@ -26,10 +26,10 @@ fn titled_book(by: TestClient, second_chapter: Int = 7) -> Text {
 
 fn start_at(by: TestClient, book_id: Str, max_sheets: Int, sides: Str = "double") -> Reply {
   _ = by.put("/branches/giza", limits_json(sides, max_sheets))
-  by.post("/jobs", job_json(book_id, "giza"))
+  start_job(by, book_id)
 }
 
-fn volume_path(job: Reply, number: Int) -> Text { "/jobs/{job.text_at("id")}/volumes/{number}" }
+fn volume_path(job: Reply, number: Int) -> Text { "{job_path(job)}/volumes/{number}" }
 
 fn each_volume(job: Reply, field: Str) -> List<Int> {
   List.filled_by(job.int_at("volumes.size"), i => job.int_at("volumes.{i}.{field}"))
@@ -111,7 +111,7 @@ test "a job keeps the title pages that it began with, or none" {
     kill()
     start([])
     expect huda.get("/books/{id}").json_at("title_pages") == "null"
-    expect each_volume(huda.get("/jobs/{a.text_at("id")}"), "title_sheets") == [0, 0]
+    expect each_volume(huda.get(job_path(a)), "title_sheets") == [0, 0]
     expect huda.get("{volume_path(a, 2)}/sheets/1").body == pages(7, 8)
     expect huda.get("{volume_path(b, 2)}/sheets/1").body == title("#B OF #B", "#C-#AJ") + blank
     expect huda.get(volume_path(c, 2)).body == "X\u{c}Y\u{c}Z #B\u{c}" + blank + pages(7, 10)
@@ -156,8 +156,8 @@ test "only a librarian removes a job whose title sheet is embossed" {
     (id, omar) = (titled_book(huda), hire(huda, "omar", "operator"))
     job = start_at(huda, id, 4)
     expect omar.post("{volume_path(job, 1)}/reports", `{"embossed":"1"}`).status() == 200
-    expect omar.delete("/jobs/{job.text_at("id")}").status() == 403
-    expect huda.delete("/jobs/{job.text_at("id")}").status() == 204
+    expect omar.delete(job_path(job)).status() == 403
+    expect huda.delete(job_path(job)).status() == 204
     expect huda.delete("/books/{id}").status() == 204
   })
 }
@@ -168,10 +168,7 @@ test "whatever fails, a job that starts as the title pages are replaced has the 
     id = titled_book(huda)
     _ = huda.put("/branches/giza", limits_json("double", 7))
     (job, replaced) = simulate(() => {
-      tasks.all(
-        () => huda.post("/jobs", job_json(id, "giza")),
-        () => set_title(huda, id, "X\u{c}Y\u{c}Z"),
-      )
+      tasks.all(() => start_job(huda, id), () => set_title(huda, id, "X\u{c}Y\u{c}Z"))
     })
 
     shown = huda.get("/books/{id}").text_at("title_pages.braille")
