@@ -1,8 +1,8 @@
 import tasks
 import server/scenarios { as_user }
 import ./scenes {
-  add_book, hire, librarian, limits_json, logged_in, one_volume, person_json, sample_job, test_book,
-  try_log_in, with_server,
+  add_book, conflict, hire, librarian, limits_json, logged_in, one_volume, person_json, sample_job,
+  test_book, try_log_in, with_server,
 }
 
 with scenarios
@@ -68,8 +68,7 @@ test "a retry of adding someone is refused, and they're added once" {
     huda = librarian()
     keyed = huda.with_header("idempotency-key", "first")
     expect keyed.post("/staff", person_json("tarek", "transcriber")).status() == 201
-    refusal = keyed.post("/staff", person_json("tarek", "transcriber"))
-    expect refusal.status() == 409 and refusal.text_at("error") == "already_done"
+    expect conflict(keyed.post("/staff", person_json("tarek", "transcriber"))) == "already_done"
     expect huda.get("/staff").int_at("staff.size") == 2
   })
 }

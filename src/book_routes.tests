@@ -1,9 +1,9 @@
 import tasks
 import server/scenarios { Reply, TestClient, anonymous, power_loss, start }
 import ./scenes {
-  TestBook, TestFormat, add_book, ayam, field_at_fault, hire, job_path, librarian, limits_json,
-  post_book, print_page, sample_job, set_title, sides_in, start_job, test_book, three_volumes,
-  usual_title, with_server,
+  TestBook, TestFormat, add_book, ayam, conflict, field_at_fault, hire, job_path, librarian,
+  limits_json, post_book, print_page, sample_job, set_title, sides_in, start_job, test_book,
+  three_volumes, usual_title, with_server,
 }
 
 with scenarios
@@ -139,7 +139,7 @@ test "a faulty upload is refused, with the place of the fault" {
       (with_print_page("١", 3), "print_pages[1].number", "is listed twice"),
     ] {
       reply = post_book(huda, faulty)
-      expect reply.status() == 400 and reply.text_at("field") == field and reply.contains(why)
+      expect field_at_fault(reply) == field and reply.contains(why)
     }
 
     expect huda.get("/books").int_at("books.size") == 0
@@ -218,7 +218,7 @@ test "a book is removed by its uploader or a librarian, once it has no jobs" {
     (job, tarek) = (sample_job(huda, three_volumes), hire(huda, "tarek", "transcriber"))
     hudas = "/books/{huda.get(job).text_at("book")}"
     expect tarek.delete(hudas).status() == 403
-    expect huda.delete(hudas).text_at("error") == "has_jobs"
+    expect conflict(huda.delete(hudas)) == "has_jobs"
 
     for remover in [tarek, huda] {
       tareks = "/books/{add_book(tarek, test_book("Draft", 2))}"
@@ -281,7 +281,7 @@ test "faulty title pages are refused, with the field at fault, and change nothin
       (set_title(huda, id, "A", [("1", "⠁")]), "labels[0].braille"),
       (huda.put("/books/{id}/title-pages", `{"labels":[]}`), "braille"),
     ] {
-      expect reply.status() == 400 and reply.text_at("field") == field
+      expect field_at_fault(reply) == field
     }
 
     expect huda.get("/books/{id}").json_at("title_pages") == saved.body

@@ -3,8 +3,8 @@ import sim
 import tasks
 import server/scenarios { anonymous, kill, start }
 import ./scenes {
-  add_book, field_at_fault, job_path, librarian, limits_json, one_volume, print_page, sample_job,
-  sides_in, start_job, test_book, three_volumes, two_volumes, unknown_name, with_server,
+  add_book, conflict, field_at_fault, job_path, librarian, limits_json, one_volume, print_page,
+  sample_job, sides_in, start_job, test_book, three_volumes, two_volumes, unknown_name, with_server,
 }
 
 with scenarios
@@ -71,8 +71,8 @@ test "a lower binding limit stops a volume that's too thick, but not its replace
     huda = librarian()
     job = sample_job(huda, three_volumes)
     _ = huda.put("/branches/giza", limits_json("double", 3))
-    expect huda.get("{job}/volumes/1").text_at("error") == "too_thick"
-    expect huda.get("{job}/volumes/1/remaining").text_at("error") == "too_thick"
+    expect conflict(huda.get("{job}/volumes/1")) == "too_thick"
+    expect conflict(huda.get("{job}/volumes/1/remaining")) == "too_thick"
     expect sides_in(huda.get("{job}/volumes/1/sheets/4")) == "P7 -"
     expect sides_in(huda.get("{job}/volumes/2")) == "- P8 P9 P10 P11 P12"
   })
@@ -89,8 +89,7 @@ test "a job's files are refused once the branch can't emboss them" {
     ] {
       _ = huda.put("/branches/giza", limits)
       for part in ["", "/remaining", "/sheets/1"] {
-        refusal = huda.get("{job}/volumes/1{part}")
-        expect refusal.status() == 409 and refusal.text_at("error") == code
+        expect conflict(huda.get("{job}/volumes/1{part}")) == code
       }
     }
   })
@@ -103,14 +102,10 @@ test "a finished volume has nothing remaining, even once the branch embosses oth
     _ = huda.post("{volume}/reports", `{"embossed":"1-3"}`)
     _ = huda.put("/branches/giza", limits_json("single", 4))
     expect huda.get("{volume}/remaining").status() == 204
-    for part in ["", "/sheets/2"] {
-      refusal = huda.get(volume + part)
-      expect refusal.status() == 409 and refusal.text_at("error") == "sides_changed"
-    }
+    for part in ["", "/sheets/2"] { expect conflict(huda.get(volume + part)) == "sides_changed" }
 
     _ = huda.post("{volume}/reports", `{"spoiled":"2"}`)
-    refusal = huda.get("{volume}/remaining")
-    expect refusal.status() == 409 and refusal.text_at("error") == "sides_changed"
+    expect conflict(huda.get("{volume}/remaining")) == "sides_changed"
   })
 }
 
@@ -142,8 +137,7 @@ test "a blank list of sheets gets nothing, unless the branch now embosses other 
       }
 
       _ = huda.put("/branches/giza", limits_json("single", 4))
-      refusal = huda.get(path)
-      expect refusal.status() == 409 and refusal.text_at("error") == "sides_changed"
+      expect conflict(huda.get(path)) == "sides_changed"
     }
   })
 }
@@ -158,16 +152,14 @@ test "a download with several faults is refused for its sides first, and for its
       ("/remaining", "too_thick"),
       ("/sheets/1", "too_wide"),
     ] {
-      refusal = huda.get(volume + part)
-      expect refusal.status() == 409 and refusal.text_at("error") == code
+      expect conflict(huda.get(volume + part)) == code
     }
 
     expect field_at_fault(huda.get("{volume}/sheets/4")) == "sheets"
 
     _ = huda.put("/branches/giza", limits_json("single", 2, 39, 24))
     for part in ["", "/remaining", "/sheets/1", "/sheets/4"] {
-      refusal = huda.get(volume + part)
-      expect refusal.status() == 409 and refusal.text_at("error") == "sides_changed"
+      expect conflict(huda.get(volume + part)) == "sides_changed"
     }
   })
 }
@@ -224,12 +216,10 @@ test "a passage's sheets aren't swapped for others when the branch changes sides
     expect sides_in(huda.get("{second}&sides=double")) == "P5 P6"
 
     _ = huda.put("/branches/giza", limits_json("single", 50))
-    refusal = huda.get("{second}&sides=double")
-    expect refusal.status() == 409 and refusal.text_at("error") == "sides_changed"
+    expect conflict(huda.get("{second}&sides=double")) == "sides_changed"
 
     // Without the sides, there's no telling which sheet was the second.
-    unclear = huda.get(second)
-    expect unclear.status() == 400 and unclear.text_at("field") == "sides"
+    expect field_at_fault(huda.get(second)) == "sides"
   })
 }
 

@@ -1,23 +1,12 @@
 import tasks
 import server/scenarios { Reply, TestClient, power_loss, start }
 import ./scenes {
-  add_book, ayam, hire, job_path, librarian, limits_json, one_volume, print_page, sample_job,
-  sides_in, start_job, test_book, three_volumes, two_volumes, with_server,
+  add_book, ayam, conflict, hire, job_path, librarian, limits_json, one_volume, print_page,
+  sample_job, sides_in, start_job, test_book, three_volumes, two_volumes, volumes_of, with_server,
 }
 import ./sheet_list
 
 with scenarios
-
-// Returns each volume's first page, last page and sheets.
-fn volumes_of(job: Reply) -> List<(Int, Int, Int)> {
-  List.filled_by(job.int_at("volumes.size"), i => {
-    (
-      job.int_at("volumes.{i}.first_page"),
-      job.int_at("volumes.{i}.last_page"),
-      job.int_at("volumes.{i}.sheets"),
-    )
-  })
-}
 
 test "each branch gets volumes for its own limits, and a job keeps those that it began with" {
   with_server(() => {
@@ -75,8 +64,7 @@ test "a book that's too wide or too long for the branch is refused" {
     book_id = add_book(huda, test_book("Miramar", 3))
     for (cells, lines, code) in [(39, 25, "too_wide"), (40, 24, "too_long")] {
       _ = huda.put("/branches/giza", limits_json("double", 4, cells, lines))
-      refusal = start_job(huda, book_id)
-      expect refusal.status() == 409 and refusal.text_at("error") == code
+      expect conflict(start_job(huda, book_id)) == code
     }
 
     expect start_job(huda, book_id, "luxor").status() == 404

@@ -6,8 +6,8 @@ import server/scenarios { Reply, TestClient, kill, start }
 import ./access { Role }
 import ./paper { Sides }
 import ./scenes {
-  add_book, hire, job_path, librarian, limits_json, print_page, set_title, sides_in, start_job,
-  test_book, with_server,
+  add_book, conflict, hire, job_path, librarian, limits_json, print_page, set_title, sides_in,
+  start_job, test_book, with_server,
 }
 import ./sheet_list
 
@@ -140,7 +140,7 @@ fn try_move(
     return true
   }
 
-  expect reply.status() == 409 and reply.text_at("error") == code
+  expect conflict(reply) == code
   false
 }
 
@@ -158,11 +158,11 @@ fn check_file(
   if wanted.is_empty() {
     expect file.status() == 204
   } else if branch.sides != sides {
-    expect file.status() == 409 and file.text_at("error") == "sides_changed"
+    expect conflict(file) == "sides_changed"
   } else if is_bound and volume.sheets.size > branch.max_sheets {
-    expect file.status() == 409 and file.text_at("error") == "too_thick"
+    expect conflict(file) == "too_thick"
   } else if branch.paper is not :fitting {
-    expect file.status() == 409 and file.text_at("error") == branch.paper.name
+    expect conflict(file) == branch.paper.name
   } else {
     in_order = volume.all().filter(sheet => wanted.has(sheet))
     expect sides_in(file) == in_order.map(sheet => volume.sheets[sheet - 1]).join(" ")

@@ -3,8 +3,8 @@ import json
 import tasks
 import server/scenarios { Reply, TestClient, anonymous, kill, start }
 import ./scenes {
-  Sample, add_book, hire, job_path, librarian, limits_json, sample_job, sides_in, start_job,
-  test_book, with_server,
+  Sample, add_book, conflict, field_at_fault, hire, job_path, librarian, limits_json, sample_job,
+  sides_in, start_job, test_book, with_server,
 }
 
 with scenarios
@@ -76,7 +76,7 @@ test "only its new branch's limits affect a moved job" {
     expect file.header("x-sides") == "double" and sides_in(file) == "V #B OF #B - P7 P8 P9 P10"
 
     _ = huda.put("/branches/maadi", limits_json("double", 2))
-    expect huda.get("{job}/volumes/2").text_at("error") == "too_thick"
+    expect conflict(huda.get("{job}/volumes/2")) == "too_thick"
   })
 }
 
@@ -108,8 +108,7 @@ test "a move to the same branch, or one with a mistake, changes nothing" {
     expect move(huda, job, each("luxor", "Maadi", "")).status() == 404
     expect move(huda, "/jobs/nothing", "maadi").status() == 404
     for (body, field) in [(`{}`, "branch"), (`{"branch":"maadi","why":"jam"}`, "why")] {
-      refusal = huda.post("{job}/move", body)
-      expect refusal.status() == 400 and refusal.text_at("field") == field
+      expect field_at_fault(huda.post("{job}/move", body)) == field
     }
 
     expect move(anonymous(), job, "maadi").status() == 401
@@ -145,8 +144,7 @@ test "a job isn't moved to a branch that can't emboss or bind it, but may stay a
       (limits_json("single", 1), "sides_changed"),
     ] {
       for branch in ["giza", "maadi"] { _ = huda.put("/branches/{branch}", limits) }
-      refusal = move(huda, job, "maadi")
-      expect refusal.status() == 409 and refusal.text_at("error") == code
+      expect conflict(move(huda, job, "maadi")) == code
 
       stayed = move(huda, job, "giza")
       expect stayed.status() == 200 and stayed.body == before
@@ -167,7 +165,7 @@ test "the new branch has to bind the thickest volume, even if that's all embosse
     job = job_path(start_job(huda, book_id))
     finished = huda.post("{job}/volumes/2/reports", `{"embossed":"1-"}`)
     expect finished.int_at("sheets") == 5 and finished.text_at("needed") == ""
-    expect move(huda, job, "maadi").text_at("error") == "too_thick"
+    expect conflict(move(huda, job, "maadi")) == "too_thick"
   })
 }
 

@@ -106,6 +106,17 @@ pub fn start_job(by: TestClient, book_id: Str, branch: Str = "giza") -> Reply {
 
 pub fn job_path(started: Reply) -> Text { "/jobs/{started.text_at("id")}" }
 
+// Returns each volume's first page, last page and sheets.
+pub fn volumes_of(job: Reply) -> List<(Int, Int, Int)> {
+  List.filled_by(job.int_at("volumes.size"), i => {
+    (
+      job.int_at("volumes.{i}.first_page"),
+      job.int_at("volumes.{i}.last_page"),
+      job.int_at("volumes.{i}.sheets"),
+    )
+  })
+}
+
 // A book, and the binding limit of the double-sided branch that embosses it.
 pub data Sample { book: TestBook, max_sheets: Int, title_pages: Text? = none }
 
@@ -165,8 +176,14 @@ pub fn field_at_fault(refusal: Reply) -> Text {
   refusal.text_at("field")
 }
 
+// Returns the code of a refusal that has the status 409.
+pub fn conflict(refusal: Reply) -> Text {
+  expect refusal.status() == 409
+  refusal.text_at("error")
+}
+
 // Returns the name for which a request was refused.
 pub fn unknown_name(refusal: Reply) -> Text {
-  expect refusal.status() == 400 and refusal.text_at("error") == "unknown_name"
-  refusal.text_at("field")
+  expect refusal.text_at("error") == "unknown_name"
+  field_at_fault(refusal)
 }

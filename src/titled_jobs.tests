@@ -2,8 +2,8 @@
 import tasks
 import server/scenarios { Reply, TestClient, kill, start }
 import ./scenes {
-  add_book, ayam, hire, job_path, librarian, limits_json, print_page, set_title, start_job,
-  test_book, usual_title, with_server,
+  add_book, ayam, conflict, hire, job_path, librarian, limits_json, print_page, set_title,
+  start_job, test_book, usual_title, volumes_of, with_server,
 }
 
 with scenarios
@@ -31,25 +31,17 @@ fn start_at(by: TestClient, book_id: Str, max_sheets: Int, sides: Str = "double"
 
 fn volume_path(job: Reply, number: Int) -> Text { "{job_path(job)}/volumes/{number}" }
 
-fn each_volume(job: Reply, field: Str) -> List<Int> {
-  List.filled_by(job.int_at("volumes.size"), i => job.int_at("volumes.{i}.{field}"))
-}
-
-fn is_too_thick(reply: Reply) -> Bool {
-  reply.status() == 409 and reply.text_at("error") == "too_thick"
-}
-
 test "each volume begins with a title sheet that says which it is" {
   with_server(() => {
     huda = librarian()
     job = start_at(huda, titled_book(huda), 4)
-    expect each_volume(job, "first_page") == [1, 7] and each_volume(job, "last_page") == [6, 10]
-    expect each_volume(job, "sheets") == [4, 3] and each_volume(job, "title_sheets") == [1, 1]
+    expect volumes_of(job) == [(1, 6, 4), (7, 10, 3)]
     expect job.int_at("sheets_needed") == 7
     for i, (from, to, chapters) in [("1", "2", `["One"]`), ("٣", "10", `["Two"]`)] {
       expect job.text_at("volumes.{i}.print_from") == from
         and job.text_at("volumes.{i}.print_to") == to
       expect job.json_at("volumes.{i}.chapters") == chapters
+      expect job.int_at("volumes.{i}.title_sheets") == 1
     }
 
     file = huda.get(volume_path(job, 2))
@@ -62,17 +54,18 @@ test "the book is divided for the sheets that the title pages leave" {
   with_server(() => {
     huda = librarian()
     id = titled_book(huda)
-    expect each_volume(start_at(huda, id, 5), "last_page") == [6, 10]
+    expect volumes_of(start_at(huda, id, 5)) == [(1, 6, 4), (7, 10, 3)]
 
     whole = start_at(huda, id, 6)
-    expect each_volume(whole, "sheets") == [6]
+    expect volumes_of(whole) == [(1, 10, 6)]
     expect huda.get(volume_path(whole, 1)).body
       == title("#A OF #A", "#A-#AJ") + blank + pages(1, 10)
 
-    expect is_too_thick(start_at(huda, id, 1)) and huda.get("/jobs").int_at("jobs.size") == 2
+    expect conflict(start_at(huda, id, 1)) == "too_thick"
+    expect huda.get("/jobs").int_at("jobs.size") == 2
 
     thin = start_at(huda, id, 2, "single")
-    expect each_volume(thin, "sheets") == List.filled(10, 2)
+    expect volumes_of(thin) == List.filled_by(10, i => (i + 1, i + 1, 2))
     expect huda.get(volume_path(thin, 4)).body == title("#D OF #AJ", "#A-#B") + pages(4, 4)
     expect huda.get(volume_path(thin, 5)).body == title("#E OF #AJ", "#B-#B") + pages(5, 5)
   })
@@ -91,7 +84,7 @@ test "title sheets count in reports, in every download and toward a lower bindin
     expect huda.get("{volume}/sheets/5").status() == 400
 
     _ = huda.put("/branches/giza", limits_json("double", 3))
-    expect is_too_thick(huda.get(volume)) and is_too_thick(huda.get("{volume}/remaining"))
+    for part in ["", "/remaining"] { expect conflict(huda.get(volume + part)) == "too_thick" }
     expect huda.get("{volume}/sheets/1").body == title_sheet
     expect huda.get(volume_path(job, 2)).body == title("#B OF #B", "#C-#AJ") + blank + pages(7, 10)
   })
@@ -111,7 +104,9 @@ test "a job keeps the title pages that it began with, or none" {
     kill()
     start([])
     expect huda.get("/books/{id}").json_at("title_pages") == "null"
-    expect each_volume(huda.get(job_path(a)), "title_sheets") == [0, 0]
+    untitled = huda.get(job_path(a))
+    expect volumes_of(untitled) == [(1, 6, 3), (7, 10, 2)]
+    for i in 0..2 { expect untitled.int_at("volumes.{i}.title_sheets") == 0 }
     expect huda.get("{volume_path(a, 2)}/sheets/1").body == pages(7, 8)
     expect huda.get("{volume_path(b, 2)}/sheets/1").body == title("#B OF #B", "#C-#AJ") + blank
     expect huda.get(volume_path(c, 2)).body == "X\u{c}Y\u{c}Z #B\u{c}" + blank + pages(7, 10)
@@ -123,7 +118,7 @@ test "a volume that starts on a back keeps its blank front, and a passage has no
     huda = librarian()
     id = titled_book(huda, second_chapter: 6)
     job = start_at(huda, id, 4)
-    expect each_volume(job, "last_page") == [5, 10] and each_volume(job, "sheets") == [4, 4]
+    expect volumes_of(job) == [(1, 5, 4), (6, 10, 4)]
     expect huda.get(volume_path(job, 2)).body
       == title("#B OF #B", "#B-#AJ") + blank + blank + pages(6, 10)
     expect huda.get("/books/{id}/passage?branch=giza&from=2").body == blank + pages(4, 6)
