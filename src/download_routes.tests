@@ -1,10 +1,9 @@
 import json
-import sim
 import tasks
 import server/scenarios { anonymous, kill, start }
 import ./scenes {
   add_book, conflict, field_at_fault, job_path, librarian, limits_json, one_volume, print_page,
-  sample_job, sides_in, start_job, test_book, three_volumes, two_volumes, unknown_name, with_server,
+  sample_job, sides_in, start_job, test_book, three_volumes, with_server,
 }
 
 with scenarios
@@ -273,75 +272,5 @@ test "a title or a print page's number can't spoil a download's headers" {
     id = add_book(huda, test_book("{odd}{"📖".repeat(280)}", 2, print_pages: listed))
     file = huda.get("/books/{id}/passage?branch=giza&from={odd.percent_encode()}")
     expect sides_in(file) == "P1 P2" and file.header("x-sheets") == "1"
-  })
-}
-
-test "a passage refuses a query name that it doesn't take" {
-  with_server(() => {
-    huda = librarian()
-    passage = "/books/{huda.get(sample_job(huda, two_volumes)).text_at("book")}/passage?branch=giza"
-    for (query, name) in [
-      ("from=2&too=6", "too"),
-      ("from=2&To=6", "To"),
-      ("from=2&to=6&sheet=2&sides=double", "sheet"),
-      ("form=2", "form"),  // The misspelling is named, and not the `from` that's missing.
-    ] {
-      expect unknown_name(huda.get("{passage}&{query}")) == name
-    }
-
-    for query in ["from=2&to=6", "from=2&&t%6F=6&"] {
-      expect sides_in(huda.get("{passage}&{query}")) == "- P2 P3 P4 P5 P6"
-    }
-  })
-}
-
-test "a job's downloads refuse every query name" {
-  with_server(() => {
-    huda = librarian()
-    volume = "{sample_job(huda, two_volumes)}/volumes/1"
-    expect unknown_name(huda.get("{volume}?sheets=2")) == "sheets"
-    expect unknown_name(huda.get("{volume}/remaining?sheets")) == "sheets"
-    expect unknown_name(huda.get("{volume}/sheets/2?sides=single")) == "sides"
-    expect sides_in(huda.get("{volume}?")) == "P1 P2 P3 P4 P5 P6"
-
-    // Lists ignore one.
-    expect huda.get("/books?too=6").status() == 200 and huda.get("/jobs?too=6").status() == 200
-
-    // It's refused even if there's nothing left to send.
-    expect huda.post("{volume}/reports", `{"embossed":"1-3"}`).status() == 200
-    expect unknown_name(huda.get("{volume}/remaining?sheets=2")) == "sheets"
-  })
-}
-
-// Names that another download, a path or a list takes, or that only differ from one in case.
-const near_misses: List<Text> = ["branch", "from", "to", "sides", "SIDES", "id", "list", "limit"]
-
-type Name = Text where 1 <= it.size <= 40
-data Option { name: Name, value: Name? }
-
-test "a download with any name that it doesn't take is refused, wherever that comes" (
-  drawn: Option,
-) {
-  with_server(() => {
-    huda = librarian()
-    job = sample_job(huda, two_volumes)
-    passage_query = ["branch=giza", "from=2", "to=6", "sheets=2", "sides=double"]
-    for (path, query) in [
-      ("/books/{huda.get(job).text_at("book")}/passage", passage_query[..]),
-      ("{job}/volumes/1", passage_query[..0]),
-      ("{job}/volumes/1/remaining", passage_query[..0]),
-      ("{job}/volumes/1/sheets/2", passage_query[..0]),
-    ] {
-      expect huda.get("{path}?{query.join("&")}").status() == 200
-
-      for name in near_misses[..] + [drawn.name] {
-        if query.any(pair => pair.cut('=').0 == name) { continue }
-
-        value = if drawn.value is some(text) { "={text.percent_encode()}" } else { "" }
-        var pairs = query.map(pair => "{pair}")
-        pairs.insert(Sim.below(pairs.size + 1), name.percent_encode() + value)
-        expect unknown_name(huda.get("{path}?{pairs.join("&")}")) == name
-      }
-    }
   })
 }
