@@ -27,16 +27,24 @@ fn add_titled_job(edit state: State, id: Str, braille: Str, title_sheets: Int) {
   state.job_title_pages.put(id, sample_title(state, braille).template)
 }
 
-// Returns the rule that this edit would break, in a library that has book "a" and job "j", and book
-// "t" and its job "u", which have title pages.
+// It has book "a" and job "j", and book "t" and its job "u", which have title pages.
+fn sample_library() -> State {
+  var state = State {}
+  add_sample(edit state, "a")
+  state.branches.put("maadi", limits)
+  state.jobs.put("j", sample_job(state, "a", "maadi"))
+  add_sample(edit state, "t")
+  state.title_pages.put("t", sample_title(state, "T"))
+  add_titled_job(edit state, "u", "T", title_sheets: 1)
+  state
+}
+
+// Returns the rule that this edit of the sample library would break.
 fn broken_rule(role: Int, make_edit: fn(edit State)) -> Text? {
-  var before = State {}
-  add_sample(edit before, "a")
-  before.branches.put("maadi", limits)
-  before.jobs.put("j", sample_job(before, "a", "maadi"))
-  add_sample(edit before, "t")
-  before.title_pages.put("t", sample_title(before, "T"))
-  add_titled_job(edit before, "u", "T", title_sheets: 1)
+  broken_rule_from(sample_library(), role, make_edit)
+}
+
+fn broken_rule_from(before: State, role: Int, make_edit: fn(edit State)) -> Text? {
   var after = copy before, tx = saved_state.fake_tx("ann", Moment.epoch(), role: role)
   make_edit(edit after)
   saved_state.run_rules(before, after, edit tx)
@@ -161,16 +169,11 @@ test "a job comes and goes with a copy of its book's title pages" {
 
 test "only a librarian removes an embossed job" {
   role = each(access.operator, access.transcriber, access.librarian)
-  var before = State {}
-  add_sample(edit before, "a")
-  var job = sample_job(before, "a", "maadi", :single)
+  var before = sample_library(), job = sample_job(before, "a", "maadi", :single)
   job.report(1, [2], [])
   before.jobs.put("j", job)
 
-  var after = copy before, tx = saved_state.fake_tx("ann", Moment.epoch(), role: role)
-  after.jobs.remove("j")
-  saved_state.run_rules(before, after, edit tx)
-  expect tx.broken_rule.map(rule => "{rule}")
+  expect broken_rule_from(before, role, state => state.jobs.remove("j"))
     == if role == access.librarian { none } else { "only a librarian removes an embossed job" }
 }
 
@@ -187,19 +190,14 @@ test "a job can be moved to another branch, but not to another book" {
 
 test "a job moves with just the work that was reported" {
   (was_good, is_good) = (each(false, true), each(false, true))
-  var before = State {}
-  add_sample(edit before, "a")
+  var before = sample_library(), job = sample_job(before, "a", "maadi")
   before.branches.put("giza", limits)
-  var job = sample_job(before, "a", "maadi")
   if was_good { job.report(1, [1], []) }
   before.jobs.put("j", job)
 
-  var after = copy before, tx = saved_state.fake_tx("ann", Moment.epoch(), role: access.operator)
   job.move_to("giza")
   if is_good { job.report(1, [1], []) } else { job.report(1, [], [1]) }
-  after.jobs.put("j", job)
-  saved_state.run_rules(before, after, edit tx)
-  expect tx.broken_rule.map(rule => "{rule}")
+  expect broken_rule_from(before, access.operator, state => state.jobs.put("j", job))
     == if is_good == was_good { none } else { "a job moves with just the work that was reported" }
 }
 
