@@ -82,8 +82,9 @@ fn only_its_uploader_changes_title_pages(before: State, after: State, edit tx: T
 
 // Only its job says which pages are on an embossed sheet.
 fn only_a_librarian_removes_an_embossed_job(before: State, after: State, edit tx: Tx) {
-  holds = all_removed_jobs(before, after, (_, job) => {
-    tx.role >= access.librarian or not job.has_embossed_sheet()
+  holds = all_job_changes(before, after, (_, change) => match change {
+    :removed(job) => tx.role >= access.librarian or not job.has_embossed_sheet()
+    else => true
   })
 
   kept = tx.keeps_rule("only a librarian removes an embossed job", holds)
@@ -126,14 +127,19 @@ fn title_pages_go_with_their_book(before: State, after: State, edit tx: Tx) {
 }
 
 fn a_job_keeps_its_volumes(before: State, after: State, edit tx: Tx) {
-  holds = all_changed_jobs(before, after, (earlier, later) => earlier.has_same_sheets(later))
+  holds = all_job_changes(before, after, (_, change) => match change {
+    :edited(earlier, later) => earlier.has_same_sheets(later)
+    else => true
+  })
+
   kept = tx.keeps_rule("a job keeps its volumes", holds)
   proved require kept
 }
 
 fn a_job_moves_with_its_work(before: State, after: State, edit tx: Tx) {
-  holds = all_changed_jobs(before, after, (earlier, later) => {
-    earlier.branch == later.branch or earlier.volumes == later.volumes
+  holds = all_job_changes(before, after, (_, change) => match change {
+    :edited(earlier, later) => earlier.branch == later.branch or earlier.volumes == later.volumes
+    else => true
   })
 
   kept = tx.keeps_rule("a job moves with just the work that was reported", holds)
@@ -151,14 +157,16 @@ fn a_job_keeps_its_title_pages(before: State, after: State, edit tx: Tx) {
 
 // Its proof depends on there being no stray copies, which `is_valid` says.
 fn a_job_comes_and_goes_with_its_title_pages(before: State, after: State, edit tx: Tx) {
-  is_copied = all_new_jobs(before, after, (id, job) => {
-    template = after.job_title_pages.get(id)
-    template == after.title_pages.get(job.book_id)?.template
-      and job.title_sheets == title_sheets(template, job.sides)
+  holds = all_job_changes(before, after, (id, change) => match change {
+    :added(job) => {
+      template = after.job_title_pages.get(id)
+      template == after.title_pages.get(job.book_id)?.template
+        and job.title_sheets == title_sheets(template, job.sides)
+    }
+    :edited(_, _) => true
+    :removed(_) => not after.job_title_pages.has(id)
   })
 
-  holds =
-    is_copied and all_removed_jobs(before, after, (id, _) => not after.job_title_pages.has(id))
   tx.guard_rule("a job comes and goes with a copy of its book's title pages", holds)
   if not tx.skips_proof {
     proved require if before.is_valid() { holds }
@@ -167,15 +175,14 @@ fn a_job_comes_and_goes_with_its_title_pages(before: State, after: State, edit t
 
 fn a_job_has_its_book_and_branch(before: State, after: State, edit tx: Tx) {
   State { branches, books, .. } = after
-  holds = all_new_jobs(
-    before,
-    after,
-    (_, job) => books.has(job.book_id) and branches.has(job.branch),
-  )
-    and all_changed_jobs(before, after, (earlier, later) => {
-      (earlier.book_id == later.book_id or books.has(later.book_id))
-        and (earlier.branch == later.branch or branches.has(later.branch))
-    })
+  are_found = all_job_changes(before, after, (_, change) => match change {
+    :added(job) => books.has(job.book_id) and branches.has(job.branch)
+    :edited(earlier, later) => (earlier.book_id == later.book_id or books.has(later.book_id))
+      and (earlier.branch == later.branch or branches.has(later.branch))
+    :removed(_) => true
+  })
+
+  holds = are_found
     and books.all_changes(before.books, (id, _, _) => books.has(id) or not after.has_jobs(id))
     and branches.all_changes(before.branches, (name, _, _) => branches.has(name))
   kept = tx.keeps_rule("a job's book and branch are kept", holds)
@@ -183,8 +190,9 @@ fn a_job_has_its_book_and_branch(before: State, after: State, edit tx: Tx) {
 }
 
 fn a_job_ends_with_its_book(before: State, after: State, edit tx: Tx) {
-  holds = all_new_jobs(before, after, (_, job) => {
-    after.books.get(job.book_id) is some(book) and job.last_page() == book.page_count
+  holds = all_job_changes(before, after, (_, change) => match change {
+    :added(job) => after.books.get(job.book_id) is some(book) and job.last_page() == book.page_count
+    else => true
   })
 
   kept = tx.keeps_rule("a job's volumes end where its book does", holds)
@@ -193,10 +201,11 @@ fn a_job_ends_with_its_book(before: State, after: State, edit tx: Tx) {
 
 // The branch's limits may change afterward, so a download checks them again.
 fn a_job_suits_its_new_branch(before: State, after: State, edit tx: Tx) {
-  holds = all_new_jobs(before, after, (_, job) => suits_its_branch(after, job))
-    and all_changed_jobs(before, after, (earlier, later) => {
-      earlier.branch == later.branch or suits_its_branch(after, later)
-    })
+  holds = all_job_changes(before, after, (_, change) => match change {
+    :added(job) => suits_its_branch(after, job)
+    :edited(earlier, later) => earlier.branch == later.branch or suits_its_branch(after, later)
+    :removed(_) => true
+  })
 
   kept = tx.keeps_rule("a new or moved job's volumes suit its branch", holds)
   proved require kept
@@ -208,24 +217,15 @@ fn suits_its_branch(state: State, job: Job) -> Bool {
     and job.volumes.all(volume => volume.sheet_count() <= limits.max_sheets)
 }
 
-// These three pick out the jobs that a change adds, edits and removes.
-fn all_new_jobs(before: State, after: State, rule: fn(Str, Job) -> Bool) -> Bool {
-  after.jobs.all_changes(before.jobs, (id, old_job, new_job) => match (old_job, new_job) {
-    (none, some(job)) => rule(id, job)
-    else => true
-  })
-}
+type JobChange = added(read Job) | edited(earlier: read Job, later: read Job) | removed(read Job)
 
-fn all_changed_jobs(before: State, after: State, rule: fn(Job, Job) -> Bool) -> Bool {
-  after.jobs.all_changes(before.jobs, (_, old_job, new_job) => match (old_job, new_job) {
-    (some(earlier), some(later)) => rule(earlier, later)
-    else => true
-  })
-}
-
-fn all_removed_jobs(before: State, after: State, rule: fn(Str, Job) -> Bool) -> Bool {
+// Returns whether `rule` is true of each job that has changed, given its id. Each call takes a
+// while for a job of thousands of volumes, so no rule makes two.
+fn all_job_changes(before: State, after: State, rule: fn(Str, JobChange) -> Bool) -> Bool {
   after.jobs.all_changes(before.jobs, (id, old_job, new_job) => match (old_job, new_job) {
-    (some(job), none) => rule(id, job)
-    else => true
+    (none, some(job)) => rule(id, :added(job))
+    (some(earlier), some(later)) => rule(id, :edited(earlier, later))
+    (some(job), none) => rule(id, :removed(job))
+    (none, none) => true
   })
 }
