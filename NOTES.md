@@ -41,7 +41,8 @@ None.
 - A book is too wide or too long by the format that its transcriber gave, even if no line or page is
   full. Spaces at the end of a line count as cells.
 - A line ends with LF or CR LF, and a page's last line may also end with CR alone. Any other control
-  character, such as an embosser command, is refused. So are Unicode braille and eight-dot code pages.
+  character, such as an embosser command, is refused. So are Unicode braille and eight-dot code
+  pages.
 - A last page that lacks a form feed gets one, and a final Ctrl-Z is dropped. A file of only spaces,
   with no form feed, is one page.
 - A stored page that has no bytes is sent as a bare form feed, even if it's the first.
@@ -60,7 +61,8 @@ None.
 - A print page that's all digits is written digit for digit, without the spaces around it, so 07 is
   `#JG`. A label comes first, even for such a page.
 - A label's cells are any that an upload may have, and are sent as they are, even spaces and braces.
-  Labels are checked even if no page has `{from}` or `{to}`, and are shown as `[]` if there are none.
+  Labels are checked even if no page has `{from}` or `{to}`, and are shown as `[]` if there are
+  none.
 - If pages with `{from}` or `{to}` are refused for want of a label, the field at fault is `labels`.
   If the book has no print pages, or a line is too wide with a label in it, it's `braille`.
 
@@ -90,11 +92,11 @@ None.
   new job is too thick if its title sheets leave no sheet for the book.
 
 ### Searches and print page numbers
-- Titles and print page numbers match in any case, without the spaces around them, in Arabic, Persian
-  or Western digits, and whether a letter such as أ was typed as one character or two. Print pages
-  that differ in any other way, as أ and ا do, are different ones.
-- In a title search, أ, إ, آ and ٱ count as ا, ؤ as و, ئ, ى and ی (U+06CC) as ي, ة as ه, ک (U+06A9) as
-  ك, and U+FEF5 to U+FEFC as لا. A ء by itself stays a letter.
+- Titles and print page numbers match in any case, without the spaces around them, in Arabic,
+  Persian or Western digits, and whether a letter such as أ was typed as one character or two. Print
+  pages that differ in any other way, as أ and ا do, are different ones.
+- In a title search, أ, إ, آ and ٱ count as ا, ؤ as و, ئ, ى and ی (U+06CC) as ي, ة as ه, ک (U+06A9)
+  as ك, and U+FEF5 to U+FEFC as لا. A ء by itself stays a letter.
 - A title search ignores the marks U+064B to U+0655 and U+0670, the tatweel, and the unseen U+061C,
   U+200C to U+200F, U+202A to U+202E and U+2066 to U+2069. One that has only those and spaces lists
   every book. The hamza of ۀ, ۂ or ۓ is such a mark, however it was typed.

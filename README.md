@@ -1,22 +1,44 @@
 # Braille Books by the Volume
 
-An HTTP braille library. Transcribers upload books with their chapters and print page numbers. For
-each branch's paper and binder, it divides a book into balanced volumes, preferring chapter
-boundaries. Each volume can begin with title pages that give its number and print pages. Operators
-download volumes, passages by print page and replacement sheets, and an interrupted embosser gets
-exactly the sheets that it still needs. If it has broken down, another branch can take the job over.
+This is an HTTP service for a library that keeps braille books as files and punches them onto paper
+with an embosser. A braille book is usually too thick to bind in one piece, so the service divides
+it into volumes that suit each branch's paper and binder. It also keeps track of what has been
+embossed, so that after a jam or a power cut, the operator gets just the sheets that are still
+needed.
+
+## The words that it uses
+
+- A **BRF** (Braille Ready Format) file is plain text, with one ASCII character for each six-dot
+  braille cell and a form feed after each page. Books are uploaded and downloaded in this form.
+- A **braille page** is one page of that file. Where it just says "page", this is the kind meant.
+- A **sheet** is one piece of paper. It holds one braille page, or two if it's double-sided.
+- A **print page** is a page of the printed edition, such as 12 or xii. It often takes several
+  braille pages. A **passage** is the braille for a run of print pages.
+- A **branch** is a place with an embosser. Its limits are its page size, whether it embosses one
+  side or two, and the most sheets that it can bind into a **volume**.
+- A **job** is the making of one copy of a book at a branch. It fixes the copy's volumes when it
+  starts, and remembers which of their sheets an operator has **reported** as embossed or spoiled.
+- **Title pages** are optional braille pages that begin each volume and say which one it is.
+
+Transcribers upload books, operators emboss them, and librarians manage the staff and the branches.
 
 ## Running it
 
-    stet build
-    LIBRARIAN_NAME=huda LIBRARIAN_PASSWORD='a long password' tmp/main
-
-Those two settings make the first account. It listens on `HOST` and `PORT` (127.0.0.1:8080), and
-keeps its data in `DATA` (data/). On a network, also set `HOSTS` to its names, and put TLS in front.
-
-This takes a book of ten pages from its upload to an interrupted first volume:
+Build the server and start it. These two settings make the first librarian's account.
 
 ```sh
+stet build
+LIBRARIAN_NAME=huda LIBRARIAN_PASSWORD='a long password' tmp/main
+```
+
+It listens on `HOST` and `PORT` (127.0.0.1:8080), and keeps its data in the folder `DATA` (data/).
+On a network, also set `HOSTS` to its names, and put TLS in front of it.
+
+Then run this in another terminal, with curl and jq installed. It uploads a book of ten pages,
+starts a job for it, and recovers from an interruption in the first volume.
+
+```sh
+cd "$(mktemp -d)"
 url=http://127.0.0.1:8080
 token=$(curl -s $url/login --json '{"name":"huda","password":"a long password"}' | jq -r .token)
 api() { route=$1; shift; curl -sS --fail-with-body -H "Authorization: Bearer $token" "$url$route" "$@"; }
@@ -49,6 +71,23 @@ api /jobs/$job/move --json '{"branch":"maadi"}'     # volume 1 still needs sheet
 api /books/$book/title-pages -X PUT --json '{"braille":"V {volume} OF {volumes}\r\nP {from}-{to}\r\n"}'
 ```
 
+## Backing it up
+
+A copy of a running server's data may not open. So stop the server with Ctrl-C or SIGTERM, wait for
+it to exit, copy the whole folder to a new name, and then start the server again.
+
+```sh
+cp -a data ~/library-backup
+```
+
+To restore that copy, stop the server, put the copy in place of its data, and start it again.
+Whatever was saved after the backup is lost, including reports of embossed and spoiled sheets.
+
+```sh
+mv data ~/library-replaced
+cp -a ~/library-backup data
+```
+
 ## Routes
 
 A transcriber may do all that an operator may, and a librarian all that a transcriber may.
@@ -76,9 +115,9 @@ A transcriber may do all that an operator may, and a librarian all that a transc
 | `GET /jobs/:id/volumes/:n/sheets/:list` | operator | Sends replacements for these sheets |
 | `GET /healthz` | anyone | Says that the server is up |
 
-- **Books** are BRF files, with a form feed after each page. A chapter's or a print page's `page` is
-  the braille page on which it starts, counting from 1. Set `at_top` if a print page starts a fresh
-  braille page. Otherwise a passage that ends with the one before includes that braille page too.
+- **A book's** chapters and print pages each have a `page`, which is the braille page on which they
+  start, counting from 1. Set `at_top` if a print page starts a fresh braille page. Otherwise a
+  passage that ends with the one before includes that braille page too.
 - **Braille that begins with a form feed** gets 400 with the field `braille`. Remove that form feed,
   or put an empty line before it for a blank page. If only spaces and line ends follow the last form
   feed, with or without a final Ctrl-Z, they're dropped. Both rules apply to title pages too.
@@ -86,147 +125,93 @@ A transcriber may do all that an operator may, and a librarian all that a transc
   volume's number and how many there are, and `{from}` and `{to}` as its first and last print pages.
   Any other brace is refused. A number is `#` and then A to J for the digits 1 to 9 and 0, so 10 is
   `#AJ`. To use `{from}` or `{to}`, give each print page that isn't all digits a label of 1 to 20
-  cells, as in `"labels":[{"number":"xii","braille":"XII"}]`.
+  cells, as in `"labels":[{"number":"xii","braille":"XII"}]`. A passage never has title pages.
+- **Volumes** are as few as the branch can bind, counting their title sheets. Not counting those,
+  one may be up to a quarter thinner or thicker than the average, in order to end with a chapter.
+  Cutting fewer chapters comes before making the volumes even. Inside a chapter, one ends only
+  between sheets.
 - **For a spine's label,** each volume of a job that's started or shown has its `title_sheets`, its
   `print_from` and `print_to` as they were uploaded, or null, and the `chapters` that start in it.
 - **Sheets** count from 1 in each volume or passage, and are listed as in `3,7-9,20-`. A volume's
   title sheets are its first, and count as any other does. A download's `x-sheets` header says which
   ones it has, and those are the numbers to report. `x-sides` says how to set the embosser. To get
-  some of a passage's `sheets` again, give its `x-sides` as `sides`.
+  some of a passage's `sheets` again, you have to give its `x-sides` as `sides`.
 - **Downloads and changes** refuse a query name that they don't take, with 400 `unknown_name` and
   the first such name as the `field`. A change is any request to add, change or remove a book, its
   title pages, a branch or a job, including a report or a move. A passage takes the five names
   above, in lower case, and the rest take none. Other routes ignore such a name.
 - **A body** on a download, or on removing a book, its title pages or a job, gets 400 with the field
   `body`, unless it has no bytes. If a query name is at fault too, that's said first.
+- **If a branch's limits change,** its jobs keep their volumes. Their downloads are refused while
+  the book doesn't fit, or the branch embosses a different number of sides. A volume that's now too
+  thick may already be bound, so its replacements are still sent, even all of them, as with
+  `sheets/1-`.
 - **A move** doesn't divide the book again. So the new branch has to fit the book's format, emboss
   the same number of sides and bind the job's thickest volume, or the move gets 409.
 - **Searches** find any part of a title, in any case and any digits, with or without its hamzas and
   vowel marks. So الف ليله finds ألف ليلة وليلة. They also allow for the Persian ی and ک, for لا as
-  one character, and for pasted direction marks. NOTES.md says which letters count as the same.
+  one character, and for pasted direction marks. NOTES.md says which letters count as the same. A
+  title is always shown as it was uploaded.
 - **Lists** take `limit`, and `from`, which is the `next` of the reply before.
-- **Retries** of a write are safe for a day with an `idempotency-key` header. Without one, a late
-  repeat of a report can mark a sheet as good after it was spoiled. A reply of over 1 MiB, as for a
-  job of thousands of volumes, isn't kept, so its repeat gets 409 `already_done`.
+- **Retries** of a write are safe for a day with an `idempotency-key` header, within the limits
+  below. Without one, a late repeat of a report can mark a sheet as good after it was spoiled. A
+  reply of over 1 MiB, as for a job of thousands of volumes, isn't kept, so its repeat gets 409
+  `already_done`.
 - **Refusals** are JSON, with an `error` and a `message`. A book that doesn't suit the branch gets
   409, with `too_wide`, `too_long`, `too_thick` or `sides_changed`.
 
+## Limits
+
+- An `idempotency-key` belongs to one person. If a colleague repeats a report with the same key, it
+  runs again, and can hide a sheet that has been spoiled since.
+- A retry of `POST /staff` with its key gets 409 `already_done`, and the person is added only once.
+- `curl -OJ` saves an Arabic title as underscores, so name the file with `-o`.
+- No route resets a password or changes a role. Someone who's removed and added again is a new
+  person, so only a librarian can change their old books.
+- A list of sheets takes only Western digits, though a print page's number may be in Arabic ones.
+
 ## What's proved
 
-**Options**
-- No download is sent, and no book, branch or job is changed, if the request's query has a name that
-  isn't one of its options.
-- No download is sent if the request has a body of a byte or more. No book, branch or job is changed
-  either, unless the route has read that body as its input.
-- The lists below are about requests that pass both of those checks. That an empty body passes, that
-  a body's unknown field is refused, and which fault is said first are only tested.
+`stet prove` shows that these hold for every request that doesn't panic or run past the server's
+limits. Apart from the one about options, they begin once a request's fields have been read. They
+start from an empty library, and trust Stet's store and its Unicode functions.
 
-**Uploads**
-- Within the sizes that NOTES.md gives, an upload is accepted exactly if both of these hold:
-  - It has 1 to 10,000 pages of ASCII braille that fit its format, with no carriage return inside a
-    line and no form feed before the first page.
-  - Its chapters and print pages are in the book and in order, with no print page twice.
-- Its pages are stored byte for byte, apart from the form feeds and the file's ending.
-- Spaces and line ends after the last form feed never add a page.
-
-**Title pages**
-- Title pages that are accepted fit the book's format in every volume of every job. Which ones are
-  refused, and with which field, is only tested.
-- They're split into pages as an upload is. Ones that begin with a form feed are never accepted, and
-  spaces after the last form feed never add a page.
-- They're sent as they were set, apart from their markers. Those give the volume's own number, how
-  many volumes there are, and its first and last print pages.
-- A print page is sent as its label, or else as its digits. In a volume with no print pages, a line
-  with `{from}` or `{to}` has no cells.
-- A passage has no title pages.
-
-**Volumes**
-- A job starts exactly if its book and branch exist, the book fits the branch's paper, and the
-  binding limit leaves a sheet for the book after its title sheets. It starts with every sheet still
-  needed.
-- It gets the fewest volumes that can be bound with their title sheets. Not counting those sheets,
-  each volume is within a quarter of the average, rounded outward to a sheet. Only a chapter may
-  start a volume on the back of a sheet.
-- Of the divisions that keep those rules, it gets one that ends the fewest volumes inside a chapter,
-  and of those, the most even.
-- After their title sheets, a job's volumes have every page of its book once, in order, and are
-  otherwise blank. On double-sided paper, odd pages are fronts.
-
-**Downloads and reports**
-- A download has exactly the sheets that were asked for: the whole volume, the ones still needed, or
-  the ones listed.
-- Its pages are the stored ones, unchanged but for a title page's markers. All that's added is a
-  form feed after each side, and an empty line on a blank side.
-- A sheet has the same front and back whichever others are sent with it, for as long as its job
-  lasts, wherever it's moved, and whatever happens to its branch's limits or its book's title pages.
-- No file is made for a branch whose lines or pages are smaller than the book's format, or from a
-  job whose branch now embosses a different number of sides. A volume that's now too thick is only
-  sent as replacements, though those may list all of its sheets. Nothing else refuses a volume that
-  exists, or a valid list of its sheets.
-- A volume that needs no sheets has none remaining, and asking for them is never refused, whatever
-  its branch's limits.
-- A passage has every braille page that its print pages are on, and no extra page at either end. It's
-  sent, whole or as any valid list of its sheets, if the book has those print pages in that order,
-  and the book and the request's `sides` suit the branch.
-- Asking again for some of a passage's sheets gets the same pages or a refusal, whatever happens to
-  the branch.
-- A report is accepted exactly if its lists are of that volume's sheets. It marks those sheets and
-  no others.
-- A list such as `3,7-9,20-` is read as exactly the sheets that it names, and a list that the
-  library writes reads back as the same sheets.
-
-**Moves**
-- A job is moved exactly if it and the branch exist, and that branch fits its book, embosses the
-  same number of sides and can bind each volume. It may always stay where it is.
-- A move changes that job's branch, and nothing else in it or in any other job. One that's refused,
-  or is to the same branch, changes nothing.
-- Straight after a move to another branch, each volume's remaining sheets can be downloaded, and
-  they're exactly the ones that it needed before.
-
-**Searches**
-- A title matches if it has the words as they were typed, apart from case, the spaces around them,
-  and whether a letter was one character or two. Listing the books that match is only tested.
-- Allowing for look-alike and unseen characters never loses a match that there'd be without it.
-
-**Saved data, for every route**
-- A book is added and removed whole, and only its title pages ever change. Its pages fit its format,
-  and its chapters and print pages are in order.
-- Only a book's uploader or a librarian changes its title pages or removes it. What's proved is that
-  no route skips the check for this. That the check lets just those people through is only tested.
-- A job keeps its book, its volumes, and the title pages that its book had when it began, or none.
-- Its volumes cover the book, and each sheet is marked as either embossed or needed.
-- A job is at one branch, which exists. When it began there or was moved there, the branch could
-  bind each volume with its title sheets.
-- No change both moves a job and alters its marks.
-- While any of a job's sheets stands as embossed, nobody but a librarian removes it.
-
-## Where the proofs stop
-
-- Apart from those checks of its options, they begin after a request's fields are read. They end at
-  a download's body. Each handler's few lines that pass the fields on are only tested, as are
-  headers such as `x-sheets`, JSON replies, and which error a refusal gives.
-- They're about requests that don't panic or run past the server's limits. Dividing a book is proved
-  never to panic, and always to find a division.
-- That no route but a report marks a sheet, as embossed or as needed again, is only tested.
-- Reading a print page's number is only tested: which numbers count as the same, and which digit a
-  title page gives for an Arabic or Persian one.
-- Which other spellings a search finds, and that it finds no more, is only tested.
-- They take Stet's store on trust. They also trust Stet to say when two texts differ only in case,
-  or in how a letter was typed.
-- They start from an empty library. A job's volumes and marks are checked against each other as it's
-  loaded, but nothing else checks the rows that are already saved.
-
-## What's only checked on every change
-
-That only a librarian changes a branch, and that an operator can't add or remove a book.
+- **Uploads.** Within the sizes in NOTES.md, a book is accepted exactly if it's ASCII braille that
+  fits its format, it doesn't begin with a form feed, and its chapters and print pages are in the
+  book and in order, with no print page twice. Its pages are stored byte for byte, and never change.
+- **Volumes.** A job's volumes have every page of its book once, in order, with odd pages on the
+  fronts of double-sided sheets. They're divided as described above, with the quarter rounded
+  outward to a sheet, and each can be bound at the branch where the job starts.
+- **Downloads.** A file has exactly the sheets that were asked for, with their stored pages
+  unchanged but for a title page's markers. A sheet has the same front and back for as long as its
+  job lasts. No file is made for a branch that the book doesn't fit, and a volume that's too thick
+  is only sent as replacements.
+- **Passages.** A passage has every braille page that its print pages are on, and no extra page at
+  either end. Asking again for some of its sheets gets the same pages or a refusal.
+- **Title pages.** Those that are accepted fit the book's format in every volume. Their markers give
+  the volume's own number, how many volumes there are, and its first and last print pages.
+- **Reports.** A report marks the sheets that it lists and no others. The remaining sheets are
+  exactly those that aren't marked as embossed. While a job has an embossed sheet, nobody but a
+  librarian removes it.
+- **Moves.** A move changes that job's branch and nothing else. Straight afterward, a new branch can
+  download exactly the sheets that were still needed.
+- **Good requests.** A job, a move or a volume's download is accepted if all that it names exists,
+  any list of sheets is valid, and the branch can emboss and bind it. So is any valid report of a
+  volume's own sheets.
+- **Options.** No download is sent, and no book, branch or job is changed, if the request has a
+  query name that the route doesn't take, or a body that it doesn't read.
+- **Searches.** A title matches if it has the words as they were typed, apart from case.
 
 ## What's only tested
 
-- The whole server, against a model of a job that moves and whose branch's limits and book's title
-  pages change, and against an embosser that's interrupted at random.
-- The fields for a spine's label, and that a book's title pages are shown as they were set.
-- That any of the staff may remove a job that needs all of its sheets, and a librarian any job.
-- Accounts and each route's roles, and the lists of books, jobs and branches. That includes where a
-  moved job is listed.
-- Requests made at the same time, retries, crashes and disk faults, and a book of 10,000 pages with
-  ten title pages and 20,000 labels.
+`stet test --scripts` tries these, but nothing proves them.
+
+- Reading a request's fields and passing them on is only tested, as are headers such as `x-sheets`,
+  JSON replies such as the lists and a spine's label, and which error a refusal gives.
+- Accounts are only tested, as is who may use each route or change a book. The server also checks on
+  every change that only a librarian changes a branch, and that no operator adds or removes a book.
+- Only tests show that no route but a report marks a sheet.
+- Only tests say which title pages are refused, which print page numbers count as the same, which
+  digit a title page gives for an Arabic or Persian one, and which other spellings a search finds.
+- Requests made at the same time, retries, crashes, disk faults and the largest book are only
+  tested.
