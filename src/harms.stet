@@ -31,6 +31,7 @@ pub proof fn no_page_is_missing_or_too_large(state: State, job_id: Str, job: Job
     }
   }
 
+  // Counting back from the last volume, none ends after the book does.
   prove every at in 0..job.volumes.size {
     job.volumes[job.volumes.size - 1 - at].span.last <= job.last_page()
   }

@@ -41,6 +41,7 @@ pub fn parse(text: Str, sheet_count: Size) -> List<Int> {
     spec done += 1
   }
 
+  // A list that isn't blank has at least its first range's first sheet.
   prove is_listed[first_of(parts[0]) - 1]
   positions_of(true, is_listed)
 }

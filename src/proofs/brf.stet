@@ -13,7 +13,7 @@ pub proof fn fewer_cells_fit(before: [u8], wide: [u8], narrow: [u8], after: [u8]
 
   // A run of cells that's too long would be in the longer page too, at its place or moved along.
   prove every end in width..short.size { has_line_end(short, end - width, end) } by {
-    prove has_line_end(long, end - width, end)
+    prove has_line_end(long, end - width, end)  // At its place.
     prove has_line_end(long, end + lost - width, end + lost)
   }
 }

@@ -13,5 +13,5 @@ proof fn ends_are_found(print_pages: [PrintPage], span: Span, first: Int, last: 
 
   // Each of the two has a page in the span.
   prove has_text_on(print_pages, first, max(span.first, print_pages[first].page))
-  prove has_text_on(print_pages, last, span.last)
+  prove has_text_on(print_pages, last, span.last)  // For the last, it's the span's own last page.
 }

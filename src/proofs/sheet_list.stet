@@ -72,6 +72,6 @@ proof fn runs_read_back(
 
   if parts.size >= 1 {
     prove utf8_chars(written)[0] == written[0]
-    prove not is_blank(written)
+    prove not is_blank(written)  // It begins with a digit.
   }
 }
