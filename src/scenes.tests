@@ -160,7 +160,7 @@ pub fn set_title(by: TestClient, book_id: Str, braille: Str, labels: [(Str, Str)
   by.put("/books/{book_id}/title-pages", draft.finish())
 }
 
-// Shows a download of such a book with a space between its sides, and a dash for a blank one.
+// Shows a download of a `test_book` with a space between its sides, and a dash for a blank one.
 pub fn sides_in(file: Reply) -> Text {
   expect file.status() == 200 and file.body.ends_with("\u{c}")
 
